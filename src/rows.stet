@@ -1,0 +1,91 @@
+// Splits CSV into rows as its bytes arrive, and reads a row's cells. The csv library isn't used,
+// because rows have to be passed on byte for byte, in any encoding.
+//
+// A quote is special only at the start of a cell, so `Table 36" wide` is ordinary text.
+
+pub type Separator = u8 where it is not '"' | '\n' | '\r'
+
+type Place = cell_start | unquoted | quoted | after_quote
+
+fn Place.after(self, byte: u8, separator: Separator) -> Place {
+  match self {
+    :quoted => if byte == '"' { :after_quote } else { :quoted }
+    :cell_start | :after_quote if byte == '"' => :quoted
+    :cell_start | :after_quote | :unquoted => {
+      if byte == separator or byte == '\n' { :cell_start } else { :unquoted }
+    }
+  }
+}
+
+// Finds where rows end. It remembers whether it's inside quotes, so the file may be cut anywhere.
+pub type RowFinder { separator: Separator, place: Place = :cell_start }
+
+pub fn RowFinder.new(separator: Separator) -> RowFinder { RowFinder { separator } }
+
+pub fn RowFinder.is_inside_quotes(self) -> Bool { @place is :quoted }
+
+// Returns how many of these bytes finish the current row, or none if it goes on after them.
+pub fn RowFinder.find_end(edit self, bytes: [u8]) -> Size? {
+  claim if result is some(size) { 0 < size <= bytes.size and bytes[size - 1] == '\n' }
+
+  // Most lines have no quotes, and these searches are much faster than the loop below.
+  if @place is not :quoted and bytes.find('\n') is some(end) and bytes[..end].find('"') is none {
+    @place = :cell_start
+    return end + 1
+  }
+
+  for at, byte in bytes {
+    @place = @place.after(byte, @separator)
+    if byte == '\n' and @place is :cell_start { return at + 1 }
+  }
+
+  none
+}
+
+pub fn without_line_ending(row: [u8]) -> [u8] {
+  line = row.strip_suffix("\n") else row
+  line.strip_suffix("\r") else line
+}
+
+// Puts the first cell of `line` in `text`, without its quotes. Returns where the next cell starts,
+// or none if that was the last.
+fn read_first_cell(line: [u8], separator: Separator, edit text: List<u8>) -> Size? {
+  text.clear()
+  var place = Place.cell_start
+  for at, byte in line {
+    next = place.after(byte, separator)
+    if next is :cell_start { return at + 1 }
+    is_quoting = next is :after_quote or (place is :cell_start and next is :quoted)
+    if not is_quoting { text.push(byte) }
+    place = next
+  }
+
+  none
+}
+
+// Puts one of a row's cells in `text`, which is reused because this runs for every row. Returns
+// false if the row has too few cells.
+pub fn read_cell(row: [u8], column: Size, separator: Separator, edit text: List<u8>) -> Bool {
+  var rest = without_line_ending(row)
+  for _ in 0..column {
+    next = read_first_cell(rest, separator, edit text) else return false
+    rest = rest[next..]
+  }
+
+  _ = read_first_cell(rest, separator, edit text)
+  true
+}
+
+const byte_order_mark = "\u{feff}"
+
+// Returns the position of the header's first column with this name.
+pub fn find_column(header: [u8], name: [u8], separator: Separator) -> Size? {
+  var rest = without_line_ending(header.strip_prefix(byte_order_mark) else header)
+  var text = List<u8>(), column: Size = 0
+  loop {
+    next = read_first_cell(rest, separator, edit text)
+    if text == name { return column }
+    rest = rest[(try next)..]
+    column += 1
+  }
+}
