@@ -1,0 +1,73 @@
+fn new_index() -> Index {
+  Index.new(Format { column: "product".bytes, separator: ',', max_row_bytes: 30 })
+}
+
+// Returns each product with its section's text, for a file that arrives in pieces of this size.
+fn split(file: [u8], piece_size: Size = 1000) -> List<(Text, Text)> {
+  require piece_size > 0
+
+  var index = new_index()
+  for piece in file.chunks(piece_size) { index.add(piece) }
+  index.finish().map(section => {
+    text = section.spans.flat_map(span => copy file[span.start..span.end])
+    expect section.digest() == codec.hex(sha256.sha256(text))
+    (section.product.utf8_lossy(), text.utf8_lossy())
+  })
+}
+
+test "a late row joins its product's section" {
+  expect split("week,product\n1,bed\n1,sofa\n\n2,\"bed\"", each(1..40))
+    == [("bed", "week,product\n1,bed\n2,\"bed\""), ("sofa", "week,product\n1,sofa\n")]
+}
+
+test "rows that follow each other share a span" {
+  var index = new_index()
+  index.add("product\nbed\nsofa\nsofa\nsofa\n")
+  expect index.sections[1].spans == [Span { start: 0, end: 8 }, Span { start: 12, end: 27 }]
+}
+
+expect split("product") == []
+expect split("") fails BadRow { number: 1, flaw: :no_header }
+expect split("item\nbed\n") fails BadRow { number: 1, flaw: :no_column }
+expect split("week,product\n1,bed\n2\n3,\n") fails BadRow { number: 3, flaw: :no_product }
+expect split("week,product\n1,\n") fails BadRow { number: 2, flaw: :no_product }
+expect split("product\nbed\n\"so\nfa\n") fails BadRow { number: 3, flaw: :unclosed_quote }
+
+test "the limit on a row doesn't depend on how it arrives" {
+  piece_size = each(1..50)
+  expect split("product\n{"x".repeat(29)}\n", piece_size).size == 1
+  expect split("product\n{"x".repeat(30)}\n", piece_size) fails BadRow {
+    number: 2,
+    flaw: :too_long,
+  }
+}
+
+table Line   | text: Str                 | product: Str {
+  bed        | "1,bed\n"                 | "bed"
+  quoted_bed | "\"a,\nb\",\"bed\",3\r\n" | "bed"
+  beds       | "36\",beds\n"             | "beds"
+  sofa       | ",sofa,bed\r\n"           | "sofa"
+  blank      | "\r\n"                    | ""
+}
+
+type PieceSize = Int where 1 <= it <= 100
+
+test "a section is the header and all of its product's rows" (
+  lines: List<Line>,
+  piece_size: PieceSize,
+) {
+  header = "note,product\n"
+  var expected = Map<Text, Text>()
+  for line in lines {
+    if line is not :blank { expected.get_or_insert(line.product, header).add(line.text) }
+  }
+
+  file = header + lines.map(line => line.text).join("")
+  expect split(file, piece_size) == expected.map((product, text) => (copy product, copy text))
+}
+
+test "any bytes give the same answer however they arrive" (body: List<u8>, piece_size: PieceSize) {
+  file = concat(["product\n", body])
+  expect (split(file, piece_size) catch e { [("", "{e}")] })
+    == (split(file, file.size) catch e { [("", "{e}")] })
+}
