@@ -1,0 +1,92 @@
+// The output folder, which has these inside it:
+//
+//   published/  the latest final file's results. It's only ever replaced whole
+//   finished/   each finished result, under its key. A file gets here only once it's complete
+//   scratch/    work in progress, which the next run throws away
+import file_changes
+import io
+
+// Names everything that a result depends on, so a finished result is right for any file that has a
+// section with its key.
+pub type Key = Text
+
+// One file of a publication.
+pub data Entry { name: Text, key: Key }
+
+const manifest_name = "MANIFEST"
+
+pub type Store { top: Path }
+
+// Takes the folder for this process, until the lock is dropped. Fails with `not_empty` for a folder
+// that has someone else's files, and with `busy` if another watcher has it.
+pub fn open(top: Path) -> (Store, io.Lock) {
+  file_changes.claim_folder(top, ".headstart", "This folder is managed by headstart.")
+  lock = io.lock("{top}/.headstart", 0s)
+  store = Store { top }
+  io.remove_tree(store.scratch())
+  io.make_folders(store.scratch())
+  io.make_folders(store.finished())
+  (store, lock)
+}
+
+fn Store.published(self) -> Path { "{@top}/published" }
+fn Store.finished(self) -> Path { "{@top}/finished" }
+fn Store.scratch(self) -> Path { "{@top}/scratch" }
+fn Store.draft(self) -> Path { "{@scratch()}/draft" }
+
+pub fn Store.input_path(self, key: Key) -> Path { "{@scratch()}/{key}.in" }
+pub fn Store.output_path(self, key: Key) -> Path { "{@scratch()}/{key}.out" }
+
+pub fn Store.has_result(self, key: Key) -> Bool { io.exists("{@finished()}/{key}") }
+
+// Makes the file at `output_path` a finished result. The rename syncs its contents first.
+pub fn Store.keep_result(self, key: Key) { io.rename(@output_path(key), "{@finished()}/{key}") }
+
+fn manifest(entries: [Entry]) -> Text {
+  entries.map(entry => "{entry.key}  {entry.name}\n").join("")
+}
+
+// Does the slow part of publishing, out of sight. The results are copied and not linked, so that
+// an edit to a published file can't change what's reused later.
+pub fn Store.write_draft(self, entries: [Entry]) {
+  io.remove_tree(@draft(), durable: false)
+  io.make_folders(@draft())
+  for entry in entries {
+    draft = io.create_new("{@draft()}/{entry.name}", replacing: none)
+    io.open("{@finished()}/{entry.key}").read_with(chunk => draft.add(chunk))
+    draft.close()
+  }
+
+  io.save("{@draft()}/{manifest_name}", manifest(entries), durable: false)
+  io.sync_tree(@draft())
+}
+
+pub fn Store.is_published(self, entries: [Entry]) -> Bool {
+  saved = io.read("{@published()}/{manifest_name}") catch io.Error { reason: :missing, .. } {
+    return false
+  }
+
+  saved == manifest(entries).bytes
+}
+
+// Puts the draft in place of the published results, in one step.
+pub fn Store.publish_draft(self) {
+  if not io.exists(@published()) {
+    io.rename(@draft(), @published())
+  } else if io.swap(@draft(), @published()) {
+    io.remove_tree(@draft(), durable: false)
+  } else {
+    // This disk can't swap, as NFS can't. For a moment nothing is published, but never a mix.
+    replaced: Path = "{@scratch()}/replaced"
+    io.rename(@published(), replaced)
+    io.rename(@draft(), @published())
+    io.remove_tree(replaced, durable: false)
+  }
+}
+
+pub fn Store.remove_results_except(self, entries: [Entry]) {
+  confirmed = Set.of(entries.map(entry => copy entry.key))
+  for key in io.list_names(@finished()) {
+    if not confirmed.has(key) { io.remove("{@finished()}/{key}", durable: false) }
+  }
+}

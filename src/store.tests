@@ -1,0 +1,53 @@
+import system { FakeDisk }
+
+with Fs, Disk, FileInfo, FileControl = FakeDisk.new()
+
+// Publishes a file for each key, whose result is the key itself.
+fn Store.publish(self, keys: [Text]) -> List<Entry> {
+  for key in keys {
+    io.save(@output_path(key), key, durable: false)
+    @keep_result(key)
+  }
+
+  entries = keys.map(key => Entry { name: "{key}.out", key })
+  @write_draft(entries)
+  @publish_draft()
+  entries
+}
+
+fn published_results() -> List<Text> {
+  names = io.list_names("out/published").filter(name => name != "MANIFEST")
+  names.map(name => io.read_text("out/published/{name}"))
+}
+
+test "a publication replaces all of the one before, even on a disk that can't swap" {
+  Fs.supports_swaps = each(true, false)
+  (store, _lock) = open("out")
+  first = store.publish(["a", "b"])
+  second = store.publish(["b", "c"])
+  expect published_results() == ["b", "c"]
+  expect io.read_text("out/published/MANIFEST") == "b  b.out\nc  c.out\n"
+  expect store.is_published(second) and not store.is_published(first)
+
+  store.remove_results_except(second)
+  expect io.list_names("out/finished") == ["b", "c"] and io.list_names("out/scratch") == []
+}
+
+test "a power cut leaves the old results or the new ones" {
+  (store, _lock) = open("out")
+  _ = store.publish(["a", "b"])
+  changes = each(0..=50)
+  Fs.power_loss_after = changes
+  is_done = (store.publish(["c", "d"]).size == 2) catch _ { false }
+  Disk.restart(each(0..4))
+  if changes == 50 { expect is_done }  // So no change was left out.
+  expect published_results() == ["c", "d"] or (not is_done and published_results() == ["a", "b"])
+}
+
+test "a folder that has other files, or that's in use, is refused" {
+  Fs.files["documents/scratch/notes"] = []
+  expect open("documents") fails io.Error { reason: :not_empty, .. }
+
+  (_, _lock) = open("out")
+  expect open("out") fails io.Error { reason: :busy, .. }
+}
