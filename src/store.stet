@@ -37,6 +37,11 @@ fn Store.draft(self) -> Path { "{@scratch()}/draft" }
 pub fn Store.input_path(self, key: Key) -> Path { "{@scratch()}/{key}.in" }
 pub fn Store.output_path(self, key: Key) -> Path { "{@scratch()}/{key}.out" }
 
+pub fn Store.remove_scratch_files(self, key: Key) {
+  io.remove(@input_path(key), durable: false)
+  io.remove(@output_path(key), durable: false)
+}
+
 pub fn Store.has_result(self, key: Key) -> Bool { io.exists("{@finished()}/{key}") }
 
 // Makes the file at `output_path` a finished result. The rename syncs its contents first.

@@ -1,0 +1,171 @@
+// Runs the forecasting command on sections, a few at a time, and keeps the results of those that
+// succeed.
+import children { Children }
+import exec
+import io
+import sha256 { Sha256 }
+import system
+import tasks
+import ./recipe { Recipe }
+import ./sections { Section }
+import ./store { Key, Store }
+
+// How long a command has to clean up, between SIGTERM and SIGKILL.
+pub const grace = 3s
+
+// How much of the sales file is handled between two looks at anything else.
+pub const chunk_bytes = 1 << 20
+
+// The sales file no longer has the bytes that were read from it.
+pub data FileChanged {}
+
+// The output passes through this program, because a command that wrote straight to a full disk
+// might not notice, and would exit with 0.
+type Job { product: Text, output: io.File, write_error: io.Error? = none }
+
+type Exit { key: Key, result: exec.RunResult }
+
+pub type Pool {
+  pub readonly store: Store,
+  recipe: Recipe,
+  max_running: Size,
+  commands: Children<Key>,
+  jobs: Map<Key, Job> = Map(),
+  exits: List<Exit> = [],
+}
+
+pub fn Pool.new(results: Store, take command: Recipe, max_running: Size) -> Pool {
+  Pool { store: results, recipe: command, max_running, commands: Children<Key>.new(0) }
+}
+
+pub fn Pool.key(self, section: Section) -> Key { @recipe.key(section.digest()) }
+pub fn Pool.has_room(self) -> Bool { @jobs.size < @max_running }
+pub fn Pool.is_idle(self) -> Bool { @jobs.is_empty() }
+
+// Starts the command on a section of this file, unless its result is finished or on its way.
+// Returns whether it did.
+pub fn Pool.start_if_needed(edit self, file: io.File, section: Section) -> Bool {
+  require @has_room()
+
+  key = @key(section)
+  if @jobs.has(key) or @store.has_result(key) { return false }
+  output = @prepare_files(file, section, key) catch e {
+    @store.remove_scratch_files(key)
+    fail e
+  }
+
+  options = exec.Start {
+    input: :file(@store.input_path(key), :read),
+    output: :pipe,
+    error: :inherit,
+    // Whatever the command starts ends with it, after a little time to exit by itself.
+    group: :tree(grace),
+  }
+
+  started = exec.start(@recipe.command(), options)
+  if not @commands.add(key, started, forever, exec.StopOptions { grace }) {
+    panic("a key that has no job has no command")
+  }
+
+  @jobs[key] = Job { product: section.product.utf8_lossy(), output }
+  true
+}
+
+// Writes the command's input, and returns an empty file for its output. The command gets a copy of
+// its section, which the upload can't change, and the copy is checked against the section's digest.
+// That's what makes it safe to reuse any result by its key.
+fn Pool.prepare_files(edit self, file: io.File, section: Section, key: Key) -> io.File {
+  input = io.create_new(@store.input_path(key), replacing: none)
+  var hash = Sha256.new(), buffer = List<u8>()
+  for span in section.spans {
+    for at in span.start..span.end by chunk_bytes {
+      bytes = file.read_exact(at, min(span.end - at, chunk_bytes)) else fail FileChanged {}
+      hash.add(bytes)
+      buffer.extend(bytes)
+      if buffer.size >= chunk_bytes {
+        input.add(buffer)
+        buffer.clear()
+        @poll()
+      }
+    }
+  }
+
+  input.add(buffer)
+  input.close()
+  if sections.digest_of(hash) != section.digest() { fail FileChanged {} }
+  io.create_new(@store.output_path(key), replacing: none)
+}
+
+// Saves what the commands print, until one ends or the task is canceled. Call `collect` next.
+pub fn Pool.wait(edit self) {
+  while @exits.is_empty() {
+    @commands.wait()
+    @handle_events()
+    if not tasks.yield_now() { return }
+  }
+}
+
+// Call this during long work, so that no command stalls on a full pipe and a signal is noticed.
+pub fn Pool.poll(edit self) {
+  tasks.limit_waits(0s, () => @commands.wait())
+  @handle_events()
+  if not tasks.yield_now() { fail NoAnswer {} }
+}
+
+fn Pool.handle_events(edit self) {
+  while @commands.next() is some(event) {
+    match take event {
+      :output(key, bytes) => @save_output(key, bytes)
+      :exited(key, result) => @exits.push(Exit { key, result })
+      :error(_, _) | :writable(_) => panic("only a command's output is a pipe")
+    }
+  }
+}
+
+fn Pool.save_output(edit self, key: Key, bytes: [u8]) {
+  edit job = @jobs.get(key) else panic("every command has a job")
+  job.output.add(bytes) catch e {
+    job.write_error = e
+    @commands.stop(key)
+  }
+}
+
+// Keeps the results of the commands that have succeeded, and returns the keys of those that failed.
+pub fn Pool.collect(edit self) -> List<Key> {
+  var failed = List<Key>()
+  for exit in replace(edit @exits, []) {
+    Job { product, output, write_error } =
+      @jobs.swap_remove(exit.key) else panic("every command has a job")
+    if why_unusable(exit.result, write_error) is some(reason) {
+      Log.line("{product}: {reason}")
+      failed.push(copy exit.key)
+    } else {
+      output.close()
+      @store.keep_result(exit.key)
+      Log.line("{product}: finished")
+    }
+
+    @store.remove_scratch_files(exit.key)
+  }
+
+  failed
+}
+
+fn why_unusable(run: exec.RunResult, write_error: io.Error?) -> LogLine? {
+  claim (result is none) == (run.status is :exited(0) and run.complete and write_error is none)
+
+  if write_error is some(e) { return "its result couldn't be saved: {e}" }
+  match run.status {
+    :exited(0) if run.complete => none
+    :exited(0) => "the command left a process running, so its output may be incomplete"
+    :exited(code) => "the command exited with {code}"
+    :killed(signal) => "the command was killed by signal {signal}"
+    :canceled | :timed_out | :too_large => "stopped"
+    :needs_terminal => "the command needed the terminal"
+    :not_runnable => "the command isn't a program (a script needs a #! line)"
+    :failed(e) => "the command couldn't be run: {e}"
+  }
+}
+
+// Gives the commands their time to clean up, even in a canceled task.
+pub fn Pool.shut_down(take self) { @commands.stop_all() }
