@@ -2,6 +2,7 @@
 // succeed.
 import children { Children }
 import exec
+import file_changes
 import io
 import sha256 { Sha256 }
 import system
@@ -75,7 +76,7 @@ pub fn Pool.start_if_needed(edit self, file: io.File, section: Section) -> Bool 
 // its section, which the upload can't change, and the copy is checked against the section's digest.
 // That's what makes it safe to reuse any result by its key.
 fn Pool.prepare_files(edit self, file: io.File, section: Section, key: Key) -> io.File {
-  input = io.create_new(@store.input_path(key), replacing: none)
+  input = file_changes.create(@store.input_path(key), durable: false)
   var hash = Sha256.new(), buffer = List<u8>()
   for span in section.spans {
     for at in span.start..span.end by chunk_bytes {
@@ -93,7 +94,7 @@ fn Pool.prepare_files(edit self, file: io.File, section: Section, key: Key) -> i
   input.add(buffer)
   input.close()
   if sections.digest_of(hash) != section.digest() { fail FileChanged {} }
-  io.create_new(@store.output_path(key), replacing: none)
+  file_changes.create(@store.output_path(key), durable: false)
 }
 
 // Saves what the commands print, until one ends or the task is canceled. Call `collect` next.

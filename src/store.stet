@@ -57,7 +57,9 @@ pub fn Store.write_draft(self, entries: [Entry]) {
   io.remove_tree(@draft(), durable: false)
   io.make_folders(@draft())
   for entry in entries {
-    draft = io.create_new("{@draft()}/{entry.name}", replacing: none)
+    // The name has to be new, since a disk that ignores case has one name for two products.
+    path: Path = "{@draft()}/{entry.name}"
+    draft = io.create_new(path, replacing: path)
     io.open("{@finished()}/{entry.key}").read_with(chunk => draft.add(chunk))
     draft.close()
   }
