@@ -1,10 +1,10 @@
 // Turns the final file into published results. Nothing that was seen of the upload is trusted here:
 // the file is read from its start, and a result is used only if its key is one of this file's.
-import io
+import ./inbox as inboxes { Final, Inbox }
 import ./names
 import ./pool as pools { Pool, FileChanged, chunk_bytes }
 import ./sections { Format, Index, Section }
-import ./store { Entry }
+import ./store { Entry, Key }
 
 pub data CommandsFailed { count: Int }
 
@@ -12,45 +12,62 @@ pub CommandsFailed is Shown {
   fn text(self) -> LogLine { "the command failed for {@count} of the products" }
 }
 
-pub fn publish(file: io.File, format: Format, edit pool: Pool) {
-  confirmed = read_sections(file, format, edit pool)
-  run_count = run_missing(file, confirmed, edit pool)
+// Fails with `FileChanged` if the file stops being the final one meanwhile.
+pub fn publish(final: Final, format: Format, edit inbox: Inbox, edit pool: Pool) {
+  confirmed = read_sections(final, format, inbox, edit pool)
+  run_count = run_missing(final, confirmed, edit inbox, edit pool)
 
   entries = confirmed.map(section => {
     Entry { name: names.result_name(section.product), key: pool.key(section) }
   })
 
   pool.store.write_draft(entries)
+  if not inbox.confirm(final) { fail FileChanged {} }
   pool.store.publish_draft()
   Log.line("published {entries.size} results: {entries.size - run_count} reused, {run_count} run")
   pool.store.remove_results_except(entries)
 }
 
-fn read_sections(file: io.File, format: Format, edit pool: Pool) -> List<Section> {
+fn read_sections(final: Final, format: Format, inbox: Inbox, edit pool: Pool) -> List<Section> {
   var index = Index.new(format)
-  size = file.size()
+  size = final.version.size
   for at in 0..size by chunk_bytes {
-    index.add(file.read_exact(at, min(size - at, chunk_bytes)) else fail FileChanged {})
+    index.add(final.file.read_exact(at, min(size - at, chunk_bytes)) else fail FileChanged {})
     pool.poll()
+    if not inbox.seems_unchanged(final) { fail FileChanged {} }
   }
 
   index.finish()
 }
 
-// Runs the sections that have no result, and returns how many those were. One failure doesn't stop
-// the others, since a corrected file will reuse their results.
-fn run_missing(file: io.File, confirmed: [Section], edit pool: Pool) -> Int {
-  var next = 0, run_count = 0, failure_count = 0
+// Sees to it that each section has a result, and returns how many commands that started. One
+// failure doesn't stop the others, since a corrected file will reuse their results.
+fn run_missing(final: Final, confirmed: [Section], edit inbox: Inbox, edit pool: Pool) -> Int {
+  var positions = Map<Key, Size>()
+  for at, section in confirmed { positions[pool.key(section)] = at }
+  pool.stop_except(Set.of(positions.keys()))
+
+  var started_earlier = pool.running_keys(), waiting = Deque<Size>()
+  for key, at in positions {
+    if not started_earlier.has(key) { waiting.push_back(at) }
+  }
+
+  var run_count = 0, failure_count = 0
   loop {
-    while pool.has_room() and confirmed.get(next) is some(section) {
-      if pool.start_if_needed(file, section) { run_count += 1 }
-      next += 1
+    while pool.has_room() and waiting.pop_front() is some(at) {
+      if pool.start_if_needed(final.file, confirmed[at]) { run_count += 1 }
     }
 
-    if pool.is_idle() { break }
-    pool.wait()
-    pool.poll()
-    failure_count += pool.collect().size
+    if waiting.is_empty() and pool.is_idle() { break }
+    pool.wait_or(() => inbox.wait())
+    for key in pool.collect() {
+      at = positions.get(key) else continue
+
+      // Only a run that's made for this file can count against it.
+      if started_earlier.swap_remove(key) { waiting.push_back(at) } else { failure_count += 1 }
+    }
+
+    if not inbox.seems_unchanged(final) { fail FileChanged {} }
   }
 
   if failure_count > 0 { fail CommandsFailed { count: failure_count } }

@@ -5,13 +5,14 @@ import exec
 import io
 import sockets
 import tasks
-import ./final
+import ./inbox { Inbox }
 import ./pool { Pool }
 import ./recipe { Recipe }
 import ./sections
 import ./store
+import ./watcher { Watcher }
 
-// Runs PROGRAM on each product's rows of a CSV file, and publishes the results together.
+// Waits for a CSV file, runs PROGRAM on each product's rows, and publishes the results together.
 data Options {
   file: cli.File,  // the name that the file has once it's complete
   out: cli.File,  // a new or empty folder. The results go in FOLDER/published
@@ -19,6 +20,7 @@ data Options {
   separator: SeparatorText = ",",  // the character between cells
   jobs: Count?,  // how many commands run at once (default: one for each core)
   max_row_bytes: Count = 64 << 20,  // a longer row is taken for a quote that isn't closed
+  once: Bool,  // exit when a final file has been published or refused
   program: cli.Setting,  // reads one product's rows on standard input, and prints a result
   arguments: cli.Rest,
 }
@@ -60,19 +62,25 @@ fn run(options: Options) -> u8 {
   }
 
   command = Recipe.read(recipe.Definition { program, arguments: options.arguments.texts() })
-  var commands = Pool.new(results, command, options.jobs else cores.count())
-  final.publish(io.open(file), options.format(), edit commands) catch e {
-    commands.shut_down()
-    return match e {
-      sections.BadRow(reason) => io.report(1, "not published: {reason}")
-      final.CommandsFailed(reason) => io.report(1, "not published: {reason}")
-      pool.FileChanged(_) => io.report(1, "not published: the file changed")
-      NoAnswer(_) => 1
-      io.Error(reason) => fail reason
-    }
+  commands = Pool.new(results, command, options.jobs else cores.count())
+  var watching = Watcher.new(Inbox.watch(options.file.setting()), commands, options.format())
+  Log.line("watching for {options.file}")
+  exit_code = watch(edit watching, options.once) catch e {
+    watching.shut_down()
+    fail e
   }
 
-  0
+  watching.shut_down()
+  exit_code
+}
+
+fn watch(edit watching: Watcher, is_once: Bool) -> u8 {
+  loop {
+    outcome = watching.next_outcome()
+    if is_once {
+      return if outcome is :published { 0 } else { 1 }
+    }
+  }
 }
 
 fn main() -> u8 {

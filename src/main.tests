@@ -1,6 +1,9 @@
 // These tests run the real main on a simulated machine.
 import file_details
-import server/scenarios { CommandResult, main_host, read_file, run_command, write_file }
+import server/scenarios {
+  CommandResult, HostProcess, main_host, read_file, remove_file, run_command, start_command, wait,
+  write_file,
+}
 
 // A stand-in for the forecasting command. It takes a minute, and prints its input in capitals. It
 // fails on a section that has "bad" in it. Each run leaves its input in runs/.
@@ -66,7 +69,9 @@ fn from_scratch(file: Str) -> List<(Text, Text)> {
 
 const places = "--file in/sales.csv --out out"
 
-fn run_once(options: Str = "") -> CommandResult { run_command("{places} {options} forecast") }
+fn run_once(options: Str = "") -> CommandResult {
+  run_command("{places} --once {options} forecast")
+}
 
 test "a finished file is processed product by product" with scenarios {
   with_machine(() => {
@@ -130,5 +135,83 @@ test "a mistake in the command line exits with 2" with scenarios {
       "--file in/sales.csv --out documents forecast",
     )
     expect run_command(mistake).exit_code == 2
+  })
+}
+
+// Starts a watcher, and gives it time to look around.
+fn start_watching(options: Str = "") -> HostProcess {
+  process = start_command("{places} {options} forecast")
+  wait(1s)
+  process
+}
+
+const partial = "in/sales.csv.part"
+
+fn finish_upload() { on_machine(() => io.rename(partial, "in/sales.csv")) }
+
+fn deliver(file: Str) {
+  write_file(partial, file)
+  finish_upload()
+}
+
+test "the watcher publishes each file that arrives, and outlasts a bad one" with scenarios {
+  with_machine(() => {
+    _ = start_watching()
+    deliver("{header}bed,1\n")
+    wait(2m)
+    deliver("{header}bed,bad\n")
+    wait(5m)
+    expect published() == from_scratch("{header}bed,1\n") and runs().size == 2
+
+    deliver("{header}sofa,2\n")
+    wait(2m)
+    expect published() == from_scratch("{header}sofa,2\n")
+  })
+}
+
+test "a final file that's replaced or removed while it's worked on isn't published" with scenarios {
+  with_machine(() => {
+    process = start_watching()
+    deliver("{header}bed,1\nsofa,2\n")
+    wait(30s)
+    deliver("{header}bed,1\nsofa,3\n")
+    wait(45s)
+    remove_file("in/sales.csv")
+    wait(5m)
+    expect published() == []
+    expect process.stderr().contains(`"sofa": stopped`)
+    expect runs() == ["bed,1\n", "sofa,2\n", "sofa,3\n"]
+  })
+}
+
+test "a file that's written under the final name waits to be renamed" with scenarios {
+  with_machine(() => {
+    process = start_watching()
+    on_machine(() => io.open_to_write("in/sales.csv").add("{header}bed,1\nsofa,2"))
+    wait(5m)
+    expect published() == [] and process.stderr().contains("written in place")
+
+    on_machine(() => io.rename("in/sales.csv", partial))
+    finish_upload()
+    wait(2m)
+    expect published().size == 2
+  })
+}
+
+test "a second watcher can't use the same folder" with scenarios {
+  with_machine(() => {
+    _ = start_watching()
+    second = run_once()
+    expect second.exit_code == 2 and second.stderr.contains("another headstart")
+  })
+}
+
+test "SIGTERM ends the watcher, and an interrupted command's output isn't kept" with scenarios {
+  with_machine(() => {
+    process = start_watching()
+    deliver("{header}bed,1\n")
+    wait(30s)
+    process.signal(:term)
+    expect process.wait_for_exit(5s) == 143 and files_in("out/finished") == []
   })
 }

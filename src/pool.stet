@@ -43,6 +43,15 @@ pub fn Pool.key(self, section: Section) -> Key { @recipe.key(section.digest()) }
 pub fn Pool.has_room(self) -> Bool { @jobs.size < @max_running }
 pub fn Pool.is_idle(self) -> Bool { @jobs.is_empty() }
 
+pub fn Pool.running_keys(self) -> Set<Key> { Set.of(@jobs.keys()) }
+
+// Starts stopping the commands whose results aren't wanted. They keep their places until they end.
+pub fn Pool.stop_except(edit self, wanted: Set<Key>) {
+  for key, _ in @jobs {
+    if not wanted.has(key) { @commands.stop(key) }
+  }
+}
+
 // Starts the command on a section of this file, unless its result is finished or on its way.
 // Returns whether it did.
 pub fn Pool.start_if_needed(edit self, file: io.File, section: Section) -> Bool {
@@ -97,8 +106,13 @@ fn Pool.prepare_files(edit self, file: io.File, section: Section, key: Key) -> i
   file_changes.create(@store.output_path(key), durable: false)
 }
 
-// Saves what the commands print, until one ends or the task is canceled. Call `collect` next.
-pub fn Pool.wait(edit self) {
+// Saves what the commands print, until one ends or `other` returns. Call `collect` next.
+pub fn Pool.wait_or<E>(edit self, other: fn() fails E) {
+  tasks.cancel_when_with(edit self, other, (edit pool) => pool.wait())
+  if tasks.is_canceled() { fail NoAnswer {} }
+}
+
+fn Pool.wait(edit self) {
   while @exits.is_empty() {
     @commands.wait()
     @handle_events()

@@ -3,5 +3,5 @@
 set -eu
 
 printf 'product,units\nbed,1\nsofa,2\nbed,3\n' > sales.csv
-"$PROGRAM" --file sales.csv --out out awk -F, 'NR > 1 { total += $2 } END { print total }'
+"$PROGRAM" --file sales.csv --out out --once awk -F, 'NR > 1 { total += $2 } END { print total }'
 test "$(cat out/published/bed.out) $(cat out/published/sofa.out)" = '4 2'

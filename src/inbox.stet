@@ -1,0 +1,87 @@
+// Watches the folder that the file arrives in, and decides when a file is final.
+import file_details
+import file_watch
+import io
+import system
+import tasks
+import unix
+import ./versions { Version }
+
+// The system doesn't report what another machine writes to a shared disk, so no wait is longer.
+const poll_interval = 1s
+
+// An upload may make thousands of writes a second, and this gathers them into a few looks.
+const settle_time = 100ms
+
+// An open file that had the final name, and its version at that time.
+pub type Final { pub readonly file: io.File, pub readonly version: Version }
+
+pub type Inbox {
+  folder: Path,
+  final_path: Path,
+  final_name: Text,
+  watch: file_watch.TreeWatch,
+  // Whether the file that has the final name was written to while it had that name. Its writer may
+  // have died partway, and nothing would show it.
+  is_written_in_place: Bool = false,
+}
+
+pub fn Inbox.watch(file: Setting) -> Inbox {
+  folder: Path = "{file.parent_folder()}"
+  Inbox {
+    folder,
+    final_path: "{file}",
+    final_name: if file.cut_last('/') is (_, some(name)) { name } else { copy Str(file) },
+    watch: file_watch.watch_tree_filtered(folder, [], (_, is_folder) => is_folder),
+  }
+}
+
+// Returns when it's time to look at the files again. Canceling it loses nothing.
+pub fn Inbox.wait(edit self) {
+  if tasks.limit_waits(poll_interval, () => @read_changes()) { _ = tasks.sleep(settle_time) }
+}
+
+// Waits for changes, and returns false if the wait was cut short.
+fn Inbox.read_changes(edit self) -> Bool {
+  changes = @watch.next_skipping((_, is_folder) => is_folder) else return false
+  for change in changes { @handle_change(change) }
+  true
+}
+
+fn Inbox.handle_change(edit self, change: unix.Change) {
+  if change.kind is :watch_ended { fail io.error(@folder, :missing) }
+  if system.decode_file_name(change.name) != @final_name { return }
+  match change.kind {
+    :written => if not replace(edit @is_written_in_place, true) {
+      Log.line("{@final_path} is being written in place, so it may never be complete")
+      Log.line("to have it published, give it another name and then rename it back")
+    }
+    :created | :moved_here | :moved_away | :removed => @is_written_in_place = false
+    :closed_after_write | :metadata_changed | :events_lost | :unreadable | :watch_ended => {}
+  }
+}
+
+fn Inbox.final_version(self) -> Version? {
+  if @is_written_in_place { none } else { versions.at(@final_path) }
+}
+
+// Opens the final file, if there's one that isn't the `known` version and that nobody is writing.
+pub fn Inbox.open_final(self, known: Version?) -> Final? {
+  version = try @final_version()
+  if version == known or io.is_open_for_writing(@final_path) == true { return none }
+  file = file_details.open_regular_file(@final_path) catch io.Error { reason: :missing, .. } {
+    return none
+  }
+
+  if versions.of_file(file) == version { Final { file, version } } else { none }
+}
+
+// A quick test, by what has been reported so far.
+pub fn Inbox.seems_unchanged(self, final: Final) -> Bool { @final_version() == final.version }
+
+// The test to make just before publishing. It first reads the reports that are still queued.
+pub fn Inbox.confirm(edit self, final: Final) -> Bool {
+  tasks.limit_waits(settle_time, () => while @read_changes() and tasks.yield_now() {})
+  if tasks.is_canceled() { fail NoAnswer {} }
+  @seems_unchanged(final)
+}

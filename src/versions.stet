@@ -1,0 +1,33 @@
+// Tells whether a file has changed, without reading it.
+import file_details
+import io
+import system
+import unix
+
+// Unlike an `io.Stat`, this has the time of the last change of any kind, which a writer can't put
+// back.
+pub data Version {
+  device: Int,
+  inode: Int,
+  size: Int,
+  modified: system.FileTime,
+  changed: system.FileTime,
+}
+
+fn Version.of(file: unix.Metadata) -> Version {
+  Version {
+    device: file.device,
+    inode: file.inode,
+    size: file.size,
+    modified: file.modified,
+    changed: file.changed,
+  }
+}
+
+pub fn of_file(file: io.File) -> Version { Version.of(file_details.metadata_of(file)) }
+
+// Returns none unless the path leads to a regular file.
+pub fn at(path: Path) -> Version? {
+  found = try file_details.metadata(path, follow: true)
+  if found.kind is :file { Version.of(found) } else { none }
+}
