@@ -1,6 +1,7 @@
 // Watches the folder that the file arrives in, and decides when a file is final.
 import file_details
 import file_watch
+import glob
 import io
 import system
 import tasks
@@ -20,18 +21,23 @@ pub type Inbox {
   folder: Path,
   final_path: Path,
   final_name: Text,
+  // The name of an upload in the same folder, which may have `*` and `?` in it.
+  upload_pattern: Text,
   watch: file_watch.TreeWatch,
   // Whether the file that has the final name was written to while it had that name. Its writer may
   // have died partway, and nothing would show it.
   is_written_in_place: Bool = false,
 }
 
-pub fn Inbox.watch(file: Setting) -> Inbox {
+pub fn Inbox.watch(file: Setting, upload_pattern: Text?) -> Inbox {
   folder: Path = "{file.parent_folder()}"
+  (before_slash, after_slash) = file.cut_last('/')
+  final_name = after_slash else before_slash
   Inbox {
     folder,
     final_path: "{file}",
-    final_name: if file.cut_last('/') is (_, some(name)) { name } else { copy Str(file) },
+    final_name,
+    upload_pattern: upload_pattern else "{final_name}.part",
     watch: file_watch.watch_tree_filtered(folder, [], (_, is_folder) => is_folder),
   }
 }
@@ -84,4 +90,21 @@ pub fn Inbox.confirm(edit self, final: Final) -> Bool {
   tasks.limit_waits(settle_time, () => while @read_changes() and tasks.yield_now() {})
   if tasks.is_canceled() { fail NoAnswer {} }
   @seems_unchanged(final)
+}
+
+pub data Candidate { path: Path, version: Version }
+
+// Returns the upload that changed last. One that hasn't changed since `latest_final` arrived is
+// left over from an earlier try.
+pub fn Inbox.find_upload(self, latest_final: Version?) -> Candidate? {
+  var found = List<Candidate>()
+  for name in io.list_names(@folder) {
+    if name == @final_name or not glob.matches_wildcard(@upload_pattern, name) { continue }
+    path: Path = "{@folder}/{name}"
+    version = versions.at(path) else continue
+    if latest_final is some(final) and version.changed < final.changed { continue }
+    found.push(Candidate { path, version })
+  }
+
+  copy found.max_by(candidate => candidate.version.changed)
 }

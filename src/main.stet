@@ -12,10 +12,12 @@ import ./sections
 import ./store
 import ./watcher { Watcher }
 
-// Waits for a CSV file, runs PROGRAM on each product's rows, and publishes the results together.
+// Runs PROGRAM on each product's rows of a CSV file while it's still being uploaded, and publishes
+// the results that the final file confirms.
 data Options {
   file: cli.File,  // the name that the file has once it's complete
   out: cli.File,  // a new or empty folder. The results go in FOLDER/published
+  partial: NamePattern?,  // its name while it's uploaded, where * is any text (default: FILE.part)
   column: Text = "product",  // the column that names the product
   separator: SeparatorText = ",",  // the character between cells
   jobs: Count?,  // how many commands run at once (default: one for each core)
@@ -28,11 +30,15 @@ data Options {
 Options is cli.Cli {
   file as "--file FILE"
   out as "--out FOLDER"
+  partial as "--partial NAME"
   column as "--column NAME"
   separator as "--separator CHARACTER"
   program as "PROGRAM"
   arguments as "ARGUMENTS"
 }
+
+type NamePattern = Text
+  where not it.has('/'), "is a name in the same folder as --file, with no slash"
 
 type Count = Size where it >= 1, "has to be at least 1"
 
@@ -63,7 +69,8 @@ fn run(options: Options) -> u8 {
 
   command = Recipe.read(recipe.Definition { program, arguments: options.arguments.texts() })
   commands = Pool.new(results, command, options.jobs else cores.count())
-  var watching = Watcher.new(Inbox.watch(options.file.setting()), commands, options.format())
+  var watching =
+    Watcher.new(Inbox.watch(options.file.setting(), options.partial), commands, options.format())
   Log.line("watching for {options.file}")
   exit_code = watch(edit watching, options.once) catch e {
     watching.shut_down()

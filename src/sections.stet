@@ -15,7 +15,12 @@ pub fn digest_of(hash: Sha256) -> Digest { codec.hex(hash.digest()) }
 pub data Span { start: Size, end: Size }
 
 // What the forecasting command is given for one product: the header, and then the product's rows.
-pub type Section { pub readonly product: List<u8>, pub readonly spans: List<Span>, hash: Sha256 }
+pub type Section {
+  pub readonly product: List<u8>,
+  pub readonly spans: List<Span>,
+  hash: Sha256,
+  is_queued: Bool = false,
+}
 
 fn Section.new(product: [u8], header: [u8]) -> Section {
   var section = Section { product, spans: [], hash: Sha256.new() }
@@ -58,6 +63,8 @@ pub type Index {
   positions: Map<List<u8>, Size> = Map(),
   // The position of the latest row's section, which is likely to get more rows.
   growing: Size? = none,
+  // The positions of the sections that another product's row has followed, oldest first.
+  completed: Deque<Size> = Deque(),
   header: Header? = none,
   finder: rows.RowFinder,
   row_number: Int = 1,
@@ -89,6 +96,21 @@ pub fn Index.add(edit self, bytes: [u8]) {
       if end is not none { @add_row(replace(edit @unfinished_row, [])) }
     }
   }
+}
+
+// Returns the position of a section that looks complete, and that has had rows added since it was
+// last returned.
+pub fn Index.next_completed(edit self) -> Size? {
+  claim result is none or result != @growing
+
+  while @completed.pop_front() is some(position) {
+    @sections[position].is_queued = false
+
+    // One that's growing again will be queued again when it stops.
+    if position != @growing { return position }
+  }
+
+  none
 }
 
 // Returns the sections of a file that has been read to its end, in the order of their first rows.
@@ -123,11 +145,17 @@ fn Index.add_to_section(edit self, row: [u8]) {
   position = if @growing is some(latest) and @sections[latest].product == @product_buffer {
     latest
   } else {
+    @complete_growing()
     @find_or_start_section()
   }
 
   @sections[position].add(row, @row_start)
   @growing = position
+}
+
+fn Index.complete_growing(edit self) {
+  position = @growing else return
+  if not replace(edit @sections[position].is_queued, true) { @completed.push_back(position) }
 }
 
 fn Index.find_or_start_section(edit self) -> Size {

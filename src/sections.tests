@@ -71,3 +71,26 @@ test "any bytes give the same answer however they arrive" (body: List<u8>, piece
   expect (split(file, piece_size) catch e { [("", "{e}")] })
     == (split(file, file.size) catch e { [("", "{e}")] })
 }
+
+fn Index.completed_after(edit self, bytes: [u8]) -> List<Text> {
+  @add(bytes)
+  var products = List<Text>()
+  while @next_completed() is some(position) {
+    products.push(@sections[position].product.utf8_lossy())
+  }
+
+  products
+}
+
+test "a section is complete when a whole row of another product follows it" {
+  var index = new_index()
+  expect index.completed_after("product\nbed\nbe") == []
+  expect index.completed_after("d\nsofa\n") == ["bed"]
+  expect index.completed_after("desk\nbed\ndesk\nbed\n") == ["sofa", "desk"]
+  expect index.completed_after("sofa\n") == ["bed"]
+}
+
+test "a bad row doesn't hold up the sections after it" {
+  var index = new_index()
+  expect index.completed_after("product,units\n,1\nbed,2\nsofa,3\n") == ["bed"]
+}

@@ -1,9 +1,14 @@
 // The main loop.
+import io
+import tasks
 import ./final
 import ./inbox as inboxes { Final, Inbox }
 import ./pool as pools { FileChanged, Pool }
 import ./sections { BadRow, Format }
+import ./upload { Upload }
 import ./versions { Version }
+
+const pause_after_error = 1m
 
 pub type Outcome = published | refused
 
@@ -13,6 +18,8 @@ pub type Watcher {
   format: Format,
   // The latest final file that has had its outcome.
   handled: Version? = none,
+  upload: Upload? = none,
+  paused_until: MonotonicTime? = none,
 }
 
 pub fn Watcher.new(take inbox: Inbox, take pool: Pool, format: Format) -> Watcher {
@@ -27,14 +34,54 @@ pub fn Watcher.next_outcome(edit self) -> Outcome {
       return outcome
     }
 
-    @pool.wait_or(() => @inbox.wait())
+    has_more = @work_ahead()
+    if not has_more { @pool.wait_or(() => @inbox.wait()) }
+
+    // A section that fails now gets another try if it's in the final file.
     _ = @pool.collect()
   }
+}
+
+// Returns whether there's more to do right away. Trouble here only costs the head start, so it
+// doesn't end the program: the upload may be unreadable until it's complete, for example.
+fn Watcher.work_ahead(edit self) -> Bool {
+  if @paused_until is some(time) and Clock.monotonic() < time { return false }
+  @follow_upload() catch e {
+    if tasks.is_canceled() { fail NoAnswer {} }
+    @upload = none
+    match e {
+      FileChanged(_) => Log.line("the upload has restarted or been rewritten")
+      io.Error(reason) => {
+        Log.line("can't work ahead for now: {reason}")
+        @paused_until = Clock.monotonic() + pause_after_error
+      }
+      NoAnswer(_) => fail e
+    }
+
+    false
+  }
+}
+
+fn Watcher.follow_upload(edit self) -> Bool {
+  found = @inbox.find_upload(@handled) else {
+    @upload = none
+    return false
+  }
+
+  if edit @upload is some(current) and current.is_same_file(found.version) {
+    return current.advance(edit @pool)
+  }
+
+  // It may have been renamed just now.
+  @upload = Upload.open(found.path, @format) catch io.Error { reason: :missing, .. } { return true }
+  Log.line("reading {found.path} from its start")
+  true
 }
 
 // Returns none if the file turned out not to be final.
 fn Watcher.process(edit self, arrival: Final) -> Outcome? {
   Log.line("{arrival.file.name} has arrived")
+  @upload = none
   final.publish(arrival, @format, edit @inbox, edit @pool) catch e {
     match e {
       BadRow(reason) => Log.line("not published: {reason}")

@@ -1,0 +1,73 @@
+// Follows a growing upload, and starts the command on the sections that look complete. All of this
+// is guesswork: a wrong guess wastes a run, and can't change what's published.
+import file_details
+import io
+import ./pool as pools { FileChanged, Pool, chunk_bytes }
+import ./sections { Format, Index }
+import ./versions { Version }
+
+// In a file that isn't grouped by product, every row completes a section. This keeps such a file
+// from filling the disk with results that are out of date at once.
+const max_early_runs = 3
+
+// After this many chunks, the watcher gets a turn to look for the final file.
+const chunks_per_turn = 64
+
+pub type Upload {
+  pub readonly file: io.File,
+  opened_as: Version,
+  index: Index,
+  bytes_read: Size = 0,
+  // How often each product has been started, by its section's position.
+  early_runs: Map<Size, Int> = Map(),
+}
+
+pub fn Upload.open(path: Path, format: Format) -> Upload {
+  file = file_details.open_regular_file(path)
+  opened_as = versions.of_file(file)
+  Upload { file, opened_as, index: Index.new(format) }
+}
+
+pub fn Upload.is_same_file(self, other: Version) -> Bool {
+  @opened_as.device == other.device and @opened_as.inode == other.inode
+}
+
+// Reads what has arrived, and starts what it can. Returns whether there's more to read right away.
+// Fails with `FileChanged` if what was read earlier has changed, and then the Upload is of no use.
+pub fn Upload.advance(edit self, edit pool: Pool) -> Bool {
+  size = @file.size()
+  if size < @bytes_read { fail FileChanged {} }
+
+  var has_more = true
+  for _ in 0..chunks_per_turn {
+    has_more = @read_chunk(size)
+    if not has_more { break }
+    pool.poll()
+  }
+
+  @start_completed(edit pool)
+  has_more
+}
+
+// Returns false once it has read all that has arrived of the file's first `size` bytes.
+fn Upload.read_chunk(edit self, size: Size) -> Bool {
+  chunk = @file.read_exact(@bytes_read, min(size - @bytes_read, chunk_bytes))
+    else fail FileChanged {}
+
+  // An uploader may reserve the whole size first, or write out of order. The gaps read as zeros.
+  arrived = chunk[..chunk.find_or_end(0)]
+  @index.add(arrived)
+  @bytes_read += arrived.size
+  arrived.size == chunk_bytes
+}
+
+fn Upload.start_completed(edit self, edit pool: Pool) {
+  while pool.has_room() and @index.next_completed() is some(position) {
+    edit run_count = @early_runs.get_or_insert(position, 0)
+    section = @index.sections[position]
+    if run_count < max_early_runs and pool.start_if_needed(@file, section) {
+      run_count += 1
+      Log.line("{section.product.utf8_lossy()}: started early")
+    }
+  }
+}
