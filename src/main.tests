@@ -340,3 +340,45 @@ test "an upload that can't be read only loses the head start" with scenarios {
     expect process.wait_for_exit(5m) == 0 and published().size == 2
   })
 }
+
+test "a section that's rewritten in place is run again before the upload ends" with scenarios {
+  with_machine(() => {
+    process = start_watching()
+    upload_more("{header}bed,1\nsofa,2\ndesk,3\n")
+    wait(2m)
+    on_machine(() => io.open_to_write(partial).write_at(header.size, "bed,7"))
+    wait(2m)
+    expect runs() == ["bed,1\n", "bed,7\n", "sofa,2\n"]
+
+    finish_upload()
+    wait(2m)
+    expect published() == from_scratch("{header}bed,7\nsofa,2\ndesk,3\n")
+    expect process.stderr().contains("2 reused, 1 run")
+  })
+}
+
+test "a restart is noticed even if it has already passed the old size" with scenarios {
+  with_machine(() => {
+    _ = start_watching()
+    upload_more("{header}bed,1\nsofa,2\n")
+    wait(2m)
+    on_machine(() => io.open_to_write(partial).write_at(0, "{header}cot,1000\nbed,1\nsofa,2\n"))
+    wait(2m)
+    expect runs() == ["bed,1\n", "cot,1000\n"]
+  })
+}
+
+test "a rewrite just before the rename is caught by the final check" with scenarios {
+  with_machine(() => {
+    process = start_watching("--once")
+    upload_more("{header}bed,1\nsofa,2\n")
+    wait(2m)
+    on_machine(() => {
+      io.open_to_write(partial).write_at(header.size, "bed,7")
+      io.rename(partial, "in/sales.csv", durable: false)
+    })
+
+    expect process.wait_for_exit(5m) == 0
+    expect published() == from_scratch("{header}bed,7\nsofa,2\n")
+  })
+}

@@ -2,6 +2,7 @@
 // is guesswork: a wrong guess wastes a run, and can't change what's published.
 import file_details
 import io
+import ./audit { Audit }
 import ./pool as pools { FileChanged, Pool, chunk_bytes }
 import ./sections { Format, Index }
 import ./versions { Version }
@@ -13,34 +14,44 @@ const max_early_runs = 3
 // After this many chunks, the watcher gets a turn to look for the final file.
 const chunks_per_turn = 64
 
+// Earlier bytes are reread at this pace, which leaves most of the disk's time to the upload.
+const audit_interval = 1s
+const chunks_per_audit = 32
+
 pub type Upload {
   pub readonly file: io.File,
-  opened_as: Version,
+  version: Version,
   index: Index,
-  bytes_read: Size = 0,
+  audit: Audit,
+  next_audit: MonotonicTime,
   // How often each product has been started, by its section's position.
   early_runs: Map<Size, Int> = Map(),
 }
 
 pub fn Upload.open(path: Path, format: Format) -> Upload {
   file = file_details.open_regular_file(path)
-  opened_as = versions.of_file(file)
-  Upload { file, opened_as, index: Index.new(format) }
+  version = versions.of_file(file)
+  Upload {
+    file,
+    version,
+    index: Index.new(format),
+    audit: Audit.new(chunk_bytes),
+    next_audit: Clock.monotonic(),
+  }
 }
 
 pub fn Upload.is_same_file(self, other: Version) -> Bool {
-  @opened_as.device == other.device and @opened_as.inode == other.inode
+  @version.device == other.device and @version.inode == other.inode
 }
 
 // Reads what has arrived, and starts what it can. Returns whether there's more to read right away.
 // Fails with `FileChanged` if what was read earlier has changed, and then the Upload is of no use.
 pub fn Upload.advance(edit self, edit pool: Pool) -> Bool {
-  size = @file.size()
-  if size < @bytes_read { fail FileChanged {} }
+  @check_for_rewrites()
 
   var has_more = true
   for _ in 0..chunks_per_turn {
-    has_more = @read_chunk(size)
+    has_more = @read_chunk()
     if not has_more { break }
     pool.poll()
   }
@@ -49,15 +60,28 @@ pub fn Upload.advance(edit self, edit pool: Pool) -> Bool {
   has_more
 }
 
-// Returns false once it has read all that has arrived of the file's first `size` bytes.
-fn Upload.read_chunk(edit self, size: Size) -> Bool {
-  chunk = @file.read_exact(@bytes_read, min(size - @bytes_read, chunk_bytes))
-    else fail FileChanged {}
+fn Upload.check_for_rewrites(edit self) {
+  latest = versions.of_file(@file)
+  if latest != @version {
+    @version = latest
+    if not @audit.check_end(@file) { fail FileChanged {} }
+  }
+
+  if Clock.monotonic() >= @next_audit {
+    if not @audit.check_some(@file, chunks_per_audit) { fail FileChanged {} }
+    @next_audit = Clock.monotonic() + audit_interval
+  }
+}
+
+// Returns false once it has read all that had arrived at the start of this turn.
+fn Upload.read_chunk(edit self) -> Bool {
+  unread = Size.of(@version.size - @audit.size) else fail FileChanged {}
+  chunk = @file.read_exact(@audit.size, min(unread, chunk_bytes)) else fail FileChanged {}
 
   // An uploader may reserve the whole size first, or write out of order. The gaps read as zeros.
   arrived = chunk[..chunk.find_or_end(0)]
   @index.add(arrived)
-  @bytes_read += arrived.size
+  @audit.add(arrived)
   arrived.size == chunk_bytes
 }
 
