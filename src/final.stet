@@ -23,6 +23,7 @@ pub fn publish(final: Final, format: Format, edit inbox: Inbox, edit pool: Pool)
 
   pool.store.write_draft(entries)
   if not inbox.confirm(final) { fail FileChanged {} }
+  pool.recipe.check()
   pool.store.publish_draft()
   Log.line("published {entries.size} results: {entries.size - run_count} reused, {run_count} run")
   pool.store.remove_results_except(entries)

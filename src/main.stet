@@ -10,6 +10,7 @@ import ./pool { Pool }
 import ./recipe { Recipe }
 import ./sections
 import ./store
+import ./versions
 import ./watcher { Watcher }
 
 // Runs PROGRAM on each product's rows of a CSV file while it's still being uploaded, and publishes
@@ -22,6 +23,7 @@ data Options {
   separator: SeparatorText = ",",  // the character between cells
   jobs: Count?,  // how many commands run at once (default: one for each core)
   max_row_bytes: Count = 64 << 20,  // a longer row is taken for a quote that isn't closed
+  depends: List<cli.File>,  // a file that PROGRAM reads, so that a change to it reruns everything
   once: Bool,  // exit when a final file has been published or refused
   program: cli.Setting,  // reads one product's rows on standard input, and prints a result
   arguments: cli.Rest,
@@ -33,6 +35,7 @@ Options is cli.Cli {
   partial as "--partial NAME"
   column as "--column NAME"
   separator as "--separator CHARACTER"
+  depends as "--depends FILE"
   program as "PROGRAM"
   arguments as "ARGUMENTS"
 }
@@ -59,6 +62,11 @@ fn run(options: Options) -> u8 {
 
   if exec.which(program) is none { return io.report(2, "headstart: can't run {program}") }
 
+  dependencies = options.depends.map(dependency => dependency.path())
+  for path in dependencies {
+    if versions.at(path) is none { return io.report(2, "headstart: {path} isn't a file") }
+  }
+
   (results, _lock) = store.open(out) catch io.Error(e) {
     match e.reason {
       :busy => return io.report(2, "headstart: another headstart is using {options.out}")
@@ -67,7 +75,12 @@ fn run(options: Options) -> u8 {
     }
   }
 
-  command = Recipe.read(recipe.Definition { program, arguments: options.arguments.texts() })
+  command = Recipe.read(recipe.Definition {
+    program,
+    arguments: options.arguments.settings(),
+    dependencies,
+  })
+
   commands = Pool.new(results, command, options.jobs else cores.count())
   var watching =
     Watcher.new(Inbox.watch(options.file.setting(), options.partial), commands, options.format())

@@ -130,6 +130,7 @@ test "a mistake in the command line exits with 2" with scenarios {
       "{places} --jobs 0 forecast",
       "{places} --separator ab forecast",
       "{places} no-such-program",
+      "{places} --depends no-such-file forecast",
       "{places}",
       "--file out/sales.csv --out out forecast",
       "--file in/sales.csv --out documents forecast",
@@ -380,5 +381,42 @@ test "a rewrite just before the rename is caught by the final check" with scenar
 
     expect process.wait_for_exit(5m) == 0
     expect published() == from_scratch("{header}bed,7\nsofa,2\n")
+  })
+}
+
+test "results aren't reused once the program, its script or a dependency changes" with scenarios {
+  with_machine(() => {
+    for path in ["script", "model"] { write_file(path, "version 1") }
+    process = start_command("{places} --once --depends model forecast script")
+    upload_more("{header}bed,1\nsofa,2\n")
+    wait(each(30s, 2m))
+    write_file(each("/bin/forecast", "script", "model"), "version 2")
+    wait(2m)
+    finish_upload()
+    expect process.wait_for_exit(5m) == 0 and runs() == ["bed,1\n", "bed,1\n", "sofa,2\n"]
+  })
+}
+
+test "a result is reused with the same arguments, and not with others" with scenarios {
+  with_machine(() => {
+    deliver("{header}bed,1\n")
+    long = "x".repeat(5000)
+    for arguments in ["-n 1", "-n 2", "-n 2", long, "{long}/y"] {
+      expect run_command("{places} --once forecast {arguments}").exit_code == 0
+    }
+
+    expect runs().size == 4
+  })
+}
+
+test "a change to the command retries a refused file, but not a published one" with scenarios {
+  with_machine(() => {
+    _ = start_watching()
+    units = each("1", "bad")
+    deliver("{header}bed,{units}\n")
+    wait(2m)
+    write_file("/bin/forecast", "version 2")
+    wait(5m)
+    expect runs().size == if units == "bad" { 2 } else { 1 }
   })
 }

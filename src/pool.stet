@@ -28,7 +28,7 @@ type Exit { key: Key, result: exec.RunResult }
 
 pub type Pool {
   pub readonly store: Store,
-  recipe: Recipe,
+  pub readonly recipe: Recipe,
   max_running: Size,
   commands: Children<Key>,
   jobs: Map<Key, Job> = Map(),
@@ -146,7 +146,9 @@ fn Pool.save_output(edit self, key: Key, bytes: [u8]) {
 }
 
 // Keeps the results of the commands that have succeeded, and returns the keys of those that failed.
+// If the recipe has changed, nobody knows which one they ran, so it fails and keeps nothing.
 pub fn Pool.collect(edit self) -> List<Key> {
+  @recipe.check()
   var failed = List<Key>()
   for exit in replace(edit @exits, []) {
     Job { product, output, write_error } =
@@ -180,6 +182,15 @@ fn why_unusable(run: exec.RunResult, write_error: io.Error?) -> LogLine? {
     :not_runnable => "the command isn't a program (a script needs a #! line)"
     :failed(e) => "the command couldn't be run: {e}"
   }
+}
+
+// Throws away the work in progress, and goes on with the recipe as it is now.
+pub fn Pool.reload_recipe(edit self) {
+  @commands.stop_all()
+  for key, _ in @jobs { @store.remove_scratch_files(key) }
+  @jobs.clear()
+  @exits.clear()
+  @recipe = Recipe.read(copy @recipe.definition)
 }
 
 // Gives the commands their time to clean up, even in a canceled task.

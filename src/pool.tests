@@ -1,9 +1,12 @@
 import exec { FakeExec, FakeStreams, Script, Scripts }
 import system { FakeDisk, FakeLog }
+import unix
 
 with Fs, Disk, FileInfo, FileControl = FakeDisk.new(),
   Exec, Scripts = FakeExec.new(),
   Net = FakeStreams.new(),
+  Process = unix.FakeProcess.new(),
+  Env = system.FakeEnv { vars: Map(), arguments: [] },
   Log = FakeLog.new()
 
 const sales = "product\nbed\nsofa\nbed\n"
@@ -20,7 +23,7 @@ fn set_up(script: Script) -> (Pool, Section) {
 
   index.add(sales)
   (results, _) = store.open("out")
-  command = Recipe.read(recipe.Definition { program: "forecast", arguments: [] })
+  command = Recipe.read(recipe.Definition { program: "forecast", arguments: [], dependencies: [] })
   (Pool.new(results, command, 2), copy index.sections[0])
 }
 

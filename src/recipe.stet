@@ -1,25 +1,68 @@
-// The forecasting command. A result is reused only if the same recipe made it.
+// The forecasting command, and the files that it's made of. A result is reused only if the same
+// recipe made it, so an edit to the model can't leave old forecasts among the new ones.
 import codec
 import exec
+import file_details
+import io
 import sha256 { Sha256 }
 import system
 import ./sections { Digest }
 import ./store { Key }
+import ./versions { Version }
 
-pub data Definition { program: Setting, arguments: List<Text> }
+pub data Definition { program: Setting, arguments: List<Setting>, dependencies: List<Path> }
 
-pub type Recipe { definition: Definition, hash: Sha256 }
+// A first argument that names a file is taken for a script, as in `python3 forecast.py`. Later ones
+// are left out, since the command may write to them.
+fn Definition.files(self) -> List<Path?> {
+  script: Path? = if @arguments.first() is some(first) { "{first}" } else { none }
+  var files: List<Path?> = [exec.which(@program), script]
+  for path in @dependencies { files.push(copy path) }
+  files
+}
 
-pub fn Recipe.read(definition: Definition) -> Recipe {
+// One of the recipe's files has changed since it was read.
+pub data RecipeChanged {}
+
+pub type Recipe { pub readonly definition: Definition, versions: List<Version?>, hash: Sha256 }
+
+pub fn Recipe.read(take definition: Definition) -> Recipe {
   // No argument can contain a zero byte, so different commands can't join into the same text.
   var hash = Sha256.new()
   hash.add("{definition.arguments.size}\0{definition.program}\0")
   for argument in definition.arguments { hash.add("{argument}\0") }
-  Recipe { definition, hash }
+
+  // The version is taken before the contents, so that `check` notices a change in between.
+  var seen = List<Version?>()
+  for file in definition.files() {
+    version = version_of(file)
+    contents = if file is some(path) and version is not none { hash_file(path) } else { "" }
+    hash.add("{contents}\0")
+    seen.push(version)
+  }
+
+  Recipe { definition, versions: seen, hash }
+}
+
+fn version_of(file: Path?) -> Version? {
+  // The first argument may be any text, such as an awk program that's too long for a name.
+  versions.at(try file) catch io.Error { reason: :invalid, .. } { none }
+}
+
+// An editor may have moved the file away for a moment, which `check` then reports as a change.
+fn hash_file(path: Path) -> Digest {
+  file = file_details.open_regular_file(path) catch io.Error { reason: :missing, .. } { return "" }
+  var hash = Sha256.new()
+  file.read_with(chunk => hash.add(chunk))
+  sections.digest_of(hash)
+}
+
+pub fn Recipe.check(self) {
+  if @definition.files().map(file => version_of(file)) != @versions { fail RecipeChanged {} }
 }
 
 pub fn Recipe.command(self) -> Command {
-  exec.any_program(@definition.program, @definition.arguments)
+  exec.any_program(@definition.program, @definition.arguments.map(argument => "{argument}"))
 }
 
 // Returns the key of the result that this recipe makes from a section.

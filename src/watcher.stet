@@ -4,6 +4,7 @@ import tasks
 import ./final
 import ./inbox as inboxes { Final, Inbox }
 import ./pool as pools { FileChanged, Pool }
+import ./recipe { RecipeChanged }
 import ./sections { BadRow, Format }
 import ./upload { Upload }
 import ./versions { Version }
@@ -18,6 +19,7 @@ pub type Watcher {
   format: Format,
   // The latest final file that has had its outcome.
   handled: Version? = none,
+  was_refused: Bool = false,
   upload: Upload? = none,
   paused_until: MonotonicTime? = none,
 }
@@ -29,8 +31,23 @@ pub fn Watcher.new(take inbox: Inbox, take pool: Pool, format: Format) -> Watche
 // Watches until a new final file has been published or refused. Fails if the task is canceled.
 pub fn Watcher.next_outcome(edit self) -> Outcome {
   loop {
+    return @watch_with_recipe() catch RecipeChanged(_) {
+      Log.line("the command's files have changed, so its earlier results may not be reused")
+      @pool.reload_recipe()
+      @upload = none
+
+      // The change may be the mend for a file that was refused.
+      if @was_refused { @handled = none }
+      continue
+    }
+  }
+}
+
+fn Watcher.watch_with_recipe(edit self) -> Outcome {
+  loop {
     if @inbox.open_final(@handled) is some(arrival) and @process(arrival) is some(outcome) {
       @handled = arrival.version
+      @was_refused = outcome is :refused
       return outcome
     }
 
