@@ -1,8 +1,9 @@
 // These tests run the real main on a simulated machine.
 import file_details
+import sim
 import server/scenarios {
-  CommandResult, HostProcess, main_host, read_file, remove_file, run_command, start_command, wait,
-  write_file,
+  CommandResult, HostProcess, main_host, power_loss, read_file, remove_file, run_command,
+  start_command, wait, write_file,
 }
 
 // A stand-in for the forecasting command. It takes a minute, and prints its input in capitals. It
@@ -12,7 +13,7 @@ fn forecast() -> u8 {
     section = io.read_stdin()
     io.save("runs/{Random.below(1 << 60)}", section, durable: false)
     io.write_stdout(section.upper_ascii())
-    _ = tasks.sleep(1m)
+    if Env.args().is_empty() or Env.args()[0] != "--quick" { _ = tasks.sleep(1m) }
     if section.contains("bad") { 3 } else { 0 }
   } catch _ {
     1
@@ -28,6 +29,7 @@ fn with_machine(scene: fn()) {
     other_programs: _ => forecast(),
     () => {
       on_machine(() => file_details.chmod("/bin/forecast", 0o755))
+      on_machine(() => io.sync("/bin/forecast"))
       scene()
     },
   )
@@ -418,5 +420,126 @@ test "a change to the command retries a refused file, but not a published one" w
     write_file("/bin/forecast", "version 2")
     wait(5m)
     expect runs().size == if units == "bad" { 2 } else { 1 }
+  })
+}
+
+table Row | text: Str {
+  bed     | "bed,1\n"
+  bed_two | "bed,2\n"
+  cot     | "cot,3\n"
+  sofa    | "sofa,4\n"
+}
+
+type Step =
+  | append(Row, Row)
+  | append_in_halves(Row)
+  | rewrite(position: u8, Row)
+  | cut_to(position: u8)
+  | start_again
+  | pause(seconds: u8)
+  | kill_watcher
+  | finish
+
+type Steps = List<Step> where it.size <= 16
+
+fn text_of(rows: [Row]) -> Text { header + rows.map(row => row.text).join("") }
+
+fn overwrite_upload(rows: [Row]) {
+  on_machine(() => {
+    file = io.open_to_write(partial)
+    file.write_at(0, text_of(rows))
+    file.resize(text_of(rows).size)
+  })
+}
+
+test "whatever an uploader does, just its finished files are published" (steps: Steps)
+    with scenarios {
+  set_time_limit(120s)
+  with_machine(() => {
+    var process = start_watching(), rows = List<Row>(), expected = List<(Text, Text)>()
+    upload_more(header)
+    for step in steps + [:finish] {
+      match step {
+        :append(first, second) => {
+          upload_more(first.text + second.text)
+          rows.extend([first, second])
+        }
+        :append_in_halves(row) => {
+          upload_more(row.text[..2])
+          wait(2s)
+          upload_more(row.text[2..])
+          rows.push(row)
+        }
+        :rewrite(position, row) => if not rows.is_empty() {
+          rows[Int(position) % rows.size] = row
+          overwrite_upload(rows)
+        }
+        :cut_to(position) => {
+          rows.truncate(Int(position) % (rows.size + 1))
+          overwrite_upload(rows)
+        }
+        :start_again => {
+          remove_file(partial)
+          upload_more(text_of(rows))
+        }
+        :pause(seconds) => wait(1s * Int(seconds % 100))
+        :kill_watcher => {
+          process.signal(:kill)
+          process = start_watching()
+        }
+        :finish => {
+          finish_upload()
+          expected = from_scratch(text_of(rows))
+          wait(130s)
+          rows.clear()
+          upload_more(header)
+        }
+      }
+
+      wait(200ms)
+      expect published() == expected
+    }
+  })
+}
+
+test "whatever fails, the results are all old or all new, and the next run finishes"
+    with scenarios {
+  set_time_limit(120s)
+  with_machine(() => {
+    (first, second) = ("{header}bed,1\nsofa,2\n", "{header}bed,1\nsofa,3\ncot,4\n")
+    deliver(first)
+    expect run_once().exit_code == 0
+    deliver(second)
+
+    interrupted = simulate(() => run_once())
+    expect published() == from_scratch(second)
+      or (interrupted.exit_code != 0 and published() == from_scratch(first))
+
+    expect run_once().exit_code == 0
+    power_loss()
+    expect published() == from_scratch(second)
+  })
+}
+
+test "a final file that's overwritten at any moment gives its own results or none" with scenarios {
+  set_time_limit(120s)
+  with_machine(() => {
+    process = start_command("{places} --once forecast --quick")
+    wait(1s)
+    file = "{header}bed,1\nsofa,2\n"
+    deliver(file)
+
+    last_operation = 400
+    operation = each(1..=last_operation)
+    (exit_code, rewrite) = sim.pause_at_file_operation(
+      operation,
+      1m,
+      () => process.wait_for_exit(10s),
+      _ => write_file("in/sales.csv", "{header}bed,3\nsofa,4\n"),
+    )
+
+    if operation == last_operation { expect rewrite is none }  // So no operation was left out.
+    if rewrite is none { expect exit_code == 0 }
+    expect published() == if exit_code == 0 { from_scratch(file) } else { [] }
   })
 }
