@@ -19,7 +19,7 @@ pub type Final { pub readonly file: io.File, pub readonly version: Version }
 
 pub type Inbox {
   folder: Path,
-  final_path: Path,
+  pub readonly final_path: Path,
   final_name: Text,
   // The name of an upload in the same folder, which may have `*` and `?` in it.
   upload_pattern: Text,
@@ -72,20 +72,22 @@ fn Inbox.final_version(self) -> Version? {
 }
 
 // Opens the final file, if there's one that isn't the `known` version and that nobody is writing.
-pub fn Inbox.open_final(self, known: Version?) -> Final? {
+pub fn Inbox.open_final(edit self, known: Version?) -> Final? {
   version = try @final_version()
   if version == known or io.is_open_for_writing(@final_path) == true { return none }
   file = file_details.open_regular_file(@final_path) catch io.Error { reason: :missing, .. } {
     return none
   }
 
-  if versions.of_file(file) == version { Final { file, version } } else { none }
+  if versions.of_file(file) != version { return none }
+  final = Final { file, version }
+  if @confirm(final) { final } else { none }
 }
 
 // A quick test, by what has been reported so far.
 pub fn Inbox.seems_unchanged(self, final: Final) -> Bool { @final_version() == final.version }
 
-// The test to make just before publishing. It first reads the reports that are still queued.
+// A slower test, which first reads the reports that are still queued.
 pub fn Inbox.confirm(edit self, final: Final) -> Bool {
   tasks.limit_waits(settle_time, () => while @read_changes() and tasks.yield_now() {})
   if tasks.is_canceled() { fail NoAnswer {} }

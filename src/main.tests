@@ -192,7 +192,7 @@ test "a file that's written under the final name waits to be renamed" with scena
     process = start_watching()
     on_machine(() => io.open_to_write("in/sales.csv").add("{header}bed,1\nsofa,2"))
     wait(5m)
-    expect published() == [] and process.stderr().contains("written in place")
+    expect published() == [] and runs() == [] and process.stderr().contains("written in place")
 
     on_machine(() => io.rename("in/sales.csv", partial))
     finish_upload()

@@ -97,14 +97,14 @@ fn Watcher.follow_upload(edit self) -> Bool {
 
 // Returns none if the file turned out not to be final.
 fn Watcher.process(edit self, arrival: Final) -> Outcome? {
-  Log.line("{arrival.file.name} has arrived")
+  Log.line("{@inbox.final_path} has arrived")
   @upload = none
   final.publish(arrival, @format, edit @inbox, edit @pool) catch e {
     match e {
       BadRow(reason) => Log.line("not published: {reason}")
       final.CommandsFailed(reason) => Log.line("not published: {reason}")
       FileChanged(_) => {
-        Log.line("not published: {arrival.file.name} has changed or gone")
+        Log.line("not published: {@inbox.final_path} has changed or gone")
         return none
       }
       else => fail e
