@@ -51,6 +51,12 @@ pub fn without_line_ending(row: [u8]) -> [u8] {
 // or none if that was the last.
 fn read_first_cell(line: [u8], separator: Separator, edit text: List<u8>) -> Size? {
   text.clear()
+  if not line.starts_with("\"") {
+    end = line.find(separator)
+    text.extend(line[..(end else line.size)])
+    return end.map(at => at + 1)
+  }
+
   var place = Place.cell_start
   for at, byte in line {
     next = place.after(byte, separator)
