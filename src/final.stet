@@ -3,8 +3,9 @@
 import ./inbox as inboxes { Final, Inbox }
 import ./names
 import ./pool as pools { Pool, FileChanged, chunk_bytes }
+import ./recipe { Recipe }
 import ./sections { Format, Index, Section }
-import ./store { Entry, Key }
+import ./store { Entry, Key, Store }
 
 pub data CommandsFailed { count: Int }
 
@@ -14,6 +15,22 @@ pub CommandsFailed is Shown {
 
 // Fails with `FileChanged` if the file stops being the final one meanwhile.
 pub fn publish(final: Final, format: Format, edit inbox: Inbox, edit pool: Pool) {
+  // The whole file was read, its commands succeeded, its draft is complete, and it's still there.
+  claim before Store.publish_draft(_) {
+    read_sections returned _
+      and run_missing returned _
+      and Store.write_draft returned _
+      and last Inbox.confirm returned true
+      and Recipe.check returned _
+  }
+
+  // The confirmation comes after all the slow work.
+  claim before Inbox.confirm(_, _) { Store.write_draft returned _ }
+
+  // No finished result is thrown away for a file that wasn't published.
+  claim before Store.remove_results_except(_, _) { Store.publish_draft returned _ }
+  claim if succeeds { Store.publish_draft returned _ }
+
   confirmed = read_sections(final, format, inbox, edit pool)
   run_count = run_missing(final, confirmed, edit inbox, edit pool)
 

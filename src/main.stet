@@ -5,6 +5,7 @@ import exec
 import io
 import sockets
 import tasks
+import ./final
 import ./inbox { Inbox }
 import ./pool { Pool }
 import ./recipe { Recipe }
@@ -12,6 +13,10 @@ import ./sections
 import ./store
 import ./versions
 import ./watcher { Watcher }
+
+// Results are only published by way of the final file, and only kept by way of the pool's checks.
+claim never uses store.Store.publish_draft except [final.publish]
+claim never uses store.Store.keep_result except [pool.Pool.collect]
 
 // Runs PROGRAM on each product's rows of a CSV file while it's still being uploaded, and publishes
 // the results that the final file confirms.

@@ -17,6 +17,8 @@ fn is_kept(byte: u8, is_first: Bool, is_utf8: Bool) -> Bool {
 }
 
 fn escape(product: [u8]) -> Text {
+  claim every byte in result.bytes { byte != '/' and byte != 0 }
+
   is_utf8 = product.utf8() is not none
   var escaped = List<u8>()
   for at, byte in product {
@@ -32,6 +34,9 @@ fn escape(product: [u8]) -> Text {
 
 // Different products get different names, since `%` and `~` are themselves escaped.
 pub fn result_name(product: [u8]) -> Text {
+  claim result.size <= 255
+  claim every byte in result.bytes { byte != '/' and byte != 0 }
+
   stem = escape(product)
   if stem.size <= max_stem_bytes { return "{stem}.out" }
   "{stem.first_bytes(max_stem_bytes)}~{codec.hex(sha256.sha256(product))}.out"

@@ -34,6 +34,7 @@ pub type Pool {
   jobs: Map<Key, Job> = Map(),
   exits: List<Exit> = [],
 }
+  claim @jobs.size <= @max_running
 
 pub fn Pool.new(results: Store, take command: Recipe, max_running: Size) -> Pool {
   Pool { store: results, recipe: command, max_running, commands: Children<Key>.new(0) }
@@ -56,6 +57,10 @@ pub fn Pool.stop_except(edit self, wanted: Set<Key>) {
 // Returns whether it did.
 pub fn Pool.start_if_needed(edit self, file: io.File, section: Section) -> Bool {
   require @has_room()
+
+  // A section that has a finished result is never run again.
+  claim before exec.start(_, _) { Store.has_result(key: old @key(section)) returned false }
+  claim before exec.start(_, _) { Pool.prepare_files returned _ }
 
   key = @key(section)
   if @jobs.has(key) or @store.has_result(key) { return false }
@@ -148,6 +153,10 @@ fn Pool.save_output(edit self, key: Key, bytes: [u8]) {
 // Keeps the results of the commands that have succeeded, and returns the keys of those that failed.
 // If the recipe has changed, nobody knows which one they ran, so it fails and keeps nothing.
 pub fn Pool.collect(edit self) -> List<Key> {
+  claim before Store.keep_result(_, _) {
+    Recipe.check returned _ and last why_unusable returned none
+  }
+
   @recipe.check()
   var failed = List<Key>()
   for exit in replace(edit @exits, []) {
