@@ -38,12 +38,16 @@ pub fn publish(final: Final, format: Format, edit inbox: Inbox, edit pool: Pool)
     Entry { name: names.result_name(section.product), key: pool.key(section) }
   })
 
+  is_repeat = pool.store.is_published(entries)
   pool.store.write_draft(entries)
   if not inbox.confirm(final) { fail FileChanged {} }
   pool.recipe.check()
   pool.store.publish_draft()
   Log.line("published {entries.size} results: {entries.size - run_count} reused, {run_count} run")
-  pool.store.remove_results_except(entries)
+
+  // A watcher that's started again finds the last final file still there. The other results are
+  // then the next upload's.
+  if not is_repeat { pool.store.remove_results_except(entries) }
 }
 
 fn read_sections(final: Final, format: Format, inbox: Inbox, edit pool: Pool) -> List<Section> {
