@@ -403,14 +403,24 @@ test "a rewrite just before the rename is caught by the final check" with scenar
 
 test "results aren't reused once the program, its script or a dependency changes" with scenarios {
   with_machine(() => {
-    for path in ["script", "model"] { write_file(path, "version 1") }
-    process = start_command("{places} --once --depends model forecast script")
+    for path in ["script.R", "model"] { write_file(path, "version 1") }
+    process = start_command("{places} --once --depends model forecast --vanilla script.R")
     upload_more("{header}bed,1\nsofa,2\n")
     wait(each(30s, 2m))
-    write_file(each("/bin/forecast", "script", "model"), "version 2")
+    write_file(each("/bin/forecast", "script.R", "model"), "version 2")
     wait(2m)
     finish_upload()
     expect process.wait_for_exit(5m) == 0 and runs() == ["bed,1\n", "bed,1\n", "sofa,2\n"]
+  })
+}
+
+test "a change to a log that's among the arguments doesn't throw work away" with scenarios {
+  with_machine(() => {
+    deliver("{header}bed,1\n")
+    process = start_command("{places} --once forecast runs.log")
+    wait(30s)
+    write_file("runs.log", "started bed")
+    expect process.wait_for_exit(5m) == 0 and runs().size == 1
   })
 }
 
@@ -418,7 +428,7 @@ test "a result is reused with the same arguments, and not with others" with scen
   with_machine(() => {
     deliver("{header}bed,1\n")
     long = "x".repeat(5000)
-    for arguments in ["-n 1", "-n 2", "-n 2", long, "{long}/y"] {
+    for arguments in ["-n 1", "-n 2", "-n 2", "{long}.sh", "{long}/y.sh"] {
       expect run_command("{places} --once forecast {arguments}").exit_code == 0
     }
 

@@ -12,11 +12,25 @@ import ./versions { Version }
 
 pub data Definition { program: Setting, arguments: List<Setting>, dependencies: List<Path> }
 
-// A first argument that names a file is taken for a script, as in `python3 forecast.py`. Later ones
-// are left out, since the command may write to them.
+const script_endings: List<Text> = [
+  ".py", ".r", ".sh", ".awk", ".pl", ".rb", ".js", ".jl", ".jar", ".sql",
+]
+
+// Other arguments may name files too, but the command might write to those, as to a log. The recipe
+// would then change at every run.
+fn is_script(argument: Str) -> Bool {
+  script_endings.any(ending => argument.lower_ascii().ends_with(ending))
+}
+
 fn Definition.files(self) -> List<Path?> {
-  script: Path? = if @arguments.first() is some(first) { "{first}" } else { none }
-  var files: List<Path?> = [exec.which(@program), script]
+  var files: List<Path?> = [exec.which(@program)]
+  for argument in @arguments {
+    if is_script(argument) {
+      script: Path = "{argument}"
+      files.push(script)
+    }
+  }
+
   for path in @dependencies { files.push(copy path) }
   files
 }
@@ -45,7 +59,7 @@ pub fn Recipe.read(take definition: Definition) -> Recipe {
 }
 
 fn version_of(file: Path?) -> Version? {
-  // The first argument may be any text, such as an awk program that's too long for a name.
+  // An argument may be any text, such as a shell line that's too long for a name.
   versions.at(try file) catch io.Error { reason: :invalid, .. } { none }
 }
 
