@@ -65,6 +65,7 @@ fn run(options: Options) -> u8 {
     return io.report(2, "headstart: --file can't be inside --out")
   }
 
+  if io.stat(file)?.kind == :folder { return io.report(2, "headstart: {file} is a folder") }
   if exec.which(program) is none { return io.report(2, "headstart: can't run {program}") }
 
   dependencies = options.depends.map(dependency => dependency.path())

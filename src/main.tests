@@ -134,6 +134,7 @@ test "a mistake in the command line exits with 2" with scenarios {
       "{places} no-such-program",
       "{places} --depends no-such-file forecast",
       "{places}",
+      "--file in --out out forecast",
       "--file out/sales.csv --out out forecast",
       "--file in/sales.csv --out documents forecast",
     )
