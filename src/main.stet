@@ -26,11 +26,12 @@ data Options {
   partial: NamePattern?,  // its name while it's uploaded, where * is any text (default: FILE.part)
   column: Text = "product",  // the column that names the product
   separator: SeparatorText = ",",  // the character between cells
-  jobs: Count?,  // how many commands run at once (default: one for each core)
-  max_row_bytes: Count = 64 << 20,  // a longer row is taken for a quote that isn't closed
+  jobs: pool.JobLimit?,  // how many commands run at once (default: one for each core)
+  // a longer row is taken for a quote that isn't closed
+  max_row_bytes: sections.RowLimit = 64 << 20,
   depends: List<cli.File>,  // a file that PROGRAM reads, so that a change to it reruns everything
-  once: Bool,  // exit when a final file has been published or refused
-  program: cli.Setting,  // reads one product's rows on standard input, and prints a result
+  once: Bool,               // exit when a final file has been published or refused
+  program: cli.Setting,     // reads one product's rows on standard input, and prints a result
   arguments: cli.Rest,
 }
 
@@ -47,8 +48,6 @@ Options is cli.Cli {
 
 type NamePattern = Text
   where not it.has('/'), "is a name in the same folder as --file, with no slash"
-
-type Count = Size where it >= 1, "has to be at least 1"
 
 type SeparatorText = Text
   where it.size == 1 and it[0] is not '"' | '\n' | '\r', "has to be one ASCII character, such as ;"

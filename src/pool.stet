@@ -26,17 +26,19 @@ type Job { product: Text, output: io.File, write_error: io.Error? = none }
 
 type Exit { key: Key, result: exec.RunResult }
 
+pub type JobLimit = Int where it >= 1
+
 pub type Pool {
   pub readonly store: Store,
   pub readonly recipe: Recipe,
-  max_running: Size,
+  max_running: JobLimit,
   commands: Children<Key>,
   jobs: Map<Key, Job> = Map(),
   exits: List<Exit> = [],
 }
   claim @jobs.size <= @max_running
 
-pub fn Pool.new(results: Store, take command: Recipe, max_running: Size) -> Pool {
+pub fn Pool.new(results: Store, take command: Recipe, max_running: JobLimit) -> Pool {
   Pool { store: results, recipe: command, max_running, commands: Children<Key>.new(0) }
 }
 

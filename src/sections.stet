@@ -4,8 +4,10 @@ import codec
 import sha256 { Sha256 }
 import ./rows
 
+pub type RowLimit = Int where it >= 1
+
 // `column` is the name of the column that has the product.
-pub data Format { column: List<u8>, separator: rows.Separator, max_row_bytes: Size }
+pub data Format { column: List<u8>, separator: rows.Separator, max_row_bytes: RowLimit }
 
 // The SHA-256 of a section, in hex. Sections with the same digest are taken to be the same.
 pub type Digest = Text
