@@ -19,3 +19,34 @@ SPEC.md is a brief, so these were decided here.
 4. A section that comes through a restarted upload unchanged isn't forecast again.
 5. What a failed or interrupted command printed is never taken for a result.
 6. The sales file is only read, and nothing that's in it can name a file outside the output folder.
+
+## Other rules
+- A file that already has the final name when the watcher starts is taken as final, and is published
+  again. On a shared disk, another machine's writes aren't reported, so the name alone decides.
+- A final file that's open for writing waits until it's closed.
+- A final file that's removed, replaced or changed before its results are out isn't published.
+- A refused file is tried again when it or the command's files change, or the watcher is restarted.
+- Blank lines are skipped, and the last row needs no line ending. A file with only a header
+  publishes no results, in place of the earlier ones.
+- An empty file, a row with no product, an unclosed quote or a row over `--max-row-bytes` has the
+  file refused. That option keeps a stray quote from pulling the rest of the file into memory.
+- Products are compared byte for byte, without their quotes. If two columns have the name, the first
+  counts. A quote in the middle of a cell is ordinary text.
+- In a result's name, unsafe bytes are written as `%2F`. A very long one is cut, and gets a hash.
+- A section looks complete when a whole row of another product follows it, so the last one waits for
+  the final file.
+- A product is started early at most three times in one reading of an upload.
+- An early run goes on through a restart or late rows. It's stopped when the final file doesn't have
+  its section. If it fails, it gets one more try with the final file.
+- A zero byte in an upload is taken for a part that hasn't arrived, and early work stops there.
+- A rewrite far back in an upload is looked for at 32 MiB a second, so it may be found only by the
+  final check.
+- Of several uploads, the one that changed last is followed. None is followed while a final file is
+  being worked on.
+- Publishing new results removes the finished results that they don't use.
+- A command has no time limit, and its errors go to the watcher's. It fails if it leaves a process
+  running for 3 s. When it's stopped it gets SIGTERM, and SIGKILL 3 s later.
+- On a disk that can't swap two folders, such as NFS, OUT/published is missing for a moment during a
+  publication, or until the next run if the watcher is killed just then.
+- An error on OUT's disk while keeping or publishing results ends the watcher with 1, and so does a
+  final file that can't be read, or the loss of its folder.
