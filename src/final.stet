@@ -15,17 +15,14 @@ pub CommandsFailed is Shown {
 
 // Fails with `FileChanged` if the file stops being the final one meanwhile.
 pub fn publish(final: Final, format: Format, edit inbox: Inbox, edit pool: Pool) {
-  // The whole file was read, its commands succeeded, its draft is complete, and it's still there.
-  claim before Store.publish_draft(_) {
-    read_sections returned _
-      and run_missing returned _
-      and Store.write_draft returned _
-      and last Inbox.confirm returned true
-      and Recipe.check returned _
+  // The file is confirmed after all the slow work has succeeded, and only then published.
+  claim before Inbox.confirm(_, _) {
+    read_sections returned _ and run_missing returned _ and Store.write_draft returned _
   }
 
-  // The confirmation comes after all the slow work.
-  claim before Inbox.confirm(_, _) { Store.write_draft returned _ }
+  claim before Store.publish_draft(_) {
+    last Inbox.confirm returned true and Recipe.check returned _
+  }
 
   // No finished result is thrown away for a file that wasn't published.
   claim before Store.remove_results_except(_, _) { Store.publish_draft returned _ }

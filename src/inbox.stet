@@ -90,7 +90,9 @@ pub fn Inbox.seems_unchanged(self, final: Final) -> Bool { @final_version() == f
 // A slower test, which first reads the reports that are still queued.
 pub fn Inbox.confirm(edit self, final: Final) -> Bool {
   claim if succeeds and result {
-    not @is_written_in_place and last versions.at returned some(now) and now == final.version
+    not @is_written_in_place
+      and last versions.at(@final_path) returned some(now)
+      and now == final.version
   }
 
   tasks.limit_waits(settle_time, () => while @read_changes() and tasks.yield_now() {})

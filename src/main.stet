@@ -14,9 +14,11 @@ import ./store
 import ./versions
 import ./watcher { Watcher }
 
-// Results are only published by way of the final file, and only kept by way of the pool's checks.
+// Each of these has one caller, whose own claims say when it may be called.
 claim never uses store.Store.publish_draft except [final.publish]
+claim never uses store.Store.remove_results_except except [final.publish]
 claim never uses store.Store.keep_result except [pool.Pool.collect]
+claim never uses exec.start except [pool.Pool.start_if_needed]
 
 // Runs PROGRAM on each product's rows of a CSV file while it's still being uploaded, and publishes
 // the results that the final file confirms.
