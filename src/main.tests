@@ -1,6 +1,8 @@
 // These tests run the real main on a simulated machine.
+import file_changes
 import file_details
 import sim
+import unix
 import server/scenarios {
   CommandResult, HostProcess, main_host, power_loss, read_file, remove_file, run_command,
   start_command, wait, write_file,
@@ -567,5 +569,140 @@ test "a final file that's overwritten at any moment gives its own results or non
     if operation == last_operation { expect rewrite is none }  // So no operation was left out.
     if rewrite is none { expect exit_code == 0 }
     expect published() == if exit_code == 0 { from_scratch(file) } else { [] }
+  })
+}
+
+const old_file = "{header}bed,1\nsofa,2\ndesk,3\n"
+const new_file = "{header}bed,10\nsofa,200\ndesk,30\n"
+const half_file = "{header}bed,10\nsofa,2"
+
+fn write_in_place(text: Str) {
+  on_machine(() => file_changes.create("in/sales.csv").add(text))
+}
+
+fn rename_away_and_back() {
+  on_machine(() => io.rename("in/sales.csv", "in/aside"))
+  on_machine(() => io.rename("in/aside", "in/sales.csv"))
+}
+
+// Another program, which may have the final file open for writing.
+type Writer { file: io.File? = none }
+
+fn Writer.open(edit self) {
+  on_machine(() => { @file = io.open_to_write("in/sales.csv") })
+}
+
+fn Writer.close(edit self) {
+  on_machine(() => if @file.take() is some(file) { file.close() })
+}
+
+fn stop(process: HostProcess, signal: unix.SignalKind = :term) {
+  process.signal(signal)
+  expect process.wait_for_exit(10s) is not none
+}
+
+// How often a watcher has said that the name is held.
+fn hold_count(process: HostProcess) -> Int { process.stderr().count("is held") }
+
+// Returns a watcher that has published a file, and then seen a copy over it die partway.
+fn watch_a_copy_die() -> HostProcess {
+  process = start_watching()
+  deliver(old_file)
+  wait(3m)
+  write_in_place(half_file)
+  wait(1s)
+  expect process.stderr().contains("written in place") and published() == from_scratch(old_file)
+  process
+}
+
+// Starts a watcher, which has to say that the name is held and leave the old results.
+fn start_on_held_name(options: Str = "--jobs 2") -> HostProcess {
+  process = start_watching(options)
+  wait(5m)
+  expect published() == from_scratch(old_file) and files_in("out/finished").size == 3
+  expect hold_count(process) == 1 and process.stderr().contains("rename it back")
+  process
+}
+
+test "a hold outlasts a stop, a kill and a power cut" with scenarios {
+  with_machine(() => {
+    stop(watch_a_copy_die())
+    stop(start_on_held_name(), :kill)
+    _ = start_on_held_name()
+    power_loss()
+    _ = start_on_held_name()
+  })
+}
+
+test "a hold outlasts a write that no watcher saw" with scenarios {
+  with_machine(() => {
+    stop(watch_a_copy_die(), :kill)
+    upload_more("00\n", "in/sales.csv")
+    _ = start_on_held_name()
+  })
+}
+
+test "an upload to a held name is started early, and its rename ends the hold" with scenarios {
+  with_machine(() => {
+    stop(watch_a_copy_die())
+    process = start_on_held_name()
+    upload_more(new_file)
+    wait(2m)
+    expect runs() == ["bed,1\n", "bed,10\n", "desk,3\n", "sofa,2\n", "sofa,200\n"]
+
+    finish_upload()
+    wait(2m)
+    expect published() == from_scratch(new_file) and runs().size == 6
+    stop(process)
+    again = run_once()
+    expect again.exit_code == 0 and not again.stderr.contains("held")
+  })
+}
+
+test "--once waits on a held name until it's released" with scenarios {
+  with_machine(() => {
+    stop(watch_a_copy_die())
+    process = start_on_held_name("--once")
+    expect process.exit_code() is none
+    rename_away_and_back()
+    expect process.wait_for_exit(5m) == 0
+    expect published()
+      == [("bed.out", "PRODUCT,UNITS\nBED,10\n"), ("sofa.out", "PRODUCT,UNITS\nSOFA,2")]
+  })
+}
+
+test "a hold outlasts a replacement that no watcher saw" with scenarios {
+  with_machine(() => {
+    stop(watch_a_copy_die())
+    remove_file("in/sales.csv")
+    deliver(new_file)
+    _ = start_on_held_name()
+    rename_away_and_back()
+    wait(3m)
+    expect published() == from_scratch(new_file)
+  })
+}
+
+test "a file that's open for writing at the start is held" with scenarios {
+  with_machine(() => {
+    write_in_place(half_file)
+    var writer = Writer {}
+    writer.open()
+    first = start_watching()
+    writer.close()
+    wait(5m)
+    expect published() == [] and hold_count(first) == 1
+
+    stop(first)
+    second = start_watching()
+    wait(5m)
+    expect published() == [] and hold_count(second) == 1
+  })
+}
+
+test "a closed file that's there at the start, with no hold, is published" with scenarios {
+  with_machine(() => {
+    write_in_place(new_file)
+    expect run_once().exit_code == 0 and published() == from_scratch(new_file)
   })
 }
