@@ -706,3 +706,118 @@ test "a closed file that's there at the start, with no hold, is published" with 
     expect run_once().exit_code == 0 and published() == from_scratch(new_file)
   })
 }
+
+table Spelling  | path: Str {
+  plain         | "in/sales.csv"
+  absolute      | "/here/in/sales.csv"
+  roundabout    | "./runs/../in//sales.csv"
+  linked_folder | "link/sales.csv"
+}
+
+type Ending = stop | kill | power_cut
+
+// What may be done to the file that has the final name. Each file is one row of a new product.
+type Action = deliver | write_in_place | remove | rename_away_and_back | open | close | touch
+
+type Event = act(Action) | restart(Ending, meanwhile: List<Action>, Spelling)
+
+type Events = List<Event>
+  where it.size <= 10 and it.all(event => not (event is :restart(_, unseen, _) and unseen.size > 3))
+
+// The owner's rule for held names, worked out without any of the program's code.
+type HoldModel {
+  file: Text? = none,
+  file_count: Int = 0,
+  writer: Writer = Writer {},
+  is_held: Bool = false,
+  // How often the running watcher should have said that the name is held.
+  hold_count: Int = 0,
+  published: List<(Text, Text)> = [],
+}
+
+fn HoldModel.next_file(edit self) -> Text {
+  @file_count += 1
+  text = "{header}item{@file_count},1\n"
+  @file = copy text
+  text
+}
+
+// Does it to the real file too.
+fn HoldModel.act(edit self, action: Action) {
+  match action {
+    :deliver => {
+      deliver(@next_file())
+      @writer.close()
+    }
+    :write_in_place => write_in_place(@next_file())
+    :remove => {
+      on_machine(() => io.remove("in/sales.csv"))
+      @file = none
+      @writer.close()
+    }
+    :rename_away_and_back => if @file is not none { rename_away_and_back() }
+    :open => if @file is not none and @writer.file is none { @writer.open() }
+    :close => @writer.close()
+    :touch => if @file is not none { on_machine(() => file_details.chmod("in/sales.csv", 0o644)) }
+  }
+
+  on_machine(() => io.sync("in/sales.csv"))
+}
+
+fn HoldModel.see(edit self, action: Action) {
+  match action {
+    :write_in_place => {
+      if not @is_held { @hold_count += 1 }
+      @is_held = true
+    }
+    :deliver | :remove | :rename_away_and_back => @is_held = false
+    :open | :close | :touch => {}
+  }
+}
+
+fn HoldModel.start(edit self) {
+  @is_held = @file is not none and (@is_held or @writer.file is not none)
+  @hold_count = if @is_held { 1 } else { 0 }
+}
+
+test "however watchers end, a file is published just when its name isn't held" (events: Events)
+    with scenarios {
+  set_time_limit(120s)
+  with_machine(() => {
+    on_machine(() => file_details.make_symlink("in", "link"))
+    on_machine(() => io.sync("."))
+    var model = HoldModel {}, process = start_command("{places} forecast --quick")
+    wait(1s)
+    for event in events + [:act(:deliver)] {
+      match event {
+        :act(action) => {
+          model.act(action)
+          model.see(action)
+        }
+        :restart(ending, meanwhile, spelling) => {
+          match ending {
+            :stop => stop(process)
+            :kill => stop(process, :kill)
+            :power_cut => {
+              stop(process, :kill)
+              model.writer.close()
+              power_loss()
+            }
+          }
+
+          for action in meanwhile { model.act(action) }
+          process = start_command("--file {spelling.path} --out out forecast --quick")
+          model.start()
+        }
+      }
+
+      wait(3s)
+      if model.file is some(text) and not model.is_held and model.writer.file is none {
+        model.published = from_scratch(text)
+      }
+
+      expect published() == model.published
+      expect hold_count(process) == model.hold_count
+    }
+  })
+}
