@@ -3,8 +3,8 @@
 ## Open questions about the spec
 SPEC.md is a brief, so these were decided here.
 - **How is a file known to be final?** It's uploaded under another name and then renamed, as rsync
-  and most SFTP clients can do. A file that's seen being written under the final name is never
-  published, since an upload that died there looks just like one that finished.
+  and most SFTP clients can do. A write under the final name has that name held (see README.md),
+  since an upload that died there looks just like one that finished.
 - **What's a section?** The file is CSV with a header. A product's section is the header and all of
   that product's rows, in the file's order, wherever they are in it.
 - **What does the forecasting command take?** One section on its standard input. What it prints is
@@ -19,11 +19,20 @@ SPEC.md is a brief, so these were decided here.
 4. A section that comes through a restarted upload unchanged isn't forecast again.
 5. What a failed or interrupted command printed is never taken for a result.
 6. The sales file is only read, and nothing that's in it can name a file outside the output folder.
+7. A file that any of my watchers saw being written under the final name isn't published until I
+   release it, however often the watcher is restarted.
+8. A complete upload that's renamed into place while the watcher runs is published, whatever was
+   held before.
 
 ## Other rules
-- A file that already has the final name when the watcher starts is taken as final, and is published
-  again. On a shared disk, another machine's writes aren't reported, so the name alone decides.
-- A final file that's open for writing waits until it's closed.
+- A closed file that already has the final name when the watcher starts, with no hold, is taken as
+  final, and is published again.
+- Once the watcher is running, a final file that's open for writing waits until it's closed. It's
+  held only if it's written to.
+- Each final name has its own hold, so a watcher of another file with the same OUT neither obeys it
+  nor ends it.
+- If a hold or its end can't be saved, the watcher says so, acts on it all the same and keeps
+  trying. It says that the name is held only once that's saved.
 - A final file that's removed, replaced or changed before its results are out isn't published.
 - A refused file is tried again when it or the command's files change, or the watcher is restarted.
 - Blank lines are skipped, and the last row needs no line ending. A file with only a header

@@ -6,6 +6,8 @@ import io
 import system
 import tasks
 import unix
+import ./hold as holds { Hold }
+import ./store { Store }
 import ./versions { Version }
 
 // The system doesn't report what another machine writes to a shared disk, so no wait is longer.
@@ -24,22 +26,27 @@ pub type Inbox {
   // The name of an upload in the same folder, which may have `*` and `?` in it.
   upload_pattern: Text,
   watch: file_watch.TreeWatch,
-  // Whether the file that has the final name was written to while it had that name. Its writer may
-  // have died partway, and nothing would show it.
-  is_written_in_place: Bool = false,
+  hold: Hold,
 }
 
-pub fn Inbox.watch(file: Setting, upload_pattern: Text?) -> Inbox {
+pub fn Inbox.watch(file: Setting, upload_pattern: Text?, results: Store) -> Inbox {
   folder: Path = "{file.parent_folder()}"
   (before_slash, after_slash) = file.cut_last('/')
   final_name = after_slash else before_slash
-  Inbox {
+  final_path: Path = "{file}"
+  var inbox = Inbox {
     folder,
-    final_path: "{file}",
+    final_path,
     final_name,
     upload_pattern: upload_pattern else "{final_name}.part",
     watch: file_watch.watch_tree_filtered(folder, [], (_, is_folder) => is_folder),
+    hold: Hold.load(results, folder, final_name, final_path),
   }
+
+  // Nobody knows what was written to it before the watch began.
+  if io.is_open_for_writing(final_path) == true { inbox.hold.set(true) }
+  inbox.update_hold()
+  inbox
 }
 
 // Returns when it's time to look at the files again. Canceling it loses nothing.
@@ -49,26 +56,37 @@ pub fn Inbox.wait(edit self) {
 
 // Waits for changes, and returns false if the wait was cut short.
 fn Inbox.read_changes(edit self) -> Bool {
-  changes = @watch.next_skipping((_, is_folder) => is_folder) else return false
-  for change in changes { @handle_change(change) }
-  true
+  changes = @watch.next_skipping((_, is_folder) => is_folder)
+  for change in changes else [] { @handle_change(change) }
+  @update_hold()
+  changes is not none
 }
 
 fn Inbox.handle_change(edit self, change: unix.Change) {
-  if change.kind is :watch_ended { fail io.error(@folder, :missing) }
+  if change.kind is :watch_ended {
+    @hold.save()
+    fail io.error(@folder, :missing)
+  }
+
   if system.decode_file_name(change.name) != @final_name { return }
   match change.kind {
-    :written => if not replace(edit @is_written_in_place, true) {
-      Log.line("{@final_path} is being written in place, so it may never be complete")
-      Log.line("to have it published, give it another name and then rename it back")
-    }
-    :created | :moved_here | :moved_away | :removed => @is_written_in_place = false
-    :closed_after_write | :metadata_changed | :events_lost | :unreadable | :watch_ended => {}
+    // Its writer may die partway, and nothing would show it.
+    :written => @hold.set(true)
+    :moved_here | :moved_away | :removed => @hold.set(false)
+    :created | :closed_after_write | :metadata_changed => {}
+    :events_lost | :unreadable | :watch_ended => {}
   }
 }
 
+// Ends the hold if nothing has the name, which isn't always reported, and then saves any change. A
+// folder that can't be reached just now may still have the file in it.
+fn Inbox.update_hold(edit self) {
+  if @hold.is_held and not io.exists(@final_path) and io.exists(@folder) { @hold.set(false) }
+  @hold.save()
+}
+
 fn Inbox.final_version(self) -> Version? {
-  if @is_written_in_place { none } else { versions.at(@final_path) }
+  if @hold.is_held { none } else { versions.at(@final_path) }
 }
 
 // Opens the final file, if there's one that isn't the `known` version and that nobody is writing.
@@ -90,9 +108,7 @@ pub fn Inbox.seems_unchanged(self, final: Final) -> Bool { @final_version() == f
 // A slower test, which first reads the reports that are still queued.
 pub fn Inbox.confirm(edit self, final: Final) -> Bool {
   claim if succeeds and result {
-    not @is_written_in_place
-      and last versions.at(@final_path) returned some(now)
-      and now == final.version
+    not @hold.is_held and last versions.at(@final_path) returned some(now) and now == final.version
   }
 
   tasks.limit_waits(settle_time, () => while @read_changes() and tasks.yield_now() {})

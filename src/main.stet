@@ -6,6 +6,7 @@ import io
 import sockets
 import tasks
 import ./final
+import ./hold
 import ./inbox { Inbox }
 import ./pool { Pool }
 import ./recipe { Recipe }
@@ -18,6 +19,7 @@ import ./watcher { Watcher }
 claim never uses store.Store.publish_draft except [final.publish]
 claim never uses store.Store.remove_results_except except [final.publish]
 claim never uses store.Store.keep_result except [pool.Pool.collect]
+claim never uses store.Store.remove_hold except [hold.Hold.save]
 claim never uses exec.start except [pool.Pool.start_if_needed]
 
 // Runs PROGRAM on each product's rows of a CSV file while it's still being uploaded, and publishes
@@ -82,6 +84,8 @@ fn run(options: Options) -> u8 {
     }
   }
 
+  // This comes before the slow work, so that a writer is found while it still has the file open.
+  arrivals = Inbox.watch(options.file.setting(), options.partial, results)
   command = Recipe.read(recipe.Definition {
     program,
     arguments: options.arguments.settings(),
@@ -89,8 +93,7 @@ fn run(options: Options) -> u8 {
   })
 
   commands = Pool.new(results, command, options.jobs else cores.count())
-  var watching =
-    Watcher.new(Inbox.watch(options.file.setting(), options.partial), commands, options.format())
+  var watching = Watcher.new(arrivals, commands, options.format())
   Log.line("watching for {options.file}")
   exit_code = watch(edit watching, options.once) catch e {
     watching.shut_down()

@@ -821,3 +821,78 @@ test "however watchers end, a file is published just when its name isn't held" (
     }
   })
 }
+
+test "a watcher that starts when nothing has the name ends its hold" with scenarios {
+  with_machine(() => {
+    stop(watch_a_copy_die())
+    remove_file("in/sales.csv")
+    process = start_watching()
+    stop(process, :kill)
+    deliver(new_file)
+    expect hold_count(process) == 0
+    expect run_once().exit_code == 0 and published() == from_scratch(new_file)
+  })
+}
+
+test "a watcher of another file neither obeys a hold nor ends it" with scenarios {
+  with_machine(() => {
+    stop(watch_a_copy_die())
+    other = each("in/other.csv", "elsewhere/sales.csv")
+    write_file(other, old_file)
+    process = start_command("--file {other} --out out forecast")
+    wait(1m)
+    remove_file(other)
+    wait(1m)
+    stop(process)
+    expect process.stderr().contains("published 3 results") and hold_count(process) == 0
+    _ = start_on_held_name()
+  })
+}
+
+test "a hold that can't be saved still binds, and is announced once it's saved" with scenarios {
+  with_machine(() => {
+    process = start_watching()
+    deliver(old_file)
+    wait(3m)
+    on_machine(() => file_details.chmod("out/holds", 0o500))
+    write_in_place(half_file)
+    wait(5m)
+    expect process.stderr().count("can't update the hold") == 1 and hold_count(process) == 0
+
+    on_machine(() => file_details.chmod("out/holds", 0o700))
+    wait(2s)
+    expect hold_count(process) == 1
+    power_loss()
+    _ = start_on_held_name()
+  })
+}
+
+test "once a watcher has said that the name is held, a power cut at any moment leaves it held"
+    with scenarios {
+  set_time_limit(120s)
+  with_machine(() => {
+    write_in_place(half_file)
+    on_machine(() => io.sync_all(["in/sales.csv", "in"]))
+    var writer = Writer {}
+    writer.open()
+    process = start_command("{places} forecast")
+
+    last_operation = 100
+    operation = each(1..=last_operation)
+    _ = sim.pause_at_file_operation(operation, 1m, () => wait(1m), _ => power_loss())
+    if operation == last_operation { expect hold_count(process) == 1 }  // So none was left out.
+    if hold_count(process) == 0 { return }
+
+    expect start_command("{places} --once forecast").wait_for_exit(3m) is none
+    expect published() == []
+  })
+}
+
+test "an output folder from before there were holds still works" with scenarios {
+  with_machine(() => {
+    deliver(old_file)
+    expect run_once().exit_code == 0
+    on_machine(() => io.remove("out/holds"))
+    expect run_once().stderr.contains("3 reused, 0 run")
+  })
+}

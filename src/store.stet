@@ -2,6 +2,7 @@
 //
 //   published/  the latest final file's results. It's only ever replaced whole
 //   finished/   each finished result, under its key. A file gets here only once it's complete
+//   holds/      an empty file for each final name that's held
 //   scratch/    work in progress, which the next run throws away
 import file_changes
 import io
@@ -12,6 +13,9 @@ pub type Key = Text
 
 // One file of a publication.
 pub data Entry { name: Text, key: Key }
+
+// Stands for a final name, however the path to it is spelled.
+pub type HoldId = Text
 
 const manifest_name = "MANIFEST"
 
@@ -26,11 +30,13 @@ pub fn open(top: Path) -> (Store, io.Lock) {
   io.remove_tree(store.scratch())
   io.make_folders(store.scratch())
   io.make_folders(store.finished())
+  io.make_folders(store.holds())
   (store, lock)
 }
 
 fn Store.published(self) -> Path { "{@top}/published" }
 fn Store.finished(self) -> Path { "{@top}/finished" }
+fn Store.holds(self) -> Path { "{@top}/holds" }
 fn Store.scratch(self) -> Path { "{@top}/scratch" }
 fn Store.draft(self) -> Path { "{@scratch()}/draft" }
 
@@ -46,6 +52,13 @@ pub fn Store.has_result(self, key: Key) -> Bool { io.exists("{@finished()}/{key}
 
 // Makes the file at `output_path` a finished result. The rename syncs its contents first.
 pub fn Store.keep_result(self, key: Key) { io.rename(@output_path(key), "{@finished()}/{key}") }
+
+pub fn Store.has_hold(self, id: HoldId) -> Bool { io.exists("{@holds()}/{id}") }
+
+// The file is empty, so it's made in one step and seldom needs space. Opening it syncs its name.
+pub fn Store.save_hold(self, id: HoldId) { io.open_to_write("{@holds()}/{id}").close() }
+
+pub fn Store.remove_hold(self, id: HoldId) { io.remove("{@holds()}/{id}") }
 
 fn manifest(entries: [Entry]) -> Text {
   entries.map(entry => "{entry.key}  {entry.name}\n").join("")

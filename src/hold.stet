@@ -1,0 +1,62 @@
+// A final name is held while the file there may be half sent. The hold is saved in the output
+// folder, so that it binds later watchers too.
+import codec
+import io
+import sha256
+import tasks
+import ./store { HoldId, Store }
+
+// How the saved hold compares with `is_held`.
+type Saving = done | due | failing
+
+pub type Hold {
+  store: Store,
+  final_path: Path,
+  id: HoldId,
+  pub readonly is_held: Bool,
+  saving: Saving,
+}
+
+pub fn Hold.load(results: Store, folder: Path, final_name: Str, final_path: Path) -> Hold {
+  claim if succeeds {
+    last Store.has_hold returned found and result.is_held == found
+  }
+
+  id = codec.hex(sha256.sha256("{io.real_path(folder)}/{final_name}"))
+  is_held = results.has_hold(id)
+
+  // It's saved again, since the watcher that made it may have been killed before the sync.
+  Hold { store: results, final_path, id, is_held, saving: if is_held { :due } else { :done } }
+}
+
+// Starts or ends the hold. Call `save` next.
+pub fn Hold.set(edit self, is_held: Bool) {
+  if replace(edit @is_held, is_held) != is_held { @saving = :due }
+}
+
+// Saves the latest change, even in a canceled task. If that fails, the next call tries again. The
+// watcher mustn't exit over it, since the next one wouldn't know of the hold.
+pub fn Hold.save(edit self) {
+  claim @is_held == old @is_held
+  claim before Hold.announce(_) { Store.save_hold returned _ }
+  claim if old @is_held { Store.remove_hold never called }
+
+  if @saving is :done { return }
+  tasks.uncanceled(forever, () => {
+    if @is_held { @store.save_hold(@id) } else { @store.remove_hold(@id) }
+  }) catch e {
+    if replace(edit @saving, :failing) is :due {
+      Log.line("can't update the hold on {@final_path} yet, so keep this watcher running: {e}")
+    }
+
+    return
+  }
+
+  @saving = :done
+  if @is_held { @announce() }
+}
+
+fn Hold.announce(self) {
+  Log.line("{@final_path} is held: a file that is being written in place may never be complete")
+  Log.line("to release it, give the file another name and then rename it back while a watcher runs")
+}
