@@ -54,6 +54,18 @@ pub fn Inbox.wait(edit self) {
   if tasks.limit_waits(poll_interval, () => @read_changes()) { _ = tasks.sleep(settle_time) }
 }
 
+// Reads the reports that are queued, and any more that come in this time.
+pub fn Inbox.catch_up(edit self, time: Duration) {
+  tasks.limit_waits(time, () => while @read_changes() and tasks.yield_now() {})
+}
+
+// Leaves the next watcher a hold that's up to date, even in a canceled task.
+pub fn Inbox.shut_down(edit self) {
+  // The watch may have ended already, and what it did report still has to be saved.
+  as_cleanup(() => @catch_up(settle_time)) catch _ {}
+  @hold.save()
+}
+
 // Waits for changes, and returns false if the wait was cut short.
 fn Inbox.read_changes(edit self) -> Bool {
   changes = @watch.next_skipping((_, is_folder) => is_folder)
@@ -63,11 +75,7 @@ fn Inbox.read_changes(edit self) -> Bool {
 }
 
 fn Inbox.handle_change(edit self, change: unix.Change) {
-  if change.kind is :watch_ended {
-    @hold.save()
-    fail io.error(@folder, :missing)
-  }
-
+  if change.kind is :watch_ended { fail io.error(@folder, :missing) }
   if system.decode_file_name(change.name) != @final_name { return }
   match change.kind {
     // Its writer may die partway, and nothing would show it.
@@ -111,7 +119,7 @@ pub fn Inbox.confirm(edit self, final: Final) -> Bool {
     not @hold.is_held and last versions.at(@final_path) returned some(now) and now == final.version
   }
 
-  tasks.limit_waits(settle_time, () => while @read_changes() and tasks.yield_now() {})
+  @catch_up(settle_time)
   if tasks.is_canceled() { fail NoAnswer {} }
   @seems_unchanged(final)
 }

@@ -896,3 +896,42 @@ test "an output folder from before there were holds still works" with scenarios 
     expect run_once().stderr.contains("3 reused, 0 run")
   })
 }
+
+// After any change, the watcher leaves the next reports queued for a moment.
+fn distract_watcher() {
+  write_file("in/unrelated", "text")
+  wait(10ms)
+}
+
+test "a write or a rename just before a stop still counts" with scenarios {
+  with_machine(() => {
+    first = start_watching()
+    deliver(old_file)
+    wait(3m)
+    distract_watcher()
+    write_in_place(half_file)
+    stop(first)
+
+    second = start_on_held_name()
+    distract_watcher()
+    deliver(new_file)
+    stop(second)
+    expect run_once().exit_code == 0 and published() == from_scratch(new_file)
+  })
+}
+
+test "a write just before the folder goes away still counts" with scenarios {
+  with_machine(() => {
+    process = start_watching()
+    deliver(old_file)
+    wait(3m)
+    process.signal(:stop)
+    write_in_place(half_file)
+    on_machine(() => io.rename("in", "away"))
+    process.signal(:cont)
+    expect process.wait_for_exit(10s) == 1
+
+    on_machine(() => io.rename("away", "in"))
+    _ = start_on_held_name()
+  })
+}

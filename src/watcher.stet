@@ -11,6 +11,9 @@ import ./versions { Version }
 
 const pause_after_error = 1m
 
+// Reports are read even while there's an upload to catch up on, or a kill would lose them all.
+const busy_wait = 1ms
+
 pub type Outcome = published | refused
 
 pub type Watcher {
@@ -52,7 +55,7 @@ fn Watcher.watch_with_recipe(edit self) -> Outcome {
     }
 
     has_more = @work_ahead()
-    if not has_more { @pool.wait_or(() => @inbox.wait()) }
+    if has_more { @inbox.catch_up(busy_wait) } else { @pool.wait_or(() => @inbox.wait()) }
 
     // A section that fails now gets another try if it's in the final file.
     _ = @pool.collect()
@@ -116,4 +119,7 @@ fn Watcher.process(edit self, arrival: Final) -> Outcome? {
   :published
 }
 
-pub fn Watcher.shut_down(take self) { @pool.shut_down() }
+pub fn Watcher.shut_down(take self) {
+  @inbox.shut_down()
+  @pool.shut_down()
+}
