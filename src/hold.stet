@@ -11,6 +11,7 @@ type Saving = done | due | failing
 
 pub type Hold {
   store: Store,
+  folder: Path,
   final_path: Path,
   id: HoldId,
   pub readonly is_held: Bool,
@@ -26,7 +27,14 @@ pub fn Hold.load(results: Store, folder: Path, final_name: Str, final_path: Path
   is_held = results.has_hold(id)
 
   // It's saved again, since the watcher that made it may have been killed before the sync.
-  Hold { store: results, final_path, id, is_held, saving: if is_held { :due } else { :done } }
+  Hold {
+    store: results,
+    folder,
+    final_path,
+    id,
+    is_held,
+    saving: if is_held { :due } else { :done },
+  }
 }
 
 // Starts or ends the hold. Call `save` next.
@@ -39,11 +47,12 @@ pub fn Hold.set(edit self, is_held: Bool) {
 pub fn Hold.save(edit self) {
   claim @is_held == old @is_held
   claim before Hold.announce(_) { Store.save_hold returned _ }
+  claim before Store.remove_hold(_, _) { io.Folder.sync returned _ }
   claim if old @is_held { Store.remove_hold never called }
 
   if @saving is :done { return }
   tasks.uncanceled(forever, () => {
-    if @is_held { @store.save_hold(@id) } else { @store.remove_hold(@id) }
+    if @is_held { @store.save_hold(@id) } else { @remove_saved() }
   }) catch e {
     if replace(edit @saving, :failing) is :due {
       Log.line("can't update the hold on {@final_path} yet, so keep this watcher running: {e}")
@@ -54,6 +63,13 @@ pub fn Hold.save(edit self) {
 
   @saving = :done
   if @is_held { @announce() }
+}
+
+// The rename or removal that ended the hold has to reach the disk first. Otherwise a power cut
+// could bring the half-sent file back, with no hold.
+fn Hold.remove_saved(self) {
+  io.Folder.open_to_read(@folder).sync()
+  @store.remove_hold(@id)
 }
 
 fn Hold.announce(self) {

@@ -935,3 +935,17 @@ test "a write just before the folder goes away still counts" with scenarios {
     _ = start_on_held_name()
   })
 }
+
+test "a power cut just after a release doesn't bring back the half-sent file" with scenarios {
+  with_machine(() => {
+    _ = watch_a_copy_die()
+    upload_more(new_file)
+    on_machine(() => io.sync_all(["in/sales.csv", partial, "in"]))
+    on_machine(() => io.rename(partial, "in/sales.csv", durable: false))
+    wait(1s)
+    power_loss()
+    _ = start_watching()
+    wait(5m)
+    expect published() == from_scratch(new_file)
+  })
+}
