@@ -30,7 +30,8 @@ SPEC.md is a brief, so these were decided here.
 - Once the watcher is running, a final file that's open for writing waits until it's closed. It's
   held only if it's written to.
 - Each final name has its own hold, so a watcher of another file with the same OUT neither obeys it
-  nor ends it.
+  nor ends it. A name is the same if its folder has the same real path, or is the same folder under
+  a new one. A link to a held name is held too, but releasing the link doesn't release that name.
 - If a hold or its end can't be saved, the watcher says so, acts on it all the same and keeps
   trying. It says that the name is held only once that's saved.
 - A final file that's removed, replaced or changed before its results are out isn't published.

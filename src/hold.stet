@@ -1,6 +1,7 @@
 // A final name is held while the file there may be half sent. The hold is saved in the output
 // folder, so that it binds later watchers too.
 import codec
+import file_details
 import io
 import sha256
 import tasks
@@ -13,9 +14,26 @@ pub type Hold {
   store: Store,
   folder: Path,
   final_path: Path,
-  id: HoldId,
+  ids: List<HoldId>,
   pub readonly is_held: Bool,
   saving: Saving,
+}
+
+fn id_of(text: Str) -> HoldId { codec.hex(sha256.sha256(text)) }
+
+// The folder's real path still fits if it's made again, or its disk gets a new number at a reboot.
+// Its inode still fits if it's renamed, or mounted in a second place.
+fn ids_of_name(folder: Path, name: Str) -> List<HoldId> {
+  found = file_details.metadata(folder, follow: true) else fail io.error(folder, :missing)
+  path = io.real_path(folder)
+  [id_of("{path.trim_suffix("/")}/{name}"), id_of("{found.device}:{found.inode}/{name}")]
+}
+
+// A link obeys a hold on the name that it leads to. It never ends that hold, since the link can be
+// removed or replaced and leave the half-sent file where it is.
+fn ids_of_target(link: Path) -> List<HoldId> {
+  path = io.real_path(link) catch io.Error { reason: :missing | :not_folder, .. } { return [] }
+  [id_of(path)]
 }
 
 pub fn Hold.load(results: Store, folder: Path, final_name: Str, final_path: Path) -> Hold {
@@ -23,15 +41,15 @@ pub fn Hold.load(results: Store, folder: Path, final_name: Str, final_path: Path
     last Store.has_hold returned found and result.is_held == found
   }
 
-  id = codec.hex(sha256.sha256("{io.real_path(folder)}/{final_name}"))
-  is_held = results.has_hold(id)
+  ids = ids_of_name(folder, final_name)
+  is_held = results.has_hold(ids + ids_of_target(final_path))
 
   // It's saved again, since the watcher that made it may have been killed before the sync.
   Hold {
     store: results,
     folder,
     final_path,
-    id,
+    ids,
     is_held,
     saving: if is_held { :due } else { :done },
   }
@@ -52,7 +70,7 @@ pub fn Hold.save(edit self) {
 
   if @saving is :done { return }
   tasks.uncanceled(forever, () => {
-    if @is_held { @store.save_hold(@id) } else { @remove_saved() }
+    if @is_held { @store.save_hold(@ids) } else { @remove_saved() }
   }) catch e {
     if replace(edit @saving, :failing) is :due {
       Log.line("can't update the hold on {@final_path} yet, so keep this watcher running: {e}")
@@ -69,7 +87,7 @@ pub fn Hold.save(edit self) {
 // could bring the half-sent file back, with no hold.
 fn Hold.remove_saved(self) {
   io.Folder.open_to_read(@folder).sync()
-  @store.remove_hold(@id)
+  @store.remove_hold(@ids)
 }
 
 fn Hold.announce(self) {

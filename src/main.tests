@@ -949,3 +949,38 @@ test "a power cut just after a release doesn't bring back the half-sent file" wi
     expect published() == from_scratch(new_file)
   })
 }
+
+test "a hold outlasts a new name for its folder, or a new folder under the old name"
+    with scenarios {
+  with_machine(() => {
+    stop(watch_a_copy_die())
+    on_machine(() => io.rename("in", "moved"))
+    write_file("in/sales.csv", half_file)
+    folder = each("in", "moved")
+    command = "--file {folder}/sales.csv --out out --once forecast"
+    process = start_command(command)
+    wait(5m)
+    expect published() == from_scratch(old_file) and hold_count(process) == 1
+
+    write_file("{folder}/new", new_file)
+    on_machine(() => io.rename("./{folder}/new", "./{folder}/sales.csv"))
+    expect process.wait_for_exit(5m) == 0 and published() == from_scratch(new_file)
+    expect run_command(command).exit_code == 0
+  })
+}
+
+test "a link to a held name is held, and replacing the link doesn't release that name"
+    with scenarios {
+  with_machine(() => {
+    stop(watch_a_copy_die())
+    on_machine(() => file_details.make_symlink("in/sales.csv", "latest.csv"))
+    process = start_command("--file latest.csv --out out --once forecast")
+    wait(5m)
+    expect published() == from_scratch(old_file) and hold_count(process) == 1
+
+    write_file("latest.csv.part", old_file)
+    on_machine(() => io.rename("latest.csv.part", "latest.csv"))
+    expect process.wait_for_exit(5m) == 0
+    _ = start_on_held_name()
+  })
+}

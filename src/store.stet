@@ -2,7 +2,7 @@
 //
 //   published/  the latest final file's results. It's only ever replaced whole
 //   finished/   each finished result, under its key. A file gets here only once it's complete
-//   holds/      an empty file for each final name that's held
+//   holds/      an empty file for each hold, named by its ids with dots between them
 //   scratch/    work in progress, which the next run throws away
 import file_changes
 import io
@@ -14,7 +14,7 @@ pub type Key = Text
 // One file of a publication.
 pub data Entry { name: Text, key: Key }
 
-// Stands for a final name, however the path to it is spelled.
+// One way to recognize a final name. A hold is saved under several, and any of them finds it.
 pub type HoldId = Text
 
 const manifest_name = "MANIFEST"
@@ -53,12 +53,22 @@ pub fn Store.has_result(self, key: Key) -> Bool { io.exists("{@finished()}/{key}
 // Makes the file at `output_path` a finished result. The rename syncs its contents first.
 pub fn Store.keep_result(self, key: Key) { io.rename(@output_path(key), "{@finished()}/{key}") }
 
-pub fn Store.has_hold(self, id: HoldId) -> Bool { io.exists("{@holds()}/{id}") }
+fn Store.find_holds(self, ids: [HoldId]) -> List<Text> {
+  io.list_names(@holds()).filter(name => ids.any(id => name.split('.').has(id)))
+}
+
+pub fn Store.has_hold(self, ids: [HoldId]) -> Bool { not @find_holds(ids).is_empty() }
 
 // The file is empty, so it's made in one step and seldom needs space. Opening it syncs its name.
-pub fn Store.save_hold(self, id: HoldId) { io.open_to_write("{@holds()}/{id}").close() }
+pub fn Store.save_hold(self, ids: [HoldId]) {
+  name = ids.join(".")
+  io.open_to_write("{@holds()}/{name}").close()
+}
 
-pub fn Store.remove_hold(self, id: HoldId) { io.remove("{@holds()}/{id}") }
+pub fn Store.remove_hold(self, ids: [HoldId]) {
+  for name in @find_holds(ids) { io.remove("{@holds()}/{name}", durable: false) }
+  io.sync(@holds())
+}
 
 fn manifest(entries: [Entry]) -> Text {
   entries.map(entry => "{entry.key}  {entry.name}\n").join("")
