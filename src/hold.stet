@@ -37,10 +37,6 @@ fn ids_of_target(link: Path) -> List<HoldId> {
 }
 
 pub fn Hold.load(results: Store, folder: Path, final_name: Str, final_path: Path) -> Hold {
-  claim if succeeds {
-    last Store.has_hold returned found and result.is_held == found
-  }
-
   ids = ids_of_name(folder, final_name)
   is_held = results.has_hold(ids + ids_of_target(final_path))
 

@@ -30,6 +30,13 @@ pub type Inbox {
 }
 
 pub fn Inbox.watch(file: Setting, upload_pattern: Text?, results: Store) -> Inbox {
+  // A saved hold or an open file has the name held, unless nothing has that name.
+  claim if succeeds {
+    result.hold.is_held
+      or io.exists returned false
+      or (Store.has_hold returned false and not io.is_open_for_writing returned some(true))
+  }
+
   folder: Path = "{file.parent_folder()}"
   (before_slash, after_slash) = file.cut_last('/')
   final_name = after_slash else before_slash
@@ -75,6 +82,17 @@ fn Inbox.read_changes(edit self) -> Bool {
 }
 
 fn Inbox.handle_change(edit self, change: unix.Change) {
+  // A write to the final name holds it, and only a rename or a removal of that name ends a hold.
+  claim if succeeds {
+    @hold.is_held
+      == if system.decode_file_name(change.name) != @final_name {
+        old @hold.is_held
+      } else {
+        change.kind is :written
+          or (old @hold.is_held and change.kind is not :moved_here | :moved_away | :removed)
+      }
+  }
+
   if change.kind is :watch_ended { fail io.error(@folder, :missing) }
   if system.decode_file_name(change.name) != @final_name { return }
   match change.kind {
