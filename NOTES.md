@@ -5,6 +5,10 @@ SPEC.md is a brief, so these were decided here.
 - **How is a file known to be final?** It's uploaded under another name and then renamed, as rsync
   and most SFTP clients can do. A write under the final name has that name held (see README.md),
   since an upload that died there looks just like one that finished.
+- **Should a rename that the system doesn't report end a hold?** That's one made by another machine
+  on a shared disk, or one lost when thousands of changes in the folder overflow the system's queue.
+  The hold stays, since it looks just like a removal and then a copy that died, so there rule 2
+  outranks rule 8. The watcher says when reports were lost, and renaming away and back releases it.
 - **What's a section?** The file is CSV with a header. A product's section is the header and all of
   that product's rows, in the file's order, wherever they are in it.
 - **What does the forecasting command take?** One section on its standard input. What it prints is

@@ -84,3 +84,17 @@ test "$(results)" = 'bed.out:10 desk.out:30 sofa.out:200 '
 start in/sales.csv --once
 wait_for '3 reused'
 wait $watcher
+
+# If the system's queue overflows, a new file may be another copy that died, so the hold stays.
+start in/sales.csv
+wait_for '3 reused'
+printf "$half" > in/sales.csv
+wait_for 'is held'
+kill -STOP $watcher
+for _ in $(seq "$(cat /proc/sys/fs/inotify/max_queued_events)"); do : > in/noise; done
+rm in/sales.csv
+printf "$half" > in/sales.csv
+kill -CONT $watcher
+wait_for "weren't reported"
+stays_held 'bed.out:10 desk.out:30 sofa.out:200 '
+stop TERM
