@@ -20,6 +20,7 @@ claim never uses store.Store.publish_draft except [final.publish]
 claim never uses store.Store.remove_results_except except [final.publish]
 claim never uses store.Store.keep_result except [pool.Pool.collect]
 claim never uses store.Store.remove_hold except [hold.Hold.save]
+claim never uses hold.Hold.announce except [hold.Hold.save]
 claim never uses exec.start except [pool.Pool.start_if_needed]
 
 // Runs PROGRAM on each product's rows of a CSV file while it's still being uploaded, and publishes
