@@ -1,7 +1,9 @@
 // These tests run the real main on a simulated machine.
 import file_changes
 import file_details
+import json { Json }
 import sim
+import system
 import unix
 import server/scenarios {
   CommandResult, HostProcess, main_host, power_loss, read_file, remove_file, run_command,
@@ -12,6 +14,7 @@ import server/scenarios {
 // fails on a section that has "bad" in it. Each run leaves its input in runs/.
 fn forecast() -> u8 {
   {
+    if Env.args().first() is some(option) and option == "--record" { return forecast_by_script() }
     section = io.read_stdin()
     io.save("runs/{Random.below(1 << 60)}", section, durable: false)
     io.write_stdout(section.upper_ascii())
@@ -458,6 +461,14 @@ table Row | text: Str {
   sofa    | "sofa,4\n"
 }
 
+table CommandFile | path: Str {
+  program         | "/bin/forecast"
+  script          | "script.R"
+  model           | "model"
+}
+
+type Ending = stop | kill | power_cut
+
 type Step =
   | append(Row, Row)
   | append_in_halves(Row)
@@ -465,10 +476,16 @@ type Step =
   | cut_to(position: u8)
   | start_again
   | pause(seconds: u8)
-  | kill_watcher
+  | let_commands_end
+  | restart_watcher(Ending)
+  | edit_command(CommandFile, is_original: Bool)
+  | outage(is_on: Bool)
+  | copy_dies
+  | release
   | finish
+  | finish_and_go_on
 
-type Steps = List<Step> where it.size <= 16
+type Steps = List<Step> where it.size <= 30
 
 fn text_of(rows: [Row]) -> Text { header + rows.map(row => row.text).join("") }
 
@@ -480,53 +497,209 @@ fn overwrite_upload(rows: [Row]) {
   })
 }
 
-test "whatever an uploader does, just its finished files are published" (steps: Steps)
-    with scenarios {
+// What the command's files hold, and the section in capitals. It's also what a good run prints.
+type Work = Text
+
+// `ended` is none if the run is under way or was stopped.
+data Run { work: Work, started: Moment, ended: Moment? = none, has_failed: Bool = false }
+
+Run is Json
+
+fn read_command_files() -> Text {
+  CommandFile.all.map(file => io.read_text(system.any_path(file.path))).join(" ")
+}
+
+// A stand-in for a command whose result depends on its files, from its start to its end. During an
+// outage it prints a part of sofa's result, and fails. Each run leaves a `Run` in runs/.
+fn forecast_by_script() -> u8 {
+  record: Path = "runs/{Random.below(1 << 60)}"
+  files = read_command_files()
+  var run = Run {
+    work: "{files} {io.read_stdin().utf8_lossy().upper_ascii()}",
+    started: Clock.now(),
+  }
+
+  io.save(record, json.encode(run))
+  io.write_stdout(run.work[..5])
+  if tasks.sleep(20s) is not :woke { return 0 }
+
+  run.has_failed = io.exists("outage") and run.work.contains("SOFA")
+  if not run.has_failed { io.write_stdout(run.work[5..]) }
+  if read_command_files() != files { io.write_stdout("by a mix of two commands") }
+  run.ended = Clock.now()
+  io.save(record, json.encode(run))
+  if run.has_failed { 3 } else { 0 }
+}
+
+// A time in which the watcher may give up the work that's under way, apart from what's `spared`.
+// Only a publication may take finished work too.
+data Loss { from: Moment, to: Moment, spared: List<Work> = [], takes_finished: Bool = false }
+
+fn Loss.excuses(self, earlier: Run, later: Run) -> Bool {
+  was_finished = earlier.ended is some(end) and end < @from
+  earlier.started <= @to
+    and @from <= later.started
+    and not @spared.has(earlier.work)
+    and (@takes_finished or not was_finished)
+}
+
+// An uploader and an operator, and what they can expect, worked out without the program's code.
+type World {
+  watcher: HostProcess,
+  rows: List<Row> = [],
+  command_files: List<Text> = List.filled(CommandFile.all.size, "version 1"),
+  has_outage: Bool = false,
+  // The file that has the final name.
+  final: Text? = none,
+  is_held: Bool = false,
+  published: List<(Text, Text)> = [],
+  losses: List<Loss> = [],
+}
+
+fn start_with_script() -> HostProcess {
+  process = start_command("{places} --jobs 2 --depends model forecast --record script.R")
+  wait(1s)
+  process
+}
+
+fn World.new() -> World {
+  for file in CommandFile.all { write_file(file.path, "version 1") }
+  upload_more(header)
+  World { watcher: start_with_script() }
+}
+
+// What the command, as it is now, makes of the final file.
+fn World.right_results(self) -> List<(Text, Text)> {
+  from_scratch(@final else header)
+    .map(((name, text)) => { (copy name, "{@command_files.join(" ")} {text}") })
+}
+
+fn World.final_work(self) -> List<Work> { @right_results().map(((_, work)) => copy work) }
+
+// The watcher takes up to `delay` to notice, and a run that has only just ended may be lost too.
+fn World.may_interrupt(edit self, delay: Duration, spared: List<Work> = []) {
+  @losses.push(Loss { from: Clock.now() - 50ms, to: Clock.now() + delay, spared })
+}
+
+fn World.see_arrival(edit self) {
+  @is_held = false
+  @may_interrupt(500ms, spared: @final_work())
+}
+
+fn World.finish_upload(edit self) {
+  finish_upload()
+  @final = text_of(@rows)
+  @see_arrival()
+  @rows.clear()
+  upload_more(header)
+}
+
+fn World.restart_watcher(edit self, ending: Ending) {
+  if ending is :power_cut {
+    on_machine(() => io.sync_all(["in", partial, "in/sales.csv"]))
+  }
+
+  @may_interrupt(200ms)
+  stop(@watcher, if ending is :stop { :term } else { :kill })
+  if ending is :power_cut { power_loss() }
+  @watcher = start_with_script()
+}
+
+fn World.act(edit self, step: Step) {
+  match step {
+    :append(first, second) => {
+      upload_more(first.text + second.text)
+      @rows.extend([first, second])
+    }
+    :append_in_halves(row) => {
+      upload_more(row.text[..2])
+      wait(2s)
+      upload_more(row.text[2..])
+      @rows.push(row)
+    }
+    :rewrite(position, row) => if not @rows.is_empty() {
+      @rows[Int(position) % @rows.size] = row
+      overwrite_upload(@rows)
+    }
+    :cut_to(position) => {
+      @rows.truncate(Int(position) % (@rows.size + 1))
+      overwrite_upload(@rows)
+    }
+    :start_again => {
+      remove_file(partial)
+      upload_more(text_of(@rows))
+    }
+    :pause(seconds) => wait(1s * Int(seconds % 30))
+    :let_commands_end => wait(45s)
+    :restart_watcher(ending) => @restart_watcher(ending)
+    :edit_command(file, is_original) => {
+      @may_interrupt(1.5s)
+      @command_files[Int(file)] = if is_original { "version 1" } else { "version 2" }
+      write_file(file.path, @command_files[Int(file)])
+    }
+    :outage(is_on) => {
+      @has_outage = is_on
+      on_machine(() => if is_on { io.save("outage", "") } else { io.remove("outage") })
+    }
+    :copy_dies => {
+      copied = text_of(@rows) + "desk,5\n"
+      write_in_place(copied)
+      (@final, @is_held) = (copied, true)
+    }
+    :release => if @final is not none {
+      rename_away_and_back()
+      @see_arrival()
+    }
+    :finish => {
+      @finish_upload()
+      wait(90s)
+    }
+    :finish_and_go_on => @finish_upload()
+  }
+}
+
+fn recorded_runs() -> List<Run> {
+  found = files_in("runs").map(((_, text)) => json.decode<Run>(text) catch e { panic("{e}") })
+  found.sorted_by(run => run.started)
+}
+
+fn World.take_step(edit self, step: Step) {
+  (start, manifest) = (Clock.now(), read_file("out/published/MANIFEST"))
+  @act(step)
+  wait(200ms)
+
+  // Only the final file is ever published, and only while its name isn't held.
+  if read_file("out/published/MANIFEST") != manifest {
+    expect @final is not none and not @is_held
+    @published = @right_results()
+    @losses.push(Loss { from: start, to: Clock.now(), spared: @final_work(), takes_finished: true })
+  }
+
+  expect published() == @published
+  if step is :finish and not (@has_outage and @final_work().any(work => work.contains("SOFA"))) {
+    expect @published == @right_results()
+  }
+}
+
+fn World.expect_no_needless_run(self) {
+  for _, repeats in recorded_runs().group_by(run => copy run.work) {
+    for at in 1..repeats.size {
+      (earlier, later) = (repeats[at - 1], repeats[at])
+      expect earlier.has_failed or @losses.any(loss => loss.excuses(earlier, later))
+    }
+  }
+}
+
+test "whatever happens, just finished files are published, and no work is done twice" (
+  has_earlier_file: Bool,
+  steps: Steps,
+) with scenarios {
   set_time_limit(120s)
   with_machine(() => {
-    var process = start_watching(), rows = List<Row>(), expected = List<(Text, Text)>()
-    upload_more(header)
-    for step in steps + [:finish] {
-      match step {
-        :append(first, second) => {
-          upload_more(first.text + second.text)
-          rows.extend([first, second])
-        }
-        :append_in_halves(row) => {
-          upload_more(row.text[..2])
-          wait(2s)
-          upload_more(row.text[2..])
-          rows.push(row)
-        }
-        :rewrite(position, row) => if not rows.is_empty() {
-          rows[Int(position) % rows.size] = row
-          overwrite_upload(rows)
-        }
-        :cut_to(position) => {
-          rows.truncate(Int(position) % (rows.size + 1))
-          overwrite_upload(rows)
-        }
-        :start_again => {
-          remove_file(partial)
-          upload_more(text_of(rows))
-        }
-        :pause(seconds) => wait(1s * Int(seconds % 100))
-        :kill_watcher => {
-          process.signal(:kill)
-          process = start_watching()
-        }
-        :finish => {
-          finish_upload()
-          expected = from_scratch(text_of(rows))
-          wait(130s)
-          rows.clear()
-          upload_more(header)
-        }
-      }
-
-      wait(200ms)
-      expect published() == expected
-    }
+    var world = World.new()
+    if has_earlier_file { world.take_step(:finish) }
+    for step in steps + [:outage(false), :finish] { world.take_step(step) }
+    world.expect_no_needless_run()
   })
 }
 
@@ -713,8 +886,6 @@ table Spelling  | path: Str {
   roundabout    | "./runs/../in//sales.csv"
   linked_folder | "link/sales.csv"
 }
-
-type Ending = stop | kill | power_cut
 
 // What may be done to the file that has the final name. Each file is one row of a new product.
 type Action = deliver | write_in_place | remove | rename_away_and_back | open | close | touch
