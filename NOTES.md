@@ -46,6 +46,8 @@ SPEC.md is a brief, so these were decided here.
   file refused. That option keeps a stray quote from pulling the rest of the file into memory.
 - Products are compared byte for byte, without their quotes. If two columns have the name, the first
   counts. A quote in the middle of a cell is ordinary text.
+- A byte-order mark at the file's start is passed on with the header, but isn't part of its first
+  cell.
 - In a result's name, unsafe bytes are written as `%2F`. A very long one is cut, and gets a hash.
 - A section looks complete when a whole row of another product follows it, so the last one waits for
   the final file.

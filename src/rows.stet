@@ -5,6 +5,9 @@
 
 pub type Separator = u8 where it is not '"' | '\n' | '\r'
 
+// A file may start with this, and its first cell then starts after it.
+const byte_order_mark: [u8] = [0xef, 0xbb, 0xbf]
+
 type Place = cell_start | unquoted | quoted | after_quote
 
 fn Place.after(self, byte: u8, separator: Separator) -> Place {
@@ -18,7 +21,12 @@ fn Place.after(self, byte: u8, separator: Separator) -> Place {
 }
 
 // Finds where rows end. It remembers whether it's inside quotes, so the file may be cut anywhere.
-pub type RowFinder { separator: Separator, place: Place = :cell_start }
+pub type RowFinder {
+  separator: Separator,
+  place: Place = :cell_start,
+  // How many more bytes would make a byte-order mark of those so far, or 0 if none can.
+  mark_bytes_left: Size = byte_order_mark.size,
+}
 
 pub fn RowFinder.new(separator: Separator) -> RowFinder { RowFinder { separator } }
 
@@ -28,18 +36,35 @@ pub fn RowFinder.is_inside_quotes(self) -> Bool { @place is :quoted }
 pub fn RowFinder.find_end(edit self, bytes: [u8]) -> Size? {
   claim if result is some(size) { 0 < size <= bytes.size and bytes[size - 1] == '\n' }
 
+  start = @skip_mark(bytes)
+
   // Most lines have no quotes, and these searches are much faster than the loop below.
   if @place is not :quoted and bytes.find('\n') is some(end) and bytes[..end].find('"') is none {
     @place = :cell_start
     return end + 1
   }
 
-  for at, byte in bytes {
+  for at, byte in bytes[start..] {
     @place = @place.after(byte, @separator)
-    if byte == '\n' and @place is :cell_start { return at + 1 }
+    if byte == '\n' and @place is :cell_start { return start + at + 1 }
   }
 
   none
+}
+
+// Reads the bytes that may be part of a byte-order mark, and returns how many there are.
+fn RowFinder.skip_mark(edit self, bytes: [u8]) -> Size {
+  for at, byte in bytes {
+    if @mark_bytes_left == 0 or byte != byte_order_mark[byte_order_mark.size - @mark_bytes_left] {
+      @mark_bytes_left = 0
+      return at
+    }
+
+    @mark_bytes_left -= 1
+    @place = if @mark_bytes_left == 0 { :cell_start } else { @place.after(byte, @separator) }
+  }
+
+  bytes.size
 }
 
 pub fn without_line_ending(row: [u8]) -> [u8] {
@@ -81,8 +106,6 @@ pub fn read_cell(row: [u8], column: Size, separator: Separator, edit text: List<
   _ = read_first_cell(rest, separator, edit text)
   true
 }
-
-const byte_order_mark = "\u{feff}"
 
 // Returns the position of the header's first column with this name.
 pub fn find_column(header: [u8], name: [u8], separator: Separator) -> Size? {

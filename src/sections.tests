@@ -20,6 +20,12 @@ test "a late row joins its product's section" {
     == [("bed", "week,product\n1,bed\n2,\"bed\""), ("sofa", "week,product\n1,sofa\n")]
 }
 
+test "a quoted first cell is still quoted after a byte-order mark" {
+  header = "\u{feff}\"{each("note,", "a\nb")}\",product,units\n"
+  expect split("{header}\"x\",bed,1\ny,sofa,2\n", each(1..60))
+    == [("bed", "{header}\"x\",bed,1\n"), ("sofa", "{header}y,sofa,2\n")]
+}
+
 test "rows that follow each other share a span" {
   var index = new_index()
   index.add("product\nbed\nsofa\nsofa\nsofa\n")
