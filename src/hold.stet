@@ -19,6 +19,9 @@ pub type Hold {
   saving: Saving,
 }
 
+// Whether there's a change that nobody has tried to save.
+pub spec fn Hold.is_due(self) -> Bool { @saving is :due }
+
 fn id_of(text: Str) -> HoldId { codec.hex(sha256.sha256(text)) }
 
 // The folder's real path still fits if it's made again, or its disk gets a new number at a reboot.
@@ -37,6 +40,13 @@ fn ids_of_target(link: Path) -> List<HoldId> {
 }
 
 pub fn Hold.load(results: Store, folder: Path, final_name: Str, final_path: Path) -> Hold {
+  claim if succeeds {
+    last Store.has_hold(_, sought) returned found
+      and result.ids.is_prefix_of(sought)
+      and result.is_held == found
+      and result.is_due() == found
+  }
+
   ids = ids_of_name(folder, final_name)
   is_held = results.has_hold(ids + ids_of_target(final_path))
 
@@ -53,16 +63,30 @@ pub fn Hold.load(results: Store, folder: Path, final_name: Str, final_path: Path
 
 // Starts or ends the hold. Call `save` next.
 pub fn Hold.set(edit self, is_held: Bool) {
+  claim identical(
+    self,
+    if is_held == old @is_held { old self } else { Hold { ..old self, is_held, saving: :due } },
+  )
+
   if replace(edit @is_held, is_held) != is_held { @saving = :due }
 }
 
 // Saves the latest change, even in a canceled task. If that fails, the next call tries again. The
 // watcher mustn't exit over it, since the next one wouldn't know of the hold.
 pub fn Hold.save(edit self) {
-  claim @is_held == old @is_held
+  claim identical(self, Hold { ..old self, saving: @saving })
   claim before Hold.announce(_) { Store.save_hold returned _ }
   claim before Store.remove_hold(_, _) { io.Folder.sync returned _ }
   claim if old @is_held { Store.remove_hold never called }
+  claim if not old @is_held { Store.save_hold never called }
+  claim before Store.save_hold(_, ids) { ids == old @ids }
+  claim before Store.remove_hold(_, ids) { ids == old @ids }
+
+  // A change counts as saved only once it is, and it's put off only if the disk refused it.
+  claim not @is_due()
+  claim (@saving is :done)
+    == (old @saving is :done or Store.save_hold returned _ or Store.remove_hold returned _)
+  claim if @saving is :failing { Store.save_hold failed _ or Hold.remove_saved failed _ }
 
   if @saving is :done { return }
   tasks.uncanceled(forever, () => {

@@ -33,9 +33,18 @@ pub fn Inbox.watch(file: Setting, upload_pattern: Text?, results: Store) -> Inbo
   // A saved hold or an open file has the name held, unless nothing has that name.
   claim if succeeds {
     result.hold.is_held
-      or io.exists returned false
-      or (Store.has_hold returned false and not io.is_open_for_writing returned some(true))
+      or result.was_found_empty()
+      or (Store.has_hold returned false
+        and last io.is_open_for_writing(result.final_path) returned is_open
+        and is_open != true)
   }
+
+  // It's held for no other reason, and a hold that's found here is saved at once.
+  claim if succeeds and result.hold.is_held {
+    Store.has_hold returned true or io.is_open_for_writing returned some(true)
+  }
+
+  claim if succeeds { not result.hold.is_due() }
 
   folder: Path = "{file.parent_folder()}"
   (before_slash, after_slash) = file.cut_last('/')
@@ -68,30 +77,58 @@ pub fn Inbox.catch_up(edit self, time: Duration) {
 
 // Leaves the next watcher a hold that's up to date, even in a canceled task.
 pub fn Inbox.shut_down(edit self) {
+  claim not @hold.is_due()
+
   // The watch may have ended already, and what it did report still has to be saved.
   as_cleanup(() => @catch_up(settle_time)) catch _ {}
   @hold.save()
 }
 
+// A write to the final name holds it, and only a rename or a removal of that name ends a hold.
+spec fn is_held_after(was_held: Bool, changes: [unix.Change], final_name: Str) -> Bool {
+  change = changes.last() else return was_held
+  before = is_held_after(was_held, changes[..changes.size - 1], final_name)
+  if system.decode_file_name(change.name) != final_name { return before }
+  change.kind is :written or (before and change.kind is not :moved_here | :moved_away | :removed)
+}
+
+// Whether the last look found nothing under the final name, in a folder that was there.
+spec fn Inbox.was_found_empty(self) -> Bool {
+  io.exists(@final_path) returned false and io.exists(@folder) returned true
+}
+
 // Waits for changes, and returns false if the wait was cut short.
 fn Inbox.read_changes(edit self) -> Bool {
+  // Every report counts, in its order, and then any change to the hold is saved.
+  claim if succeeds {
+    last file_watch.TreeWatch.next_skipping returned changes
+      and @hold.is_held
+        == (is_held_after(old @hold.is_held, changes else [], @final_name)
+          and not @was_found_empty())
+  }
+
+  claim if succeeds { not @hold.is_due() }
+
   changes = @watch.next_skipping((_, is_folder) => is_folder)
-  for change in changes else [] { @handle_change(change) }
+  reports = changes else []
+  for at, change in reports {
+    invariant @final_name == old @final_name
+    invariant @hold.is_held == is_held_after(old @hold.is_held, reports[..at], @final_name)
+
+    @handle_change(change)
+  }
+
   @update_hold()
   changes is not none
 }
 
 fn Inbox.handle_change(edit self, change: unix.Change) {
-  // A write to the final name holds it, and only a rename or a removal of that name ends a hold.
-  claim if succeeds {
-    @hold.is_held
-      == if system.decode_file_name(change.name) != @final_name {
-        old @hold.is_held
-      } else {
-        change.kind is :written
-          or (old @hold.is_held and change.kind is not :moved_here | :moved_away | :removed)
-      }
-  }
+  claim @hold.is_held
+    == if succeeds {
+      is_held_after(old @hold.is_held, [change], @final_name)
+    } else {
+      old @hold.is_held
+    }
 
   if change.kind is :watch_ended { fail io.error(@folder, :missing) }
 
@@ -113,6 +150,9 @@ fn Inbox.handle_change(edit self, change: unix.Change) {
 // Ends the hold if nothing has the name, which isn't always reported, and then saves any change. A
 // folder that can't be reached just now may still have the file in it.
 fn Inbox.update_hold(edit self) {
+  claim @hold.is_held == (old @hold.is_held and not @was_found_empty())
+  claim if succeeds { Hold.save called and not @hold.is_due() }
+
   if @hold.is_held and not io.exists(@final_path) and io.exists(@folder) { @hold.set(false) }
   @hold.save()
 }

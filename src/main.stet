@@ -21,7 +21,13 @@ claim never uses store.Store.remove_results_except except [final.publish]
 claim never uses store.Store.keep_result except [pool.Pool.collect]
 claim never uses store.Store.remove_hold except [hold.Hold.save]
 claim never uses hold.Hold.announce except [hold.Hold.save]
+claim never uses store.Store.save_hold except [hold.Hold.save]
 claim never uses exec.start except [pool.Pool.start_if_needed]
+
+// A hold starts or ends only at the start, on a report, or when nothing has the name.
+claim never uses hold.Hold.load except [Inbox.watch]
+claim never uses hold.Hold.set except [Inbox.watch, Inbox.handle_change, Inbox.update_hold]
+claim never uses Inbox.handle_change except [Inbox.read_changes]
 
 // Runs PROGRAM on each product's rows of a CSV file while it's still being uploaded, and publishes
 // the results that the final file confirms.
