@@ -4,9 +4,9 @@ import children { Children }
 import exec
 import file_changes
 import io
-import sha256 { Sha256 }
 import system
 import tasks
+import ./hashed_file { HashedFile }
 import ./recipe { Recipe }
 import ./sections { Section }
 import ./store { Key, Store }
@@ -64,6 +64,17 @@ pub fn Pool.start_if_needed(edit self, file: io.File, section: Section) -> Bool 
   claim before exec.start(_, _) { Store.has_result(key: old @key(section)) returned false }
   claim before exec.start(_, _) { Pool.prepare_files returned _ }
 
+  // The command reads a file that was just written, and those bytes are the ones that its key
+  // names.
+  claim before exec.start(command, options) {
+    command == old @recipe.command()
+      and last HashedFile.close(input) returned _
+      and options.input == :file(input.path, :read)
+      and old @recipe.key_for(input.written) == old @key(section)
+  }
+
+  claim before Children<Key>.add(_, key, _, _, _) { key == old @key(section) }
+
   key = @key(section)
   if @jobs.has(key) or @store.has_result(key) { return false }
   output = @prepare_files(file, section, key) catch e {
@@ -92,12 +103,16 @@ pub fn Pool.start_if_needed(edit self, file: io.File, section: Section) -> Bool 
 // its section, which the upload can't change, and the copy is checked against the section's digest.
 // That's what makes it safe to reuse any result by its key.
 fn Pool.prepare_files(edit self, file: io.File, section: Section, key: Key) -> io.File {
-  input = file_changes.create(@store.input_path(key), durable: false)
-  var hash = Sha256.new(), buffer = List<u8>()
+  claim if succeeds {
+    last HashedFile.close(input) returned _
+      and input.path == @store.input_path(key)
+      and sections.digest_spec(input.written) == section.digest()
+  }
+
+  var input = HashedFile.create(@store.input_path(key)), buffer = List<u8>()
   for span in section.spans {
     for at in span.start..span.end by chunk_bytes {
       bytes = file.read_exact(at, min(span.end - at, chunk_bytes)) else fail FileChanged {}
-      hash.add(bytes)
       buffer.extend(bytes)
       if buffer.size >= chunk_bytes {
         input.add(buffer)
@@ -108,8 +123,7 @@ fn Pool.prepare_files(edit self, file: io.File, section: Section, key: Key) -> i
   }
 
   input.add(buffer)
-  input.close()
-  if sections.digest_of(hash) != section.digest() { fail FileChanged {} }
+  if input.close() != section.digest() { fail FileChanged {} }
   file_changes.create(@store.output_path(key), durable: false)
 }
 

@@ -79,5 +79,10 @@ pub fn Recipe.command(self) -> Command {
   exec.any_program(@definition.program, @definition.arguments.map(argument => "{argument}"))
 }
 
+// The key that belongs to the result of giving the command exactly these bytes.
+pub spec fn Recipe.key_for(self, input: [u8]) -> [u8] {
+  codec.hex_of(@hash.digest_after(sections.digest_spec(input)))
+}
+
 // Returns the key of the result that this recipe makes from a section.
 pub fn Recipe.key(self, digest: Digest) -> Key { codec.hex(@hash.digest_with(digest)) }

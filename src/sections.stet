@@ -12,6 +12,8 @@ pub data Format { column: List<u8>, separator: rows.Separator, max_row_bytes: Ro
 // The SHA-256 of a section, in hex. Sections with the same digest are taken to be the same.
 pub type Digest = Text
 
+pub spec fn digest_spec(text: [u8]) -> [u8] { codec.hex_of(sha256.sha256_of(text)) }
+
 pub fn digest_of(hash: Sha256) -> Digest { codec.hex(hash.digest()) }
 
 pub data Span { start: Size, end: Size }
