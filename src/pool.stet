@@ -75,6 +75,13 @@ pub fn Pool.start_if_needed(edit self, file: io.File, section: Section) -> Bool 
 
   claim before Children<Key>.add(_, key, _, _, _) { key == old @key(section) }
 
+  // Its output will go to the file that was made for that key.
+  claim if succeeds and result {
+    any Pool.prepare_files(_, _, _, key) returned output {
+      key == old @key(section) and @jobs.get(key) is some(job) and job.output.name == output.name
+    }
+  }
+
   key = @key(section)
   if @jobs.has(key) or @store.has_result(key) { return false }
   output = @prepare_files(file, section, key) catch e {
@@ -103,6 +110,12 @@ pub fn Pool.start_if_needed(edit self, file: io.File, section: Section) -> Bool 
 // its section, which the upload can't change, and the copy is checked against the section's digest.
 // That's what makes it safe to reuse any result by its key.
 fn Pool.prepare_files(edit self, file: io.File, section: Section, key: Key) -> io.File {
+  claim if succeeds {
+    any file_changes.create(path, _) returned output {
+      path == @store.output_path(key) and output.name == result.name
+    }
+  }
+
   claim if succeeds {
     last HashedFile.close(input) returned _
       and input.path == @store.input_path(key)
@@ -149,6 +162,18 @@ pub fn Pool.poll(edit self) {
 }
 
 fn Pool.handle_events(edit self) {
+  // Each piece of output and each exit is filed under the key that it was reported for.
+  claim before Pool.save_output(_, key, bytes) {
+    last Children<Key>.next returned some(:output(from, printed))
+      and from == key
+      and printed == bytes
+  }
+
+  claim every exit in @exits {
+    (old @exits).has(exit)
+      or any Children<Key>.next(_) returned event { event == :exited(exit.key, exit.result) }
+  }
+
   while @commands.next() is some(event) {
     match take event {
       :output(key, bytes) => @save_output(key, bytes)
@@ -159,6 +184,16 @@ fn Pool.handle_events(edit self) {
 }
 
 fn Pool.save_output(edit self, key: Key, bytes: [u8]) {
+  // The bytes reach this key's file, or else its job is marked, and no mark is ever taken off.
+  claim before io.File.add(file, added) {
+    file.name == (old @jobs)[key].output.name and added == bytes
+  }
+
+  claim io.File.add returned _ or @jobs[key].write_error is not none
+  claim every other, job in old @jobs {
+    job.write_error is none or @jobs[other].write_error is not none
+  }
+
   edit job = @jobs.get(key) else panic("every command has a job")
   job.output.add(bytes) catch e {
     job.write_error = e
@@ -171,6 +206,24 @@ fn Pool.save_output(edit self, key: Key, bytes: [u8]) {
 pub fn Pool.collect(edit self) -> List<Key> {
   claim before Store.keep_result(_, _) {
     Recipe.check returned _ and last why_unusable returned none
+  }
+
+  // What's kept under a key is the output of that key's own command, which ended well.
+  claim before Store.keep_result(_, key) {
+    (any exit in old @exits { exit.key == key and (old self).is_usable(exit) })
+      and last io.File.close(file) returned _
+      and file.name == (old @jobs)[key].output.name
+  }
+
+  // No good result is dropped, and no failure goes unreported.
+  claim if succeeds {
+    every exit in old @exits {
+      if (old self).is_usable(exit) {
+        Store.keep_result(key: exit.key) returned _
+      } else {
+        result.has(exit.key)
+      }
+    }
   }
 
   @recipe.check()
@@ -193,8 +246,14 @@ pub fn Pool.collect(edit self) -> List<Key> {
   failed
 }
 
+spec fn has_succeeded(run: exec.RunResult) -> Bool { run.status is :exited(0) and run.complete }
+
+spec fn Pool.is_usable(self, exit: Exit) -> Bool {
+  has_succeeded(exit.result) and @jobs.get(exit.key) is some(job) and job.write_error is none
+}
+
 fn why_unusable(run: exec.RunResult, write_error: io.Error?) -> LogLine? {
-  claim (result is none) == (run.status is :exited(0) and run.complete and write_error is none)
+  claim (result is none) == (has_succeeded(run) and write_error is none)
 
   if write_error is some(e) { return "its result couldn't be saved: {e}" }
   match run.status {

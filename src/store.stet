@@ -39,6 +39,7 @@ fn Store.finished(self) -> Path { "{@top}/finished" }
 fn Store.holds(self) -> Path { "{@top}/holds" }
 fn Store.scratch(self) -> Path { "{@top}/scratch" }
 fn Store.draft(self) -> Path { "{@scratch()}/draft" }
+fn Store.result_path(self, key: Key) -> Path { "{@finished()}/{key}" }
 
 pub fn Store.input_path(self, key: Key) -> Path { "{@scratch()}/{key}.in" }
 pub fn Store.output_path(self, key: Key) -> Path { "{@scratch()}/{key}.out" }
@@ -48,10 +49,18 @@ pub fn Store.remove_scratch_files(self, key: Key) {
   io.remove(@output_path(key), durable: false)
 }
 
-pub fn Store.has_result(self, key: Key) -> Bool { io.exists("{@finished()}/{key}") }
+pub fn Store.has_result(self, key: Key) -> Bool { io.exists(@result_path(key)) }
 
 // Makes the file at `output_path` a finished result. The rename syncs its contents first.
-pub fn Store.keep_result(self, key: Key) { io.rename(@output_path(key), "{@finished()}/{key}") }
+pub fn Store.keep_result(self, key: Key) {
+  claim before io.rename(from, to, durable) {
+    from == @output_path(key) and to == @result_path(key) and durable
+  }
+
+  claim if succeeds { io.rename returned _ }
+
+  io.rename(@output_path(key), @result_path(key))
+}
 
 fn Store.find_holds(self, ids: [HoldId]) -> List<Text> {
   io.list_names(@holds()).filter(name => ids.any(id => name.split('.').has(id)))
@@ -83,7 +92,7 @@ pub fn Store.write_draft(self, entries: [Entry]) {
     // The name has to be new, since a disk that ignores case has one name for two products.
     path: Path = "{@draft()}/{entry.name}"
     draft = io.create_new(path, replacing: path)
-    io.open("{@finished()}/{entry.key}").read_with(chunk => draft.add(chunk))
+    io.open(@result_path(entry.key)).read_with(chunk => draft.add(chunk))
     draft.close()
   }
 
@@ -117,6 +126,6 @@ pub fn Store.publish_draft(self) {
 pub fn Store.remove_results_except(self, entries: [Entry]) {
   confirmed = Set.of(entries.map(entry => copy entry.key))
   for key in io.list_names(@finished()) {
-    if not confirmed.has(key) { io.remove("{@finished()}/{key}", durable: false) }
+    if not confirmed.has(key) { io.remove(@result_path(key), durable: false) }
   }
 }
