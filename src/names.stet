@@ -16,12 +16,35 @@ fn is_kept(byte: u8, is_first: Bool, is_utf8: Bool) -> Bool {
   }
 }
 
+spec fn digit_value(digit: u8) -> Int {
+  if digit <= '9' { digit - '0' } else { digit - 'A' + 10 }
+}
+
+// Undoes `escape`, working from the end.
+spec fn unescaped(stem: [u8]) -> [Int] {
+  size = stem.size
+  if size == 0 { return [] }
+  if size < 3 or stem[size - 3] != '%' {
+    return unescaped(stem[..size - 1]) + [Int(stem[size - 1])]
+  }
+
+  unescaped(stem[..size - 3]) + [digit_value(stem[size - 2]) * 16 + digit_value(stem[size - 1])]
+}
+
+spec fn spells(stem: [u8], product: [u8]) -> Bool {
+  unescaped(stem) == product.map(byte => Int(byte))
+}
+
 fn escape(product: [u8]) -> Text {
-  claim every byte in result.bytes { byte != '/' and byte != 0 }
+  claim every byte in result.bytes { byte != '/' and byte != 0 and byte != '~' }
+  claim spells(result, product)
 
   is_utf8 = product.utf8() is not none
   var escaped = List<u8>()
   for at, byte in product {
+    invariant spells(escaped, product[..at])
+    invariant every i in max(escaped.size - 2, 0)..escaped.size { escaped[i] != '%' }
+
     if is_kept(byte, at == 0, is_utf8) {
       escaped.push(byte)
     } else {
@@ -32,12 +55,36 @@ fn escape(product: [u8]) -> Text {
   escaped.into_text() else panic("only ASCII bytes were replaced, or else only ASCII is left")
 }
 
-// Different products get different names, since `%` and `~` are themselves escaped.
 pub fn result_name(product: [u8]) -> Text {
   claim result.size <= 255
   claim every byte in result.bytes { byte != '/' and byte != 0 }
+  claim result.ends_with(".out")
+
+  // The name gives back the product, or else its hash. Only the second kind has a `~`.
+  claim if result.bytes.has('~') {
+    result.size >= 68
+      and codec.hex_decoded(result.bytes[result.size - 68..result.size - 4])
+        == sha256.sha256_of(product)
+  } else {
+    spells(result.bytes[..result.size - 4], product)
+  }
 
   stem = escape(product)
   if stem.size <= max_stem_bytes { return "{stem}.out" }
   "{stem.first_bytes(max_stem_bytes)}~{codec.hex(sha256.sha256(product))}.out"
+}
+
+// Two products share a name only if they're a collision in SHA-256.
+pub proof fn names_differ(a: [u8], b: [u8]) {
+  require a != b, sha256.sha256_of(a) != sha256.sha256_of(b)
+
+  claim if result_name(a) returns first {
+    if result_name(b) returns second { first != second }
+  }
+
+  prove every i in 0..min(a.size, b.size) {
+    a.map(byte => Int(byte))[i] == a[i] and b.map(byte => Int(byte))[i] == b[i]
+  }
+
+  prove a.map(byte => Int(byte)) != b.map(byte => Int(byte))
 }
