@@ -141,38 +141,106 @@ proof fn plain_bytes_stay_unquoted(row: [u8], more: [u8], is_header: Bool, separ
   }
 }
 
+// A row without its LF or CR LF.
+pub spec fn line_of(row: [u8]) -> [u8] {
+  line = if row.last() == '\n' { row[..row.size - 1] } else { row }
+  if line.last() == '\r' { line[..line.size - 1] } else { line }
+}
+
 pub fn without_line_ending(row: [u8]) -> [u8] {
+  claim result == line_of(row)
+
   line = row.strip_suffix("\n") else row
   line.strip_suffix("\r") else line
+}
+
+// Given what follows an opening quote, this is the quoted text and what follows the closing one.
+spec fn unquoted(bytes: [u8]) -> ([u8], [u8]) {
+  claim result.1.size <= bytes.size
+
+  if bytes.size == 0 { return ([], []) }
+  if bytes[0] == '"' and bytes.get(1) != '"' { return ([], bytes[1..]) }
+  (text, rest) = unquoted(bytes[if bytes[0] == '"' { 2 } else { 1 }..])
+  ([bytes[0]] + text, rest)
+}
+
+// The text of a line's first cell, and the rest of the line unless that was the last cell.
+spec fn first_cell(line: [u8], separator: Separator) -> ([u8], [u8]?) {
+  claim if result.1 is some(rest) { rest.size < line.size }
+
+  (quoted, plain) = if line.first() == '"' { unquoted(line[1..]) } else { (line[..0], line) }
+  end = plain.find(separator) else return (quoted + plain, none)
+  (quoted + plain[..end], plain[end + 1..])
+}
+
+pub spec fn cell_of(line: [u8], column: Int, separator: Separator) -> [u8]? {
+  (text, rest) = first_cell(line, separator)
+  if column <= 0 { text } else { cell_of(try rest, column - 1, separator) }
+}
+
+// The position of the first cell that has this text.
+pub spec fn column_of(line: [u8], name: [u8], separator: Separator) -> Int? {
+  claim if result is some(column) { 0 <= column <= line.size }
+  decreases line.size
+
+  (text, rest) = first_cell(line, separator)
+  if text == name { 0 } else { 1 + try column_of(try rest, name, separator) }
+}
+
+pub spec fn without_mark(header: [u8]) -> [u8] {
+  if byte_order_mark.is_prefix_of(header) { header[byte_order_mark.size..] } else { header }
+}
+
+// Adds the text that the line's first quote opens, and returns the position after its closing one.
+fn read_quoted(line: [u8], edit text: List<u8>) -> Size {
+  require not line.is_empty()
+  claim result <= line.size and line[result..] == unquoted(line[1..]).1
+  claim text == old text + unquoted(line[1..]).0
+
+  var at: Size = 1
+  while at < line.size {
+    invariant 1 <= at <= line.size and unquoted(line[at..]).1 == unquoted(line[1..]).1
+    invariant text + unquoted(line[at..]).0 == old text + unquoted(line[1..]).0
+
+    if line[at] == '"' {
+      at += 1
+      if line.get(at) != '"' { break }
+    }
+
+    text.push(line[at])
+    at += 1
+  }
+
+  at
 }
 
 // Puts the first cell of `line` in `text`, without its quotes. Returns where the next cell starts,
 // or none if that was the last.
 fn read_first_cell(line: [u8], separator: Separator, edit text: List<u8>) -> Size? {
+  claim text == first_cell(line, separator).0
+  claim match result {
+    some(next) => next <= line.size and first_cell(line, separator).1 == line[next..]
+    none => first_cell(line, separator).1 is none
+  }
+
   text.clear()
-  if not line.starts_with("\"") {
-    end = line.find(separator)
-    text.extend(line[..(end else line.size)])
-    return end.map(at => at + 1)
-  }
-
-  var place = Place.cell_start
-  for at, byte in line {
-    next = place.after(byte, separator)
-    if next is :cell_start { return at + 1 }
-    is_quoting = next is :after_quote or (place is :cell_start and next is :quoted)
-    if not is_quoting { text.push(byte) }
-    place = next
-  }
-
-  none
+  start = if line.starts_with("\"") { read_quoted(line, edit text) } else { 0 }
+  plain = line[start..]
+  end = plain.find(separator)
+  text.extend(plain[..(end else plain.size)])
+  end.map(at => start + at + 1)
 }
 
 // Puts one of a row's cells in `text`, which is reused because this runs for every row. Returns
 // false if the row has too few cells.
 pub fn read_cell(row: [u8], column: Size, separator: Separator, edit text: List<u8>) -> Bool {
+  claim result == (cell_of(line_of(row), column, separator) is not none)
+  claim if result { cell_of(line_of(row), column, separator) == text }
+
   var rest = without_line_ending(row)
-  for _ in 0..column {
+  for skipped in 0..column {
+    invariant cell_of(rest, column - skipped, separator) == cell_of(line_of(row), column, separator)
+
     next = read_first_cell(rest, separator, edit text) else return false
     rest = rest[next..]
   }
@@ -183,9 +251,14 @@ pub fn read_cell(row: [u8], column: Size, separator: Separator, edit text: List<
 
 // Returns the position of the header's first column with this name.
 pub fn find_column(header: [u8], name: [u8], separator: Separator) -> Size? {
+  claim result == column_of(line_of(without_mark(header)), name, separator)
+
   var rest = without_line_ending(header.strip_prefix(byte_order_mark) else header)
   var text = List<u8>(), column: Size = 0
   loop {
+    invariant column_of(line_of(without_mark(header)), name, separator)
+      == column_of(rest, name, separator).map(later => column + later)
+
     next = read_first_cell(rest, separator, edit text)
     if text == name { return column }
     rest = rest[(try next)..]
