@@ -2,6 +2,7 @@
 // because rows have to be passed on byte for byte, in any encoding.
 //
 // A quote is special only at the start of a cell, so `Table 36" wide` is ordinary text.
+part proofs/rows
 
 pub type Separator = u8 where it is not '"' | '\n' | '\r'
 
@@ -128,17 +129,6 @@ fn RowFinder.skip_mark(edit self, bytes: [u8]) -> Size {
   }
 
   bytes.size
-}
-
-proof fn plain_bytes_stay_unquoted(row: [u8], more: [u8], is_header: Bool, separator: Separator) {
-  require is_bare_row(row, is_header, separator)
-  require every byte in more { byte != '"' and byte != '\n' }
-
-  claim is_bare_row(row + more, is_header, separator)
-
-  if more.size > 0 {
-    plain_bytes_stay_unquoted(row, more[..more.size - 1], is_header, separator)
-  }
 }
 
 // A row without its LF or CR LF.
