@@ -6,6 +6,7 @@ import file_changes
 import io
 import system
 import tasks
+import ./digests
 import ./hashed_file { HashedFile }
 import ./recipe { Recipe }
 import ./sections { Section }
@@ -70,7 +71,7 @@ pub fn Pool.start_if_needed(edit self, file: io.File, section: Section) -> Bool 
     command == old @recipe.command()
       and last HashedFile.close(input) returned _
       and options.input == :file(input.path, :read)
-      and old @recipe.key_for(input.written) == old @key(section)
+      and old @recipe.key_for(input.written()) == old @key(section)
   }
 
   claim before Children<Key>.add(_, key, _, _, _) { key == old @key(section) }
@@ -119,7 +120,7 @@ fn Pool.prepare_files(edit self, file: io.File, section: Section, key: Key) -> i
   claim if succeeds {
     last HashedFile.close(input) returned _
       and input.path == @store.input_path(key)
-      and sections.digest_spec(input.written) == section.digest()
+      and digests.digest_of(input.written()) == section.digest()
   }
 
   var input = HashedFile.create(@store.input_path(key)), buffer = List<u8>()

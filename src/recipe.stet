@@ -6,7 +6,7 @@ import file_details
 import io
 import sha256 { Sha256 }
 import system
-import ./sections { Digest }
+import ./digests { Digest, Hasher }
 import ./store { Key }
 import ./versions { Version }
 
@@ -66,9 +66,9 @@ fn version_of(file: Path?) -> Version? {
 // An editor may have moved the file away for a moment, which `check` then reports as a change.
 fn hash_file(path: Path) -> Digest {
   file = file_details.open_regular_file(path) catch io.Error { reason: :missing, .. } { return "" }
-  var hash = Sha256.new()
-  file.read_with(chunk => hash.add(chunk))
-  sections.digest_of(hash)
+  var hasher = Hasher.new()
+  file.read_with(chunk => hasher.add(chunk))
+  hasher.digest()
 }
 
 pub fn Recipe.check(self) {
@@ -81,7 +81,7 @@ pub fn Recipe.command(self) -> Command {
 
 // The key that belongs to the result of giving the command exactly these bytes.
 pub spec fn Recipe.key_for(self, input: [u8]) -> [u8] {
-  codec.hex_of(@hash.digest_after(sections.digest_spec(input)))
+  codec.hex_of(@hash.digest_after(digests.digest_of(input)))
 }
 
 // Returns the key of the result that this recipe makes from a section.

@@ -1,7 +1,6 @@
 // Sorts a sales file's rows into a section for each product, as the bytes arrive. It keeps where
 // the rows are and a hash of them, and not the rows themselves.
-import codec
-import sha256 { Sha256 }
+import ./digests { Digest, Hasher }
 import ./rows
 
 pub type RowLimit = Int where it >= 1
@@ -9,31 +8,26 @@ pub type RowLimit = Int where it >= 1
 // `column` is the name of the column that has the product.
 pub data Format { column: List<u8>, separator: rows.Separator, max_row_bytes: RowLimit }
 
-// The SHA-256 of a section, in hex. Sections with the same digest are taken to be the same.
-pub type Digest = Text
-
-pub spec fn digest_spec(text: [u8]) -> [u8] { codec.hex_of(sha256.sha256_of(text)) }
-
-pub fn digest_of(hash: Sha256) -> Digest { codec.hex(hash.digest()) }
-
 pub data Span { start: Size, end: Size }
 
 // What the forecasting command is given for one product: the header, and then the product's rows.
 pub type Section {
   pub readonly product: List<u8>,
   pub readonly spans: List<Span>,
-  hash: Sha256,
+  hasher: Hasher,
   is_queued: Bool = false,
 }
 
+pub spec fn Section.text(self) -> [u8] { @hasher.text }
+
 fn Section.new(product: [u8], header: [u8]) -> Section {
-  var section = Section { product, spans: [], hash: Sha256.new() }
+  var section = Section { product, spans: [], hasher: Hasher.new() }
   section.add(header, 0)
   section
 }
 
 fn Section.add(edit self, row: [u8], start: Size) {
-  @hash.add(row)
+  @hasher.add(row)
   end = start + row.size
   if edit @spans.last() is some(last) and last.end == start {
     last.end = end
@@ -42,7 +36,11 @@ fn Section.add(edit self, row: [u8], start: Size) {
   }
 }
 
-pub fn Section.digest(self) -> Digest { digest_of(@hash) }
+pub fn Section.digest(self) -> Digest {
+  claim result == digests.digest_of(@text())
+
+  @hasher.digest()
+}
 
 pub table Flaw   | message: LogLine {
   no_header      | "the file is empty"

@@ -1,3 +1,6 @@
+import codec
+import sha256
+
 fn new_index() -> Index {
   Index.new(Format { column: "product".bytes, separator: ',', max_row_bytes: 30 })
 }
