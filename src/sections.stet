@@ -1,7 +1,10 @@
 // Sorts a sales file's rows into a section for each product, as the bytes arrive. It keeps where
 // the rows are and a hash of them, and not the rows themselves.
+part proofs/sections
+
 import ./digests { Digest, Hasher }
 import ./rows
+import ./sales_file { has_bad_row, is_acceptable, products_in, rows_of, section_in }
 
 pub type RowLimit = Int where it >= 1
 
@@ -42,6 +45,16 @@ pub fn Section.digest(self) -> Digest {
   @hasher.digest()
 }
 
+// There's one section for each product in these rows, and it has just the text that it should.
+pub spec fn are_sections_in(found: [Section], all: [[u8]], format: Format) -> Bool {
+  products = products_in(all, format)
+  found.size == products.size and every at, section in found {
+    section.product == products[at]
+      and section.product.size > 0
+      and section.text() == section_in(all, section.product, format)
+  }
+}
+
 pub table Flaw   | message: LogLine {
   no_header      | "the file is empty"
   no_column      | "the header has no product column (see --column and --separator)"
@@ -60,7 +73,7 @@ pub BadRow is Shown {
 type Header { row: List<u8>, product_column: Size }
 
 pub type Index {
-  format: Format,
+  pub readonly format: Format,
   pub readonly sections: List<Section> = [],
   positions: Map<List<u8>, Size> = Map(),
   // The position of the latest row's section, which is likely to get more rows.
@@ -76,19 +89,47 @@ pub type Index {
   // Reading goes on after a bad row where it can, since an upload may yet rewrite that row.
   first_bad_row: BadRow? = none,
   is_stuck: Bool = false,
+  // The bytes that it has been given, and the rows that it has sorted.
+  pub readonly file: ProofOnly<List<u8>> = proof_only([]),
+  rows: ProofOnly<List<List<u8>>> = proof_only([]),
+}
+
+// Whether it has the right sections for its bytes, or else is right to have found a bad row.
+pub spec fn Index.is_up_to_date(self) -> Bool {
+  if @first_bad_row is not none { return is_spoiled(@file, @format) }
+  parts = sales_file.split(@file, @format.separator)
+  @is_in_order()
+    and @rows == parts.whole_rows
+    and @unfinished_row == parts.rest
+    and @unfinished_row.size <= @format.max_row_bytes
+    and @finder.row == parts.rest
+    and @finder.is_header == (@rows.size == 0)
+    and @finder.separator == @format.separator
 }
 
 pub fn Index.new(format: Format) -> Index {
+  claim result.format == format and result.file == [] and result.is_up_to_date()
+
   Index { format, finder: rows.RowFinder.new(format.separator) }
 }
 
 // Reads the file's next bytes.
 pub fn Index.add(edit self, bytes: [u8]) {
+  claim @format == old @format
+  claim if (old self).is_up_to_date() { @is_up_to_date() }
+  claim @file == old @file + bytes
+
   var rest = bytes
   while not rest.is_empty() and not @is_stuck {
+    invariant @format == old @format and @file + rest == old @file + bytes
+    invariant if (old self).is_up_to_date() { @is_up_to_date() }
+
     end = @finder.find_end(rest)
     piece = rest[..(end else rest.size)]
     rest = rest[piece.size..]
+    proof row_goes_on(@file, piece, @format.separator)
+    proof row_ends(@file, piece, @format.separator)
+    proof stays_spoiled(@file, piece, @format)
     if @unfinished_row.size + piece.size > @format.max_row_bytes {
       @give_up(:too_long)
     } else if end is not none and @unfinished_row.is_empty() {
@@ -97,7 +138,12 @@ pub fn Index.add(edit self, bytes: [u8]) {
       @unfinished_row.extend(piece)
       if end is not none { @add_row(replace(edit @unfinished_row, [])) }
     }
+
+    @file = proof_only(@file + piece)
   }
+
+  proof stays_spoiled(@file, rest, @format)
+  @file = proof_only(@file + rest)
 }
 
 // Returns the position of a section that looks complete, and that has had rows added since it was
@@ -117,6 +163,12 @@ pub fn Index.next_completed(edit self) -> Size? {
 
 // Returns the sections of a file that has been read to its end, in the order of their first rows.
 pub fn Index.finish(take self) -> List<Section> {
+  claim if (old self).is_up_to_date() { succeeds == is_acceptable(old @file, old @format) }
+
+  claim if succeeds and (old self).is_up_to_date() {
+    are_sections_in(result, rows_of(old @file, old @format.separator), old @format)
+  }
+
   if @finder.is_inside_quotes() { @give_up(:unclosed_quote) }
   if not @unfinished_row.is_empty() { @add_row(replace(edit @unfinished_row, [])) }
   if @header is none { @note(:no_header) }
@@ -125,6 +177,17 @@ pub fn Index.finish(take self) -> List<Section> {
 }
 
 fn Index.add_row(edit self, row: [u8]) {
+  claim @rows == old @rows + [row] and @file == old @file and @format == old @format
+  claim identical(@finder, old @finder)
+  claim if old @first_bad_row is not none { @first_bad_row is not none }
+  claim if (old self).is_in_order() and row.size <= @format.max_row_bytes {
+    if has_bad_row(@rows, @format) {
+      @first_bad_row is not none
+    } else {
+      @is_in_order() and @unfinished_row == old @unfinished_row
+    }
+  }
+
   if @header is some(header) {
     has_cell = rows.read_cell(row, header.product_column, @format.separator, edit @product_buffer)
     if has_cell and not @product_buffer.is_empty() {
@@ -138,12 +201,29 @@ fn Index.add_row(edit self, row: [u8]) {
     @give_up(:no_column)
   }
 
+  @rows = proof_only(@rows + [row])
   @row_number += 1
   @row_start += row.size
 }
 
 // Adds a row to the section of the product in `product_buffer`.
 fn Index.add_to_section(edit self, row: [u8]) {
+  claim identical(self, Index {
+    ..old self,
+    sections: @sections,
+    positions: @positions,
+    growing: @growing,
+    completed: @completed,
+  })
+
+  claim if (old self).is_in_order()
+      and @rows.size > 0
+      and @product_buffer.size > 0
+      and sales_file.product_of(row, @rows[0], @format) == @product_buffer {
+    @has_positions() and are_sections_in(@sections, @rows + [row], @format)
+  }
+
+  proof new_product_has_no_rows(@rows, @product_buffer, @format)
   position = if @growing is some(latest) and @sections[latest].product == @product_buffer {
     latest
   } else {
