@@ -1,9 +1,11 @@
 // Turns the final file into published results. Nothing that was seen of the upload is trusted here:
 // the file is read from its start, and a result is used only if its key is one of this file's.
+import io
 import ./inbox as inboxes { Final, Inbox }
 import ./names
 import ./pool as pools { Pool, FileChanged, chunk_bytes }
 import ./recipe { Recipe }
+import ./sales_file
 import ./sections { Format, Index, Section }
 import ./store { Entry, Key, Store }
 
@@ -13,19 +15,53 @@ pub CommandsFailed is Shown {
   fn text(self) -> LogLine { "the command failed for {@count} of the products" }
 }
 
+// Whether this is the whole of the final file, going by every read of it so far.
+spec fn is_contents_of(final: Final, contents: [u8]) -> Bool {
+  io.holds(final.file.name, contents) and contents.size == final.version.size
+}
+
+// There's an entry for each of the file's products, with its name and the key of its section.
+spec fn are_entries_for(entries: [Entry], file: [u8], format: Format, command: Recipe) -> Bool {
+  rows = sales_file.rows_of(file, format.separator)
+  products = sales_file.products_in(rows, format)
+  entries.size == products.size and every at, entry in entries {
+    names.is_name_of(entry.name, products[at])
+      and entry.key == command.key_for(sales_file.section_in(rows, products[at], format))
+  }
+}
+
 // Fails with `FileChanged` if the file stops being the final one meanwhile.
 pub fn publish(final: Final, format: Format, edit inbox: Inbox, edit pool: Pool) {
   // The file is confirmed after all the slow work has succeeded, and only then published.
-  claim before Inbox.confirm(_, _) {
-    read_sections returned _ and run_missing returned _ and Store.write_draft returned _
+  claim before Inbox.confirm(_, checked) {
+    checked.version == final.version
+      and read_sections returned _
+      and run_missing returned _
+      and Store.write_draft returned _
   }
+
+  // The one draft that's written has just the results that this file calls for.
+  claim Store.write_draft.calls.size <= 1
+  claim before Store.write_draft(_, entries) {
+    every contents: List<u8> {
+      if is_contents_of(final, contents) {
+        sales_file.is_acceptable(contents, format)
+          and are_entries_for(entries, contents, format, old pool.recipe)
+      }
+    }
+  }
+
+  claim before Recipe.check(checked) { identical(checked, old pool.recipe) }
 
   claim before Store.publish_draft(_) {
     last Inbox.confirm returned true and Recipe.check returned _
   }
 
   // No finished result is thrown away for a file that wasn't published.
-  claim before Store.remove_results_except(_, _) { Store.publish_draft returned _ }
+  claim before Store.remove_results_except(_, spared) {
+    Store.publish_draft returned _ and Store.write_draft(entries: spared) returned _
+  }
+
   claim if succeeds { Store.publish_draft returned _ }
 
   confirmed = read_sections(final, format, inbox, edit pool)
@@ -48,9 +84,29 @@ pub fn publish(final: Final, format: Format, edit inbox: Inbox, edit pool: Pool)
 }
 
 fn read_sections(final: Final, format: Format, inbox: Inbox, edit pool: Pool) -> List<Section> {
+  claim every contents: List<u8> {
+    if is_contents_of(final, contents) {
+      if succeeds {
+        sales_file.is_acceptable(contents, format)
+          and sections.are_sections_in(
+            result,
+            sales_file.rows_of(contents, format.separator),
+            format,
+          )
+      } else {
+        not (fails sections.BadRow and sales_file.is_acceptable(contents, format))
+      }
+    }
+  }
+
   var index = Index.new(format)
   size = final.version.size
   for at in 0..size by chunk_bytes {
+    invariant index.format == format and index.is_up_to_date()
+    invariant every contents: List<u8> {
+      if is_contents_of(final, contents) { index.file == contents[..at] }
+    }
+
     index.add(final.file.read_exact(at, min(size - at, chunk_bytes)) else fail FileChanged {})
     pool.poll()
     if not inbox.seems_unchanged(final) { fail FileChanged {} }
@@ -62,6 +118,11 @@ fn read_sections(final: Final, format: Format, inbox: Inbox, edit pool: Pool) ->
 // Sees to it that each section has a result, and returns how many commands that started. One
 // failure doesn't stop the others, since a corrected file will reuse their results.
 fn run_missing(final: Final, confirmed: [Section], edit inbox: Inbox, edit pool: Pool) -> Int {
+  // No command is stopped whose result this file needs.
+  claim before Pool.stop_except(_, wanted) {
+    every section in confirmed { wanted.has((old pool).key(section)) }
+  }
+
   var positions = Map<Key, Size>()
   for at, section in confirmed { positions[pool.key(section)] = at }
   pool.stop_except(Set.of(positions.keys()))

@@ -55,19 +55,17 @@ fn escape(product: [u8]) -> Text {
   escaped.into_text() else panic("only ASCII bytes were replaced, or else only ASCII is left")
 }
 
+// A name gives back its product, or else the product's hash. Only the second kind has a `~`.
+pub spec fn is_name_of(name: [u8], product: [u8]) -> Bool {
+  stem = name.strip_suffix(".out") else return false
+  if not stem.has('~') { return spells(stem, product) }
+  stem.size >= 64 and codec.hex_decoded(stem[stem.size - 64..]) == sha256.sha256_of(product)
+}
+
 pub fn result_name(product: [u8]) -> Text {
   claim result.size <= 255
   claim every byte in result.bytes { byte != '/' and byte != 0 }
-  claim result.ends_with(".out")
-
-  // The name gives back the product, or else its hash. Only the second kind has a `~`.
-  claim if result.bytes.has('~') {
-    result.size >= 68
-      and codec.hex_decoded(result.bytes[result.size - 68..result.size - 4])
-        == sha256.sha256_of(product)
-  } else {
-    spells(result.bytes[..result.size - 4], product)
-  }
+  claim is_name_of(result, product)
 
   stem = escape(product)
   if stem.size <= max_stem_bytes { return "{stem}.out" }

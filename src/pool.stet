@@ -51,6 +51,8 @@ pub fn Pool.running_keys(self) -> Set<Key> { Set.of(@jobs.keys()) }
 
 // Starts stopping the commands whose results aren't wanted. They keep their places until they end.
 pub fn Pool.stop_except(edit self, wanted: Set<Key>) {
+  claim before Children<Key>.stop(_, key) { not wanted.has(key) }
+
   for key, _ in @jobs {
     if not wanted.has(key) { @commands.stop(key) }
   }
