@@ -163,6 +163,13 @@ fn Inbox.final_version(self) -> Version? {
 
 // Opens the final file, if there's one that isn't the `known` version and that nobody is writing.
 pub fn Inbox.open_final(edit self, known: Version?) -> Final? {
+  // The version that's confirmed later is that of the file which is read.
+  claim if succeeds and result is some(final) {
+    last versions.of_file(file) returned opened
+      and file.name == final.file.name
+      and opened == final.version
+  }
+
   version = try @final_version()
   if version == known or io.is_open_for_writing(@final_path) == true { return none }
   file = file_details.open_regular_file(@final_path) catch io.Error { reason: :missing, .. } {

@@ -16,6 +16,7 @@ import ./versions
 import ./watcher { Watcher }
 
 // Each of these has one caller, whose own claims say when it may be called.
+claim never uses store.Store.write_draft except [final.publish]
 claim never uses store.Store.publish_draft except [final.publish]
 claim never uses store.Store.remove_results_except except [final.publish]
 claim never uses store.Store.keep_result except [pool.Pool.collect]
@@ -23,6 +24,7 @@ claim never uses store.Store.remove_hold except [hold.Hold.save]
 claim never uses hold.Hold.announce except [hold.Hold.save]
 claim never uses store.Store.save_hold except [hold.Hold.save]
 claim never uses exec.start except [pool.Pool.start_if_needed]
+claim never uses Pool.stop_except except [final.run_missing]
 
 // A hold starts or ends only at the start, on a report, or when nothing has the name.
 claim never uses hold.Hold.load except [Inbox.watch]

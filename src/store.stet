@@ -39,6 +39,7 @@ fn Store.finished(self) -> Path { "{@top}/finished" }
 fn Store.holds(self) -> Path { "{@top}/holds" }
 fn Store.scratch(self) -> Path { "{@top}/scratch" }
 fn Store.draft(self) -> Path { "{@scratch()}/draft" }
+fn Store.draft_path(self, entry: Entry) -> Path { "{@draft()}/{entry.name}" }
 fn Store.result_path(self, key: Key) -> Path { "{@finished()}/{key}" }
 
 pub fn Store.input_path(self, key: Key) -> Path { "{@scratch()}/{key}.in" }
@@ -49,7 +50,13 @@ pub fn Store.remove_scratch_files(self, key: Key) {
   io.remove(@output_path(key), durable: false)
 }
 
-pub fn Store.has_result(self, key: Key) -> Bool { io.exists(@result_path(key)) }
+pub fn Store.has_result(self, key: Key) -> Bool {
+  claim if succeeds {
+    last io.exists(@result_path(key)) returned found and result == found
+  }
+
+  io.exists(@result_path(key))
+}
 
 // Makes the file at `output_path` a finished result. The rename syncs its contents first.
 pub fn Store.keep_result(self, key: Key) {
@@ -86,11 +93,31 @@ fn manifest(entries: [Entry]) -> Text {
 // Does the slow part of publishing, out of sight. The results are copied and not linked, so that
 // an edit to a published file can't change what's reused later.
 pub fn Store.write_draft(self, entries: [Entry]) {
+  // Each entry's new file is filled from the result that has its key, and none is left out.
+  claim before io.open(source) {
+    last io.create_new(path) returned _ and any entry in entries {
+      path == @draft_path(entry) and source == @result_path(entry.key)
+    }
+  }
+
+  claim if succeeds {
+    every entry in entries {
+      io.create_new(@draft_path(entry)) returned _ and io.open(@result_path(entry.key)) returned _
+    }
+  }
+
+  // The draft starts empty, and is synced after its last file is made.
+  claim before io.create_new(_, _) {
+    io.remove_tree(@draft()) returned _ and io.sync_tree never called
+  }
+
+  claim if succeeds { io.sync_tree(@draft()) returned _ }
+
   io.remove_tree(@draft(), durable: false)
   io.make_folders(@draft())
   for entry in entries {
     // The name has to be new, since a disk that ignores case has one name for two products.
-    path: Path = "{@draft()}/{entry.name}"
+    path = @draft_path(entry)
     draft = io.create_new(path, replacing: path)
     io.open(@result_path(entry.key)).read_with(chunk => draft.add(chunk))
     draft.close()
@@ -124,6 +151,12 @@ pub fn Store.publish_draft(self) {
 }
 
 pub fn Store.remove_results_except(self, entries: [Entry]) {
+  claim before io.remove(path, _) {
+    any key: Key {
+      path == @result_path(key) and every entry in entries { entry.key != key }
+    }
+  }
+
   confirmed = Set.of(entries.map(entry => copy entry.key))
   for key in io.list_names(@finished()) {
     if not confirmed.has(key) { io.remove(@result_path(key), durable: false) }
