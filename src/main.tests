@@ -745,6 +745,37 @@ test "a final file that's overwritten at any moment gives its own results or non
   })
 }
 
+fn bed_by_model(version: Str) -> List<(Text, Text)> {
+  [("bed.out", "1 1 {version} PRODUCT,UNITS\nBED,1\n")]
+}
+
+test "an edit to the command at any moment never has a result reused for the wrong version"
+    with scenarios {
+  set_time_limit(120s)
+  with_machine(() => {
+    command = "{places} --once --depends model forecast --record script.R"
+    for file in CommandFile.all { write_file(file.path, "1") }
+    deliver("{header}bed,1\n")
+    process = start_command(command)
+
+    last_operation = 400
+    operation = each(1..=last_operation)
+    (exit_code, change) = sim.pause_at_file_operation(
+      operation,
+      1m,
+      () => process.wait_for_exit(5m),
+      _ => write_file("model", "2"),
+    )
+
+    if operation == last_operation { expect change is none }  // So no operation was left out.
+    expect exit_code == 0 and [bed_by_model("1"), bed_by_model("2")].has(published())
+
+    version = each("1", "2")
+    write_file("model", version)
+    expect run_command(command).exit_code == 0 and published() == bed_by_model(version)
+  })
+}
+
 const old_file = "{header}bed,1\nsofa,2\ndesk,3\n"
 const new_file = "{header}bed,10\nsofa,200\ndesk,30\n"
 const half_file = "{header}bed,10\nsofa,2"
