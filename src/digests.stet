@@ -22,13 +22,11 @@ pub fn Hasher.add(edit self, bytes: [u8]) {
 
   @size += bytes.size
   @hash.add(bytes)
-  proof @hash.add_appends_input(old @hash, @text, bytes)
   @text = proof_only(@text + bytes)
 }
 
 pub fn Hasher.digest(self) -> Digest {
   claim result == digest_of(@text)
 
-  proof @hash.digest_matches_spec(@text)
   codec.hex(@hash.digest())
 }

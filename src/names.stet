@@ -79,10 +79,4 @@ pub proof fn names_differ(a: [u8], b: [u8]) {
   claim if result_name(a) returns first {
     if result_name(b) returns second { first != second }
   }
-
-  prove every i in 0..min(a.size, b.size) {
-    a.map(byte => Int(byte))[i] == a[i] and b.map(byte => Int(byte))[i] == b[i]
-  }
-
-  prove a.map(byte => Int(byte)) != b.map(byte => Int(byte))
 }

@@ -82,7 +82,6 @@ pub fn RowFinder.find_end(edit self, bytes: [u8]) -> Size? {
   // Most lines have no quotes, and these searches are much faster than the loop below.
   if @place is not :quoted and bytes.find('\n') is some(end) and bytes[..end].find('"') is none {
     proof plain_bytes_stay_unquoted(@row, bytes[start..end], @is_header, @separator)
-    prove @row + bytes[start..end] == old @row + bytes[..end]
     self = RowFinder.after_row(@separator)
     return end + 1
   }
@@ -90,7 +89,6 @@ pub fn RowFinder.find_end(edit self, bytes: [u8]) -> Size? {
   for at, byte in bytes[start..] {
     invariant place_in(old @row + bytes[..start + at], @is_header, @separator) == @place
 
-    prove old @row + bytes[..start + at + 1] == old @row + bytes[..start + at] + [byte]
     @place = @place.after(byte, @separator)
     if byte == '\n' and @place is :cell_start {
       self = RowFinder.after_row(@separator)
@@ -115,10 +113,6 @@ fn RowFinder.skip_mark(edit self, bytes: [u8]) -> Size {
     or not (@is_header and (@row + [bytes[result]]).is_prefix_of(byte_order_mark))
 
   for at, byte in bytes {
-    invariant @row == old @row + bytes[..at]
-    invariant place_in(@row, @is_header, @separator) == @place
-    invariant @mark_bytes_left == missing_from_mark(@row, @is_header)
-
     if @mark_bytes_left == 0 or byte != byte_order_mark[byte_order_mark.size - @mark_bytes_left] {
       return at
     }

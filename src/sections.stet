@@ -121,7 +121,6 @@ pub fn Index.add(edit self, bytes: [u8]) {
 
   var rest = bytes
   while not rest.is_empty() and not @is_stuck {
-    invariant @format == old @format and @file + rest == old @file + bytes
     invariant if (old self).is_up_to_date() { @is_up_to_date() }
 
     end = @finder.find_end(rest)
@@ -142,6 +141,7 @@ pub fn Index.add(edit self, bytes: [u8]) {
     @file = proof_only(@file + piece)
   }
 
+  // Bytes are left over only if it's stuck, and they can't mend the file.
   proof stays_spoiled(@file, rest, @format)
   @file = proof_only(@file + rest)
 }

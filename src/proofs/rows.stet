@@ -37,7 +37,6 @@ pub proof fn written_rows_read_back(cells: [WrittenCell], ending: [u8], separato
 
   line_is_bare([], cells, separator)
   line_has_no_ending(cells, separator)
-  prove line_of(row) == written_line(cells, separator)
   prove every column in 0..=cells.size {
     cell_of(written_line(cells, separator), column, separator)
       == if column < cells.size { some(cells[column].text) } else { none }
@@ -71,7 +70,6 @@ proof fn quoted_text_stays_quoted(before: [u8], text: [u8], separator: Separator
   decreases text.size
 
   if text.first() is some(first) {
-    prove place_in(before + [first], false, separator) == Place.quoted.after(first, separator)
     spec next = if first == '"' { before + [first] + [first] } else { before + [first] }
     quoted_text_stays_quoted(next, text[1..], separator)
   }
