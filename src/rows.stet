@@ -12,13 +12,17 @@ const byte_order_mark: [u8] = [0xef, 0xbb, 0xbf]
 type Place = cell_start | unquoted | quoted | after_quote
 
 fn Place.after(self, byte: u8, separator: Separator) -> Place {
-  match self {
-    :quoted => if byte == '"' { :after_quote } else { :quoted }
-    :cell_start | :after_quote if byte == '"' => :quoted
-    :cell_start | :after_quote | :unquoted => {
-      if byte == separator or byte == '\n' { :cell_start } else { :unquoted }
+  // This runs for each byte of a row that has quotes, and testing the byte first is faster.
+  if byte == '"' {
+    return match self {
+      :cell_start | :after_quote => :quoted
+      :quoted => :after_quote
+      :unquoted => :unquoted
     }
   }
+
+  if self is :quoted { return :quoted }
+  if byte == separator or byte == '\n' { :cell_start } else { :unquoted }
 }
 
 // The place that these first bytes of a row lead to, or none if a row ends among them.
@@ -89,11 +93,12 @@ pub fn RowFinder.find_end(edit self, bytes: [u8]) -> Size? {
   for at, byte in bytes[start..] {
     invariant place_in(old @row + bytes[..start + at], @is_header, @separator) == @place
 
-    @place = @place.after(byte, @separator)
-    if byte == '\n' and @place is :cell_start {
+    if byte == '\n' and @place is not :quoted {
       self = RowFinder.after_row(@separator)
       return start + at + 1
     }
+
+    @place = @place.after(byte, @separator)
   }
 
   @row = proof_only(old @row + bytes)
