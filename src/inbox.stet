@@ -107,7 +107,7 @@ fn Inbox.read_changes(edit self) -> Bool {
           and not @was_found_empty())
   }
 
-  claim if succeeds { not @hold.is_due() }
+  claim if succeeds { Hold.save called and not @hold.is_due() }
 
   changes = @watch.next_skipping((_, is_folder) => is_folder)
   reports = changes else []
