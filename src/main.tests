@@ -543,6 +543,8 @@ fn Loss.excuses(self, earlier: Run, later: Run) -> Bool {
     and (@takes_finished or not was_finished)
 }
 
+const time_to_notice_edit = 1.5s
+
 // An uploader and an operator, and what they can expect, worked out without the program's code.
 type World {
   watcher: HostProcess,
@@ -554,6 +556,7 @@ type World {
   is_held: Bool = false,
   published: List<(Text, Text)> = [],
   losses: List<Loss> = [],
+  edits: List<Moment> = [],
 }
 
 fn start_with_script() -> HostProcess {
@@ -633,7 +636,8 @@ fn World.act(edit self, step: Step) {
     :let_commands_end => wait(45s)
     :restart_watcher(ending) => @restart_watcher(ending)
     :edit_command(file, is_original) => {
-      @may_interrupt(1.5s)
+      @may_interrupt(time_to_notice_edit)
+      @edits.push(Clock.now())
       @command_files[Int(file)] = if is_original { "version 1" } else { "version 2" }
       write_file(file.path, @command_files[Int(file)])
     }
@@ -681,8 +685,15 @@ fn World.take_step(edit self, step: Step) {
   }
 }
 
+// A run that starts just after an edit reads the new files, though the watcher may have started it
+// for the old ones. No watcher could prevent that, and it stops the run once it notices.
+fn World.was_overtaken(self, run: Run) -> Bool {
+  run.ended is none and @edits.any(time => time <= run.started <= time + time_to_notice_edit)
+}
+
 fn World.expect_no_needless_run(self) {
-  for _, repeats in recorded_runs().group_by(run => copy run.work) {
+  counted = recorded_runs().filter(run => not @was_overtaken(run))
+  for _, repeats in counted.group_by(run => copy run.work) {
     for at in 1..repeats.size {
       (earlier, later) = (repeats[at - 1], repeats[at])
       expect earlier.has_failed or @losses.any(loss => loss.excuses(earlier, later))
@@ -690,17 +701,30 @@ fn World.expect_no_needless_run(self) {
   }
 }
 
+fn play(steps: [Step]) {
+  with_machine(() => {
+    var world = World.new()
+    for step in steps + [:outage(false), :finish] { world.take_step(step) }
+    world.expect_no_needless_run()
+  })
+}
+
+test "an edit that's undone just as a run starts leaves no wrong result" with scenarios {
+  play([
+    :append_in_halves(:sofa),
+    :finish,
+    :release,
+    :edit_command(:model, false),
+    :edit_command(:model, true),
+  ])
+}
+
 test "whatever happens, just finished files are published, and no work is done twice" (
   has_earlier_file: Bool,
   steps: Steps,
 ) with scenarios {
   set_time_limit(120s)
-  with_machine(() => {
-    var world = World.new()
-    if has_earlier_file { world.take_step(:finish) }
-    for step in steps + [:outage(false), :finish] { world.take_step(step) }
-    world.expect_no_needless_run()
-  })
+  play(if has_earlier_file { [Step.finish] + steps } else { steps })
 }
 
 test "whatever fails, the results are all old or all new, and the next run finishes"
