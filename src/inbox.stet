@@ -190,6 +190,12 @@ pub fn Inbox.confirm(edit self, final: Final) -> Bool {
     not @hold.is_held and last versions.at(@final_path) returned some(now) and now == final.version
   }
 
+  // The reports are read first, and a file that's unchanged and not held does pass.
+  claim before Inbox.seems_unchanged(_, _) { Inbox.catch_up returned _ }
+  claim if succeeds and not result {
+    @hold.is_held or (last versions.at(@final_path) returned now and now != final.version)
+  }
+
   @catch_up(settle_time)
   if tasks.is_canceled() { fail NoAnswer {} }
   @seems_unchanged(final)

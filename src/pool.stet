@@ -78,6 +78,15 @@ pub fn Pool.start_if_needed(edit self, file: io.File, section: Section) -> Bool 
 
   claim before Children<Key>.add(_, key, _, _, _) { key == old @key(section) }
 
+  // Any other section is started.
+  claim if succeeds {
+    if result {
+      exec.start called
+    } else {
+      (old @jobs).has(old @key(section)) or Store.has_result returned true
+    }
+  }
+
   // Its output will go to the file that was made for that key.
   claim if succeeds and result {
     any Pool.prepare_files(_, _, _, key) returned output {
@@ -175,6 +184,15 @@ fn Pool.handle_events(edit self) {
   claim every exit in @exits {
     (old @exits).has(exit)
       or any Children<Key>.next(_) returned event { event == :exited(exit.key, exit.result) }
+  }
+
+  // None is dropped.
+  claim every Children<Key>.next(_) returned event {
+    if event is some(:exited(key, run)) { @exits.has(Exit { key, result: run }) }
+  }
+
+  claim after Children<Key>.next(_) returned some(:output(key, bytes)) {
+    Pool.save_output(key: key, bytes: bytes) called
   }
 
   while @commands.next() is some(event) {
