@@ -555,6 +555,7 @@ type World {
   final: Text? = none,
   is_held: Bool = false,
   published: List<(Text, Text)> = [],
+  manifest: Text? = none,
   losses: List<Loss> = [],
   edits: List<Moment> = [],
 }
@@ -654,11 +655,7 @@ fn World.act(edit self, step: Step) {
       rename_away_and_back()
       @see_arrival()
     }
-    :finish => {
-      @finish_upload()
-      wait(90s)
-    }
-    :finish_and_go_on => @finish_upload()
+    :finish | :finish_and_go_on => @finish_upload()
   }
 }
 
@@ -667,19 +664,33 @@ fn recorded_runs() -> List<Run> {
   found.sorted_by(run => run.started)
 }
 
-fn World.take_step(edit self, step: Step) {
-  (start, manifest) = (Clock.now(), read_file("out/published/MANIFEST"))
-  @act(step)
-  wait(200ms)
+// Only the final file is ever published, and only while its name isn't held.
+fn World.publishable(self) -> List<(Text, Text)>? {
+  if @final is none or @is_held { none } else { @right_results() }
+}
 
-  // Only the final file is ever published, and only while its name isn't held.
-  if read_file("out/published/MANIFEST") != manifest {
-    expect @final is not none and not @is_held
-    @published = @right_results()
-    @losses.push(Loss { from: start, to: Clock.now(), spared: @final_work(), takes_finished: true })
+fn World.look_at_results(edit self, since: Moment, allowed: List<(Text, Text)>?) {
+  manifest = read_file("out/published/MANIFEST")
+  if manifest != @manifest {
+    expect allowed is not none
+    (@manifest, @published) = (manifest, allowed else [])
+    spared = @published.map(((_, work)) => copy work)
+    @losses.push(Loss { from: since, to: Clock.now(), spared, takes_finished: true })
   }
 
   expect published() == @published
+}
+
+fn World.take_step(edit self, step: Step) {
+  (start, allowed_before) = (Clock.now(), @publishable())
+  @act(step)
+
+  // A file that had passed its last check just before this step may still be on its way out.
+  wait(50ms)
+  @look_at_results(start, allowed_before)
+
+  wait(if step is :finish { 90s } else { 150ms })
+  @look_at_results(start, @publishable())
   if step is :finish and not (@has_outage and @final_work().any(work => work.contains("SOFA"))) {
     expect @published == @right_results()
   }
@@ -716,6 +727,17 @@ test "an edit that's undone just as a run starts leaves no wrong result" with sc
     :release,
     :edit_command(:model, false),
     :edit_command(:model, true),
+  ])
+}
+
+test "a copy that starts as the last file's results go out isn't published" with scenarios {
+  play([
+    :copy_dies,
+    :finish_and_go_on,
+    :edit_command(:program, false),
+    :edit_command(:model, false),
+    :start_again,
+    :copy_dies,
   ])
 }
 
