@@ -420,6 +420,19 @@ test "results aren't reused once the program, its script or a dependency changes
   })
 }
 
+test "results aren't reused once a script that's named inside an argument changes" with scenarios {
+  with_machine(() => {
+    deliver("{header}bed,1\n")
+    arguments = each("--file=script.R", "-c 'Rscript script.R'")
+    for version in ["1", "1", "2"] {
+      write_file("script.R", version)
+      expect run_command("{places} --once forecast {arguments}").exit_code == 0
+    }
+
+    expect runs().size == 2
+  })
+}
+
 test "a change to a log that's among the arguments doesn't throw work away" with scenarios {
   with_machine(() => {
     deliver("{header}bed,1\n")
