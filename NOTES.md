@@ -60,6 +60,8 @@ SPEC.md is a brief, so these were decided here.
 - Of several uploads, the one that changed last is followed. None is followed while a final file is
   being worked on.
 - Publishing new results removes the finished results that they don't use.
+- A command mustn't write to a file that counts as one of its own, as in `sh -c 'f > log.sql'`. That
+  looks like an edit, so it would be run again without end.
 - A command has no time limit, and its errors go to the watcher's. It fails if it leaves a process
   running for 3 s. When it's stopped it gets SIGTERM, and SIGKILL 3 s later.
 - On a disk that can't swap two folders, such as NFS, OUT/published is missing for a moment during a

@@ -16,19 +16,37 @@ const script_endings: List<Text> = [
   ".py", ".r", ".sh", ".awk", ".pl", ".rb", ".js", ".jl", ".jar", ".sql",
 ]
 
-// Other arguments may name files too, but the command might write to those, as to a log. The recipe
-// would then change at every run.
-fn is_script(argument: Str) -> Bool {
-  script_endings.any(ending => argument.lower_ascii().ends_with(ending))
+// Other files may be named too, but the command might write to those, as to a log. The recipe would
+// then change at every run.
+fn is_script(name: Str) -> Bool {
+  script_endings.any(ending => name.lower_ascii().ends_with(ending))
+}
+
+const word_breaks = ascii_set(" \t\n\"';&|()<>")
+
+// The value in `-fVALUE`.
+fn short_option_value(word: Str) -> Str? {
+  if word.starts_with("-") and word.size > 1 and word[1].is_letter() { word[2..] } else { none }
+}
+
+// A script may be the whole argument, a word in a shell line or an option's value. Only the command
+// knows which, so each reading counts. One that names no file does no harm.
+fn scripts_in(argument: Str) -> List<Text> {
+  var scripts = Set<Text>()
+  for word in [argument] + argument.split_in(word_breaks) {
+    for name in [word, word.cut('=').1 else "", short_option_value(word) else ""] {
+      if is_script(name) { scripts.add(name) }
+    }
+  }
+
+  scripts.keys()
 }
 
 fn Definition.files(self) -> List<Path?> {
   var files: List<Path?> = [exec.which(@program)]
   for argument in @arguments {
-    if is_script(argument) {
-      script: Path = "{argument}"
-      files.push(script)
-    }
+    // The operator wrote this text, so it may name any file.
+    for script in scripts_in(argument) { files.push(system.any_path(script)) }
   }
 
   for path in @dependencies { files.push(copy path) }

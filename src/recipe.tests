@@ -9,6 +9,7 @@ with Fs, Disk, FileInfo, FileControl = FakeDisk.new(),
 table Mention   | before: Str  | after: Str     | allows_spaces: Bool {
   alone         | ""           | ""             | true
   long_option   | "--file="    | ""             | true
+  one_dash      | "-script="   | ""             | true
   short_option  | "-f"         | ""             | true
   shell_line    | "python3 "   | " --weeks 4"   | false
   shell_option  | "R --file="  | " -q"          | false
