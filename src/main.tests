@@ -1245,3 +1245,15 @@ test "a link to a held name is held, and replacing the link doesn't release that
     _ = start_on_held_name()
   })
 }
+
+test "a copy that dies on top of the file that a link leads to isn't published" with scenarios {
+  with_machine(() => {
+    deliver(old_file)
+    on_machine(() => file_details.make_symlink("in/sales.csv", "latest.csv"))
+    process = start_command("--file latest.csv --out out forecast")
+    wait(3m)
+    write_in_place(half_file)
+    wait(3m)
+    expect published() == from_scratch(old_file) and hold_count(process) == 1
+  })
+}

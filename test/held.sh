@@ -85,6 +85,18 @@ start in/sales.csv --once
 wait_for '3 reused'
 wait $watcher
 
+# A write through a second name isn't reported under the final one.
+start in/sales.csv
+wait_for '3 reused'
+ln in/sales.csv in/sales.csv.part
+printf "$half" > in/sales.csv.part
+wait_for 'is held'
+stays_held 'bed.out:10 desk.out:30 sofa.out:200 '
+printf "$new" > in/new
+mv in/new in/sales.csv
+rm in/sales.csv.part
+stop TERM
+
 # If the system's queue overflows, a new file may be another copy that died, so the hold stays.
 start in/sales.csv
 wait_for '3 reused'
