@@ -977,8 +977,16 @@ table Spelling  | path: Str {
   linked_folder | "link/sales.csv"
 }
 
-// What may be done to the file that has the final name. Each file is one row of a new product.
-type Action = deliver | write_in_place | remove | rename_away_and_back | open | close | touch
+// What may be done to the file that has the final name. Each new file has a new product.
+type Action =
+  | deliver
+  | write_in_place
+  | write_unreported
+  | remove
+  | rename_away_and_back
+  | open
+  | close
+  | touch
 
 type Event = act(Action) | restart(Ending, meanwhile: List<Action>, Spelling)
 
@@ -1003,6 +1011,14 @@ fn HoldModel.next_file(edit self) -> Text {
   text
 }
 
+// Adds a row or takes it off again, as another machine would on a shared disk.
+fn HoldModel.write_unreported(edit self) {
+  before = @file else return
+  text = if before.strip_suffix("cot,2\n") is some(rest) { copy rest } else { before + "cot,2\n" }
+  main_host().edit_disk(disk => { disk.files["in/sales.csv"] = copy text.bytes })
+  @file = text
+}
+
 // Does it to the real file too.
 fn HoldModel.act(edit self, action: Action) {
   match action {
@@ -1011,6 +1027,7 @@ fn HoldModel.act(edit self, action: Action) {
       @writer.close()
     }
     :write_in_place => write_in_place(@next_file())
+    :write_unreported => @write_unreported()
     :remove => {
       on_machine(() => io.remove("in/sales.csv"))
       @file = none
@@ -1027,7 +1044,7 @@ fn HoldModel.act(edit self, action: Action) {
 
 fn HoldModel.see(edit self, action: Action) {
   match action {
-    :write_in_place => {
+    :write_in_place | :write_unreported => if @file is not none {
       if not @is_held { @hold_count += 1 }
       @is_held = true
     }
