@@ -33,6 +33,8 @@ SPEC.md is a brief, so these were decided here.
   final, and is published again.
 - Once the watcher is running, a final file that's open for writing waits until it's closed. It's
   held only if it's written to.
+- A new file that has the old one's inode number and another size is taken for a write, if it came
+  between two looks and no rename or removal was reported.
 - Each final name has its own hold, so a watcher of another file with the same OUT neither obeys it
   nor ends it. A name is the same if its folder has the same real path, or is the same folder under
   a new one. A link to a held name is held too, but releasing the link doesn't release that name.

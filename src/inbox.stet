@@ -27,6 +27,8 @@ pub type Inbox {
   upload_pattern: Text,
   watch: file_watch.TreeWatch,
   hold: Hold,
+  // What had the final name at the last look, unless it has since been reported renamed or removed.
+  last_seen: Version? = none,
 }
 
 pub fn Inbox.watch(file: Setting, upload_pattern: Text?, results: Store) -> Inbox {
@@ -89,7 +91,21 @@ spec fn is_held_after(was_held: Bool, changes: [unix.Change], final_name: Str) -
   change = changes.last() else return was_held
   before = is_held_after(was_held, changes[..changes.size - 1], final_name)
   if system.decode_file_name(change.name) != final_name { return before }
-  change.kind is :written or (before and change.kind is not :moved_here | :moved_away | :removed)
+  change.kind is :written or (before and not is_renaming(change, final_name))
+}
+
+spec fn is_renaming(change: unix.Change, final_name: Str) -> Bool {
+  system.decode_file_name(change.name) == final_name
+    and change.kind is :moved_here | :moved_away | :removed
+}
+
+// Only a write changes a file's size, so this shows one that wasn't reported under the final name,
+// as one through a link or from another machine isn't. A new time may be just a `touch`.
+fn is_resized(before: Version?, after: Version?) -> Bool {
+  before is some(earlier)
+    and after is some(later)
+    and earlier.is_same_file(later)
+    and earlier.size != later.size
 }
 
 // Whether the last look found nothing under the final name, in a folder that was there.
@@ -103,7 +119,9 @@ fn Inbox.read_changes(edit self) -> Bool {
   claim if succeeds {
     last file_watch.TreeWatch.next_skipping returned changes
       and @hold.is_held
-        == (is_held_after(old @hold.is_held, changes else [], @final_name)
+        == ((is_held_after(old @hold.is_held, changes else [], @final_name)
+            or (is_resized(old @last_seen, @last_seen)
+              and every change in changes else [] { not is_renaming(change, @final_name) }))
           and not @was_found_empty())
   }
 
@@ -114,6 +132,12 @@ fn Inbox.read_changes(edit self) -> Bool {
   for at, change in reports {
     invariant @final_name == old @final_name
     invariant @hold.is_held == is_held_after(old @hold.is_held, reports[..at], @final_name)
+    invariant @last_seen
+      == if any earlier in reports[..at] { is_renaming(earlier, @final_name) } {
+        none
+      } else {
+        old @last_seen
+      }
 
     @handle_change(change)
   }
@@ -130,6 +154,10 @@ fn Inbox.handle_change(edit self, change: unix.Change) {
       old @hold.is_held
     }
 
+  claim if succeeds {
+    @last_seen == if is_renaming(change, @final_name) { none } else { old @last_seen }
+  }
+
   if change.kind is :watch_ended { fail io.error(@folder, :missing) }
 
   // The hold stays, since a lost rename looks just like a lost removal and a copy that died.
@@ -141,18 +169,31 @@ fn Inbox.handle_change(edit self, change: unix.Change) {
   match change.kind {
     // Its writer may die partway, and nothing would show it.
     :written => @hold.set(true)
-    :moved_here | :moved_away | :removed => @hold.set(false)
+    :moved_here | :moved_away | :removed => {
+      @hold.set(false)
+      @last_seen = none
+    }
     :created | :closed_after_write | :metadata_changed => {}
     :events_lost | :unreadable | :watch_ended => {}
   }
 }
 
-// Ends the hold if nothing has the name, which isn't always reported, and then saves any change. A
-// folder that can't be reached just now may still have the file in it.
+// Looks for what isn't always reported: a write, or that nothing has the name. Then it saves any
+// change to the hold.
 fn Inbox.update_hold(edit self) {
-  claim @hold.is_held == (old @hold.is_held and not @was_found_empty())
+  claim @hold.is_held
+    == ((old @hold.is_held or is_resized(old @last_seen, @last_seen)) and not @was_found_empty())
+  claim if succeeds {
+    last versions.at(@final_path) returned now and @last_seen == now
+  }
+
   claim if succeeds { Hold.save called and not @hold.is_due() }
 
+  now = versions.at(@final_path)
+  if is_resized(@last_seen, now) { @hold.set(true) }
+  @last_seen = now
+
+  // A folder that can't be reached just now may still have the file in it.
   if @hold.is_held and not io.exists(@final_path) and io.exists(@folder) { @hold.set(false) }
   @hold.save()
 }

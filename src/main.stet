@@ -26,7 +26,7 @@ claim never uses store.Store.save_hold except [hold.Hold.save]
 claim never uses exec.start except [pool.Pool.start_if_needed]
 claim never uses Pool.stop_except except [final.run_missing]
 
-// A hold starts or ends only at the start, on a report, or when nothing has the name.
+// A hold starts or ends only at the start, on a report, or on a look at what has the name.
 claim never uses hold.Hold.load except [Inbox.watch]
 claim never uses hold.Hold.set except [Inbox.watch, Inbox.handle_change, Inbox.update_hold]
 claim never uses Inbox.handle_change except [Inbox.read_changes]

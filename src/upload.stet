@@ -40,9 +40,7 @@ pub fn Upload.open(path: Path, format: Format) -> Upload {
   }
 }
 
-pub fn Upload.is_same_file(self, other: Version) -> Bool {
-  @version.device == other.device and @version.inode == other.inode
-}
+pub fn Upload.is_same_file(self, other: Version) -> Bool { @version.is_same_file(other) }
 
 // Reads what has arrived, and starts what it can. Returns whether there's more to read right away.
 // Fails with `FileChanged` if what was read earlier has changed, and then the Upload is of no use.

@@ -24,6 +24,10 @@ fn Version.of(file: unix.Metadata) -> Version {
   }
 }
 
+pub fn Version.is_same_file(self, other: Version) -> Bool {
+  @device == other.device and @inode == other.inode
+}
+
 pub fn of_file(file: io.File) -> Version { Version.of(file_details.metadata_of(file)) }
 
 // Returns none unless the path leads to a regular file.
