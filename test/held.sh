@@ -40,6 +40,12 @@ stays_held() {
   test "$(results)" = "$1"
 }
 
+# Pauses the watcher and fills the system's queue, so that the next changes aren't reported.
+overflow() {
+  kill -STOP $watcher
+  for _ in $(seq "$(cat /proc/sys/fs/inotify/max_queued_events)"); do : > in/noise; done
+}
+
 trap 'kill $watcher 2> /dev/null || true' EXIT
 mkdir in
 ln -s in link
@@ -102,11 +108,21 @@ start in/sales.csv
 wait_for '3 reused'
 printf "$half" > in/sales.csv
 wait_for 'is held'
-kill -STOP $watcher
-for _ in $(seq "$(cat /proc/sys/fs/inotify/max_queued_events)"); do : > in/noise; done
+overflow
 rm in/sales.csv
 printf "$half" > in/sales.csv
 kill -CONT $watcher
 wait_for "weren't reported"
 stays_held 'bed.out:10 desk.out:30 sofa.out:200 '
+stop TERM
+
+# With no hold, a new file is trusted by its name then, but not without a warning.
+rm in/sales.csv
+start in/sales.csv
+overflow
+printf "$old" > in/sales.csv.part
+mv in/sales.csv.part in/sales.csv
+kill -CONT $watcher
+wait_for "weren't reported"
+wait_for 'published 3 results'
 stop TERM
