@@ -158,6 +158,8 @@ fn Inbox.handle_change(edit self, change: unix.Change) {
     @last_seen == if is_renaming(change, @final_name) { none } else { old @last_seen }
   }
 
+  claim if change.kind is :events_lost { Log.line called }
+
   if change.kind is :watch_ended { fail io.error(@folder, :missing) }
 
   // The hold stays, since a lost rename looks just like a lost removal and a copy that died.
