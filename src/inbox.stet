@@ -162,9 +162,14 @@ fn Inbox.handle_change(edit self, change: unix.Change) {
 
   if change.kind is :watch_ended { fail io.error(@folder, :missing) }
 
-  // The hold stays, since a lost rename looks just like a lost removal and a copy that died.
-  if change.kind is :events_lost and @hold.is_held {
-    Log.line("some changes weren't reported, so if {@final_path} was released, release it again")
+  // The hold stays as it is, since a lost rename looks just like a lost removal and a copy that
+  // died.
+  if change.kind is :events_lost {
+    if @hold.is_held {
+      Log.line("some changes weren't reported, so if {@final_path} was released, release it again")
+    } else {
+      Log.line("some changes weren't reported, so a half-sent copy to {@final_path} may be missed")
+    }
   }
 
   if system.decode_file_name(change.name) != @final_name { return }
