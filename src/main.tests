@@ -288,6 +288,25 @@ test "a watcher that's restarted beside the last final file keeps the next one's
   })
 }
 
+test "publishing the last final file for an edited command keeps the next one's work"
+    with scenarios {
+  with_machine(() => {
+    process = start_watching()
+    deliver("{header}bed,1\n")
+    wait(2m)
+    write_file("/bin/forecast", "version 2")
+    upload_more("{header}cot,2\nsofa,3\n")
+    wait(2m)
+    process.signal(:kill)
+    remove_file(partial)
+    _ = start_watching()
+    wait(2m)
+    upload_more("{header}cot,2\nsofa,3\n")
+    wait(2m)
+    expect runs() == ["bed,1\n", "bed,1\n", "cot,2\n"]
+  })
+}
+
 test "late rows have a product run again, but only a few times before the end" with scenarios {
   with_machine(() => {
     _ = start_watching()
