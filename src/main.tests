@@ -564,15 +564,15 @@ fn forecast_by_script() -> u8 {
 }
 
 // A time in which the watcher may give up the work that's under way, apart from what's `spared`.
-// Only a publication may take finished work too.
-data Loss { from: Moment, to: Moment, spared: List<Work> = [], takes_finished: Bool = false }
+// A publication may take finished work too, but only what was begun by its file's `arrival`.
+data Loss { from: Moment, to: Moment, spared: List<Work> = [], arrival: Moment? = none }
 
 fn Loss.excuses(self, earlier: Run, later: Run) -> Bool {
   was_finished = earlier.ended is some(end) and end < @from
   earlier.started <= @to
     and @from <= later.started
     and not @spared.has(earlier.work)
-    and (@takes_finished or not was_finished)
+    and (not was_finished or (@arrival is some(time) and earlier.started <= time))
 }
 
 const time_to_notice_edit = 1.5s
@@ -585,6 +585,7 @@ type World {
   has_outage: Bool = false,
   // The file that has the final name.
   final: Text? = none,
+  arrival: Moment? = none,
   is_held: Bool = false,
   published: List<(Text, Text)> = [],
   manifest: Text? = none,
@@ -618,6 +619,7 @@ fn World.may_interrupt(edit self, delay: Duration, spared: List<Work> = []) {
 }
 
 fn World.see_arrival(edit self) {
+  @arrival = Clock.now()
   @is_held = false
   @may_interrupt(500ms, spared: @final_work())
 }
@@ -707,7 +709,7 @@ fn World.look_at_results(edit self, since: Moment, allowed: List<(Text, Text)>?)
     expect allowed is not none
     (@manifest, @published) = (manifest, allowed else [])
     spared = @published.map(((_, work)) => copy work)
-    @losses.push(Loss { from: since, to: Clock.now(), spared, takes_finished: true })
+    @losses.push(Loss { from: since, to: Clock.now(), spared, arrival: @arrival })
   }
 
   expect published() == @published
@@ -779,6 +781,17 @@ test "whatever happens, just finished files are published, and no work is done t
 ) with scenarios {
   set_time_limit(120s)
   play(if has_earlier_file { [Step.finish] + steps } else { steps })
+}
+
+// Random steps seldom have an older file published in the middle of an upload.
+test "a late publication of the last file never has the next upload's work done twice"
+    with scenarios {
+  was_refused = each(false, true)
+  last_file: List<Step> = [:outage(was_refused), :append(:sofa, :bed), :finish, :outage(false)]
+  edits: List<Step> = if was_refused { [] } else { [:edit_command(each(CommandFile.all), false)] }
+  next_upload: List<Step> = [:append(:cot, :bed_two), :let_commands_end]
+  retry: List<Step> = [:restart_watcher(each(Ending.all)), :let_commands_end, :let_commands_end]
+  play(last_file + edits + next_upload + retry + [:start_again])
 }
 
 test "whatever fails, the results are all old or all new, and the next run finishes"
