@@ -61,7 +61,9 @@ SPEC.md is a brief, so these were decided here.
   final check.
 - Of several uploads, the one that changed last is followed. None is followed while a final file is
   being worked on.
-- Publishing new results removes the finished results that they don't use.
+- Publishing new results removes the finished results that they don't use, if those are older than
+  the final file's rename or last change. Newer ones may be the next upload's, so they wait for the
+  next file.
 - A command mustn't write to a file that counts as one of its own, as in `sh -c 'f > log.sql'`. That
   looks like an edit, so it would be run again without end.
 - A command has no time limit, and its errors go to the watcher's. It fails if it leaves a process

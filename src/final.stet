@@ -57,9 +57,11 @@ pub fn publish(final: Final, format: Format, edit inbox: Inbox, edit pool: Pool)
     last Inbox.confirm returned true and Recipe.check returned _
   }
 
-  // No finished result is thrown away for a file that wasn't published.
-  claim before Store.remove_results_except(_, spared) {
-    Store.publish_draft returned _ and Store.write_draft(entries: spared) returned _
+  // No finished result is thrown away for a file that wasn't published, or that's older than it.
+  claim before Store.remove_results_except(_, spared, since) {
+    Store.publish_draft returned _
+      and Store.write_draft(entries: spared) returned _
+      and since == final.version.changed
   }
 
   claim if succeeds { Store.publish_draft returned _ }
@@ -78,9 +80,11 @@ pub fn publish(final: Final, format: Format, edit inbox: Inbox, edit pool: Pool)
   pool.store.publish_draft()
   Log.line("published {entries.size} results: {entries.size - run_count} reused, {run_count} run")
 
-  // A watcher that's started again finds the last final file still there. The other results are
-  // then the next upload's.
-  if not is_repeat { pool.store.remove_results_except(entries) }
+  // The last final file stays in place during the next upload, and may be published again or late.
+  // That upload's results are newer than the file, unless something such as a chmod has touched it.
+  if not is_repeat {
+    pool.store.remove_results_except(entries, final.version.changed)
+  }
 }
 
 fn read_sections(final: Final, format: Format, inbox: Inbox, edit pool: Pool) -> List<Section> {

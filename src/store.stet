@@ -6,6 +6,7 @@
 //   scratch/    work in progress, which the next run throws away
 import file_changes
 import io
+import system
 
 // Names everything that a result depends on, so a finished result is right for any file that has a
 // section with its key.
@@ -150,15 +151,22 @@ pub fn Store.publish_draft(self) {
   }
 }
 
-pub fn Store.remove_results_except(self, entries: [Entry]) {
+// It also spares the results that were written at the time `since` or later.
+pub fn Store.remove_results_except(self, entries: [Entry], since: system.FileTime) {
   claim before io.remove(path, _) {
     any key: Key {
       path == @result_path(key) and every entry in entries { entry.key != key }
     }
   }
 
+  claim before io.remove(path, _) {
+    last io.stat(path) returned some(found) and found.modified < since
+  }
+
   confirmed = Set.of(entries.map(entry => copy entry.key))
   for key in io.list_names(@finished()) {
-    if not confirmed.has(key) { io.remove(@result_path(key), durable: false) }
+    if confirmed.has(key) { continue }
+    path = @result_path(key)
+    if io.stat(path) is some(found) and found.modified < since { io.remove(path, durable: false) }
   }
 }

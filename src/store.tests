@@ -29,7 +29,9 @@ test "a publication replaces all of the one before, even on a disk that can't sw
   expect io.read_text("out/published/MANIFEST") == "b  b.out\nc  c.out\n"
   expect store.is_published(second) and not store.is_published(first)
 
-  store.remove_results_except(second)
+  store.remove_results_except(second, system.FileTime.of(Clock.now() - 1h))
+  expect io.list_names("out/finished") == ["a", "b", "c"]
+  store.remove_results_except(second, system.FileTime.of(Clock.now() + 1h))
   expect io.list_names("out/finished") == ["b", "c"] and io.list_names("out/scratch") == []
 }
 
