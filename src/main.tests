@@ -122,6 +122,17 @@ test "a file with a bad row is refused" with scenarios {
   })
 }
 
+test "a file whose rows end in CR alone is refused, and the earlier results stay" with scenarios {
+  with_machine(() => {
+    deliver("{header}bed,1\n")
+    expect run_once().exit_code == 0
+    deliver("product,units\rbed,10\rsofa,20\r")
+    refused = run_once()
+    expect published() == from_scratch("{header}bed,1\n")
+    expect refused.exit_code == 1 and refused.stderr.contains("CR")
+  })
+}
+
 test "the column and the separator can be chosen" with scenarios {
   with_machine(() => {
     write_file("in/sales.csv", "units;sku\n1,5;a/b\n")
