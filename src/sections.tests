@@ -75,6 +75,28 @@ test "a section is the header and all of its product's rows" (
   expect split(file, piece_size) == expected.map((product, text) => (copy product, copy text))
 }
 
+table Ending | text: Str {
+  lf         | "\n"
+  cr_lf      | "\r\n"
+  cr_cr_lf   | "\r\r\n"
+  cr         | "\r"
+}
+
+test "however its rows end, a file gives all of its products or is refused" {
+  ending = each(Ending.all)
+  header =
+    each("product,n", "n,product,n", "\u{feff}\"product\",n", "product,\"a\rb\"", "product,n\r,n")
+  products: List<Text> = each(["a"], ["a", "b"])
+  lines = [header] + products.map(product => "{product},{product},1")
+  file = lines.join(ending.text) + each("", ending.text, "\n", "{ending.text}\n\n")
+  found = split(file, each(1, 5, 1000)) catch BadRow(_) {
+    expect ending is :cr
+    return
+  }
+
+  expect found.map(((product, _)) => copy product) == products
+}
+
 test "any bytes give the same answer however they arrive" (body: List<u8>, piece_size: PieceSize) {
   file = concat(["product\n", body])
   expect (split(file, piece_size) catch e { [("", "{e}")] })
