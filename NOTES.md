@@ -42,8 +42,10 @@ SPEC.md is a brief, so these were decided here.
   trying. It says that the name is held only once that's saved.
 - A final file that's removed, replaced or changed before its results are out isn't published.
 - A refused file is tried again when it or the command's files change, or the watcher is restarted.
-- Blank lines are skipped, and the last row needs no line ending. A file with only a header
-  publishes no results, in place of the earlier ones.
+- Blank lines after the header are skipped, and the last row needs no line ending. A file with only
+  a header publishes no results, in place of the earlier ones.
+- Rows end in LF or CR LF, and any other CR is ordinary text. A file whose rows all end in CR alone
+  is refused, and so is any other that has a CR inside its header and no products.
 - An empty file, a row with no product, an unclosed quote or a row over `--max-row-bytes` has the
   file refused. That option keeps a stray quote from pulling the rest of the file into memory.
 - Products are compared byte for byte, without their quotes. If two columns have the name, the first
