@@ -35,6 +35,17 @@ test "a publication replaces all of the one before, even on a disk that can't sw
   expect io.list_names("out/finished") == ["b", "c"] and io.list_names("out/scratch") == []
 }
 
+test "results that were moved aside just before a kill are back at the next start" {
+  {
+    (store, _lock) = open("out")
+    store.write_draft(store.publish(["a", "b"]).first_items(1))
+    io.rename("out/published", "out/scratch/replaced")
+  }
+
+  _ = open("out")
+  expect io.exists("out/published") and published_results() == ["a", "b"]
+}
+
 test "a power cut leaves the old results or the new ones" {
   (store, _lock) = open("out")
   _ = store.publish(["a", "b"])
