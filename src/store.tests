@@ -57,6 +57,31 @@ test "a power cut leaves the old results or the new ones" {
   expect published_results() == ["c", "d"] or (not is_done and published_results() == ["a", "b"])
 }
 
+type Mishap = power_cut | disk_error
+
+test "whatever cuts a publication short, the next start has the old results or the new ones" {
+  Fs.supports_swaps = each(true, false)
+  mishap = each(Mishap.all)
+  changes = each(0..=60)
+  {
+    (store, _lock) = open("out")
+    _ = store.publish(["a", "b"])
+    match mishap {
+      :power_cut => Fs.power_loss_after = changes
+      :disk_error => Fs.failing_changes = [changes]
+    }
+
+    is_done = (store.publish(["c", "d"]).size == 2) catch _ { false }
+    if changes == 60 { expect is_done }  // So no change was left out.
+  }
+
+  Fs.failing_changes = []
+  if mishap is :power_cut { Disk.restart(each(0..4)) }
+  _ = open("out")
+  expect io.exists("out/published")
+  expect published_results() == ["a", "b"] or published_results() == ["c", "d"]
+}
+
 test "a folder that has other files, or that's in use, is refused" {
   Fs.files["documents/scratch/notes"] = []
   expect open("documents") fails io.Error { reason: :not_empty, .. }
