@@ -71,6 +71,6 @@ SPEC.md is a brief, so these were decided here.
 - A command has no time limit, and its errors go to the watcher's. It fails if it leaves a process
   running for 3 s. When it's stopped it gets SIGTERM, and SIGKILL 3 s later.
 - On a disk that can't swap two folders, such as NFS, OUT/published is missing for a moment during a
-  publication, or until the next run if the watcher is killed just then.
+  publication. If the watcher ends just then, the next one puts the earlier results back.
 - An error on OUT's disk while keeping or publishing results ends the watcher with 1, and so does a
   final file that can't be read, or the loss of its folder.

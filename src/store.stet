@@ -28,6 +28,7 @@ pub fn open(top: Path) -> (Store, io.Lock) {
   file_changes.claim_folder(top, ".headstart", "This folder is managed by headstart.")
   lock = io.lock("{top}/.headstart", 0s)
   store = Store { top }
+  store.undo_half_publication()
   io.remove_tree(store.scratch())
   io.make_folders(store.scratch())
   io.make_folders(store.finished())
@@ -40,6 +41,7 @@ fn Store.finished(self) -> Path { "{@top}/finished" }
 fn Store.holds(self) -> Path { "{@top}/holds" }
 fn Store.scratch(self) -> Path { "{@top}/scratch" }
 fn Store.draft(self) -> Path { "{@scratch()}/draft" }
+fn Store.replaced(self) -> Path { "{@scratch()}/replaced" }
 fn Store.draft_path(self, entry: Entry) -> Path { "{@draft()}/{entry.name}" }
 fn Store.result_path(self, key: Key) -> Path { "{@finished()}/{key}" }
 
@@ -144,10 +146,17 @@ pub fn Store.publish_draft(self) {
     io.remove_tree(@draft(), durable: false)
   } else {
     // This disk can't swap, as NFS can't. For a moment nothing is published, but never a mix.
-    replaced: Path = "{@scratch()}/replaced"
-    io.rename(@published(), replaced)
+    io.rename(@published(), @replaced())
     io.rename(@draft(), @published())
-    io.remove_tree(replaced, durable: false)
+    io.remove_tree(@replaced(), durable: false)
+  }
+}
+
+// Puts the old results back if the last watcher ended between those two renames. Once the draft has
+// gone, they may have been partly removed.
+fn Store.undo_half_publication(self) {
+  if io.exists(@replaced()) and io.exists(@draft()) and not io.exists(@published()) {
+    io.rename(@replaced(), @published())
   }
 }
 
