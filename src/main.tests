@@ -141,6 +141,17 @@ test "the column and the separator can be chosen" with scenarios {
   })
 }
 
+// In a Path, these private-use characters stand for bytes that aren't UTF-8.
+test "a product's name is the same on disk, whatever characters it has" with scenarios {
+  with_machine(() => {
+    product = each("\u{10fec3}\u{10fea9}", "\u{10feff}", "\u{10feff}".repeat(45))
+    write_file("in/sales.csv", "{header}é,1\n{product},2\n")
+    expect run_once().exit_code == 0
+    expect published().map(((name, _)) => system.encode_file_name(name) else [])
+      == ["é.out", "{product}.out"].map(name => copy name.bytes)
+  })
+}
+
 test "a mistake in the command line exits with 2" with scenarios {
   with_machine(() => {
     write_file("documents/letter", "")
