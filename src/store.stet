@@ -42,8 +42,12 @@ fn Store.holds(self) -> Path { "{@top}/holds" }
 fn Store.scratch(self) -> Path { "{@top}/scratch" }
 fn Store.draft(self) -> Path { "{@scratch()}/draft" }
 fn Store.replaced(self) -> Path { "{@scratch()}/replaced" }
-fn Store.draft_path(self, entry: Entry) -> Path { "{@draft()}/{entry.name}" }
 fn Store.result_path(self, key: Key) -> Path { "{@finished()}/{key}" }
+
+// A Path reads some characters as escapes, and the name has to reach the disk byte for byte.
+fn Store.draft_path(self, entry: Entry) -> Path {
+  "{@draft()}/{system.decode_file_name(entry.name)}"
+}
 
 pub fn Store.input_path(self, key: Key) -> Path { "{@scratch()}/{key}.in" }
 pub fn Store.output_path(self, key: Key) -> Path { "{@scratch()}/{key}.out" }
