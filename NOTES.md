@@ -9,6 +9,22 @@ SPEC.md is a brief, so these were decided here.
   on a shared disk, or one lost when thousands of changes in the folder overflow the system's queue.
   The hold stays, since it looks just like a removal and then a copy that died, so there rule 2
   outranks rule 8. The watcher says when reports were lost, and renaming away and back releases it.
+- **Should a new file be held when reports were lost?** It's trusted by its name, with a warning,
+  since holding it would also stop a complete upload (rule 8). So a copy that died just then is
+  published. Reports were lost when two other files in the folder took 100,000 writes a second.
+- **Should the watcher notice that its folder's path leads somewhere new?** After a link on the way
+  is repointed, it still finds files but gets no reports, so a copy that dies quickly is published.
+  It could exit, as it does when the folder is moved, or watch the new folder.
+- **What if an uploader renames a cut-off file,** as `rsync --partial` does? It's published, since
+  the rename is the only sign of a finished upload. A size or checksum from the sender would show
+  it. The same goes for a file with only a header, which replaces the results with none.
+- **Should a program that's run through another count as part of the command,** as in
+  `timeout 1h ./forecast`? It does only with `--depends`, so without that an edit leaves old results
+  in use, against rule 1. Counting every file among the arguments would count logs too.
+- **Should the last final file come before the next upload?** After a restart or a chmod it's
+  published again, and that stops the upload's running commands. If the command has changed, the old
+  file is first forecast in full, and the upload waits. It could be skipped once it's been
+  published.
 - **What's a section?** The file is CSV with a header. A product's section is the header and all of
   that product's rows, in the file's order, wherever they are in it.
 - **What does the forecasting command take?** One section on its standard input. What it prints is
@@ -66,6 +82,9 @@ SPEC.md is a brief, so these were decided here.
 - Publishing new results removes the finished results that they don't use, if those are older than
   the final file's rename or last change. Newer ones may be the next upload's, so they wait for the
   next file.
+- A `touch` or chmod of one of the command's files stops the runs under way, and keeps finished
+  ones.
+- A link that has an upload's name and leads out of the folder prevents all early work.
 - A command mustn't write to a file that counts as one of its own, as in `sh -c 'f > log.sql'`. That
   looks like an edit, so it would be run again without end.
 - A command has no time limit, and its errors go to the watcher's. It fails if it leaves a process

@@ -57,7 +57,7 @@ pub fn publish(final: Final, format: Format, edit inbox: Inbox, edit pool: Pool)
     last Inbox.confirm returned true and Recipe.check returned _
   }
 
-  // No finished result is thrown away for a file that wasn't published, or that's older than it.
+  // A result is thrown away only for a file that was published, and that's newer than the result.
   claim before Store.remove_results_except(_, spared, since) {
     Store.publish_draft returned _
       and Store.write_draft(entries: spared) returned _

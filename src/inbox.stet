@@ -99,8 +99,8 @@ spec fn is_renaming(change: unix.Change, final_name: Str) -> Bool {
     and change.kind is :moved_here | :moved_away | :removed
 }
 
-// Only a write changes a file's size, so this shows one that wasn't reported under the final name,
-// as one through a link or from another machine isn't. A new time may be just a `touch`.
+// A write through a link or from another machine isn't reported, but a new size gives it away. A
+// new time doesn't count, since that may be just a `touch`.
 fn is_resized(before: Version?, after: Version?) -> Bool {
   before is some(earlier)
     and after is some(later)
