@@ -474,6 +474,28 @@ test "results aren't reused once a script that's named inside an argument change
   })
 }
 
+fn install(path: Str, contents: Str) {
+  write_file(path, contents)
+  on_machine(() => file_details.chmod(system.any_path(path), 0o755))
+}
+
+test "results aren't reused once a program that's run through another changes" with scenarios {
+  with_machine(() => {
+    for wrapper in ["timeout", "sh", "nice"] { install("/bin/{wrapper}", wrapper) }
+    deliver(old_file)
+    (command, program) = each(
+      ("timeout 1h ./forecast", "forecast"),
+      ("sh -c './forecast 2>>errors.log'", "forecast"),
+      ("nice forecast", "/bin/forecast"),
+    )
+
+    for (version, run_count) in [("1", 3), ("1", 3), ("2", 6)] {
+      install(program, version)
+      expect run_command("{places} --once {command}").exit_code == 0 and runs().size == run_count
+    }
+  })
+}
+
 test "a change to a log that's among the arguments doesn't throw work away" with scenarios {
   with_machine(() => {
     deliver("{header}bed,1\n")
