@@ -18,9 +18,6 @@ SPEC.md is a brief, so these were decided here.
 - **What if an uploader renames a cut-off file,** as `rsync --partial` does? It's published, since
   the rename is the only sign of a finished upload. A size or checksum from the sender would show
   it. The same goes for a file with only a header, which replaces the results with none.
-- **Should a program that's run through another count as part of the command,** as in
-  `timeout 1h ./forecast`? It does only with `--depends`, so without that an edit leaves old results
-  in use, against rule 1. Counting every file among the arguments would count logs too.
 - **Should the last final file come before the next upload?** After a restart or a chmod it's
   published again, and that stops the upload's running commands. If the command has changed, the old
   file is first forecast in full, and the upload waits. It could be skipped once it's been
@@ -43,6 +40,8 @@ SPEC.md is a brief, so these were decided here.
    release it, however often the watcher is restarted.
 8. A complete upload that's renamed into place while the watcher runs is published, whatever was
    held before.
+9. After I edit a program or script that my command line names, its old results are never published
+   as new.
 
 ## Other rules
 - A closed file that already has the final name when the watcher starts, with no hold, is taken as
@@ -84,6 +83,8 @@ SPEC.md is a brief, so these were decided here.
   next file.
 - A `touch` or chmod of one of the command's files stops the runs under way, and keeps finished
   ones.
+- A program among the arguments that can be run but not read is known by its identity, size and
+  times, so a `touch` or chmod of it has everything run again.
 - A link that has an upload's name and leads out of the folder prevents all early work.
 - A command mustn't write to a file that counts as one of its own, as in `sh -c 'f > log.sql'`. That
   looks like an edit, so it would be run again without end.

@@ -7,3 +7,4 @@ limits src/main.stet
   may run anything   // The operator chooses the command and all of its arguments.
   only src/recipe may use exec.any_program
   only src/recipe may use system.any_path
+  only src/recipe may use system.any_setting

@@ -893,7 +893,7 @@ test "an edit to the command at any moment never has a result reused for the wro
     deliver("{header}bed,1\n")
     process = start_command(command)
 
-    last_operation = 400
+    last_operation = 700
     operation = each(1..=last_operation)
     (exit_code, change) = sim.pause_at_file_operation(
       operation,

@@ -16,8 +16,8 @@ const script_endings: List<Text> = [
   ".py", ".r", ".sh", ".awk", ".pl", ".rb", ".js", ".jl", ".jar", ".sql",
 ]
 
-// Other files may be named too, but the command might write to those, as to a log. The recipe would
-// then change at every run.
+// Only scripts and programs count, since the command might write to any other file that it names,
+// as to a log. The recipe would then change at every run.
 fn is_script(name: Str) -> Bool {
   script_endings.any(ending => name.lower_ascii().ends_with(ending))
 }
@@ -29,27 +29,46 @@ fn short_option_value(word: Str) -> Str? {
   if word.starts_with("-") and word.size > 1 and word[1].is_letter() { word[2..] } else { none }
 }
 
-// A script may be the whole argument, a word in a shell line or an option's value. Only the command
-// knows which, so each reading counts. One that names no file does no harm.
-fn scripts_in(argument: Str) -> List<Text> {
-  var scripts = Set<Text>()
+// A file's name may be the whole argument, a word in a shell line or an option's value. Only the
+// command knows which, so each reading counts. One that names no file does no harm.
+fn names_in(argument: Str) -> List<Text> {
+  var names = Set<Text>()
   for word in [argument] + argument.split_in(word_breaks) {
     for name in [word, word.cut('=').1 else "", short_option_value(word) else ""] {
-      if is_script(name) { scripts.add(name) }
+      if not name.is_empty() { names.add(name) }
     }
   }
 
-  scripts.keys()
+  names.keys()
 }
 
-fn Definition.files(self) -> List<Path?> {
-  var files: List<Path?> = [exec.which(@program)]
-  for argument in @arguments {
-    // The operator wrote this text, so it may name any file.
-    for script in scripts_in(argument) { files.push(system.any_path(script)) }
+// A name with no slash may be on PATH, as in `nice model`, or here, as in `sh model`.
+fn program_spellings(name: Str) -> List<Text> {
+  if name.has('/') { [name] } else { [name, "./{name}"] }
+}
+
+// One of the command's files. `word` is what found it, if it only counts for being a program.
+data File { path: Path?, word: Text? = none }
+
+fn plain_name(path: Path) -> Text { path.display().trim_prefix("./") }
+
+fn Definition.files(self) -> List<File> {
+  // The operator wrote this text, so it may name any file.
+  names = @arguments.flat_map(argument => names_in(argument))
+  var files: List<File> = [File { path: exec.which(@program) }]
+  for name in names {
+    if is_script(name) { files.push(File { path: system.any_path(name) }) }
   }
 
-  for path in @dependencies { files.push(copy path) }
+  for path in @dependencies { files.push(File { path }) }
+
+  // A program that counts already isn't added again, since that would change the command's keys.
+  var counted = Set.of(files.filter_map(file => plain_name(try file.path)))
+  for word in Set.of(names.flat_map(name => program_spellings(name))) {
+    path = exec.which(system.any_setting(word)) else continue
+    if counted.add(plain_name(path)) { files.push(File { path, word }) }
+  }
+
   files
 }
 
@@ -67,9 +86,8 @@ pub fn Recipe.read(take definition: Definition) -> Recipe {
   // The version is taken before the contents, so that `check` notices a change in between.
   var seen = List<Version?>()
   for file in definition.files() {
-    version = version_of(file)
-    contents = if file is some(path) and version is not none { hash_file(path) } else { "" }
-    hash.add("{contents}\0")
+    version = version_of(file.path)
+    hash.add("{file.fingerprint(version)}\0")
     seen.push(version)
   }
 
@@ -81,6 +99,15 @@ fn version_of(file: Path?) -> Version? {
   versions.at(try file) catch io.Error { reason: :invalid, .. } { none }
 }
 
+fn File.fingerprint(self, version: Version?) -> Text {
+  (some(path), some(found)) = (copy @path, version) else return ""
+  word = @word else return hash_file(path)
+
+  // A program may be one that can be run but not read.
+  contents = hash_file(path) catch io.Error { reason: :denied, .. } { "{found}" }
+  "{word}\0{contents}"
+}
+
 // An editor may have moved the file away for a moment, which `check` then reports as a change.
 fn hash_file(path: Path) -> Digest {
   file = file_details.open_regular_file(path) catch io.Error { reason: :missing, .. } { return "" }
@@ -90,7 +117,7 @@ fn hash_file(path: Path) -> Digest {
 }
 
 pub fn Recipe.check(self) {
-  if @definition.files().map(file => version_of(file)) != @versions { fail RecipeChanged {} }
+  if @definition.files().map(file => version_of(file.path)) != @versions { fail RecipeChanged {} }
 }
 
 pub fn Recipe.command(self) -> Command {
