@@ -133,6 +133,26 @@ test "a file whose rows end in CR alone is refused, and the earlier results stay
   })
 }
 
+test "a file with only a header is refused, and all the earlier results stay" with scenarios {
+  with_machine(() => {
+    process = start_watching()
+    deliver(old_file)
+    wait(3m)
+    for file in [header, "{header}\n\n"] {
+      deliver(file)
+      wait(5s)
+      expect published() == from_scratch(old_file)
+    }
+
+    expect process.stderr().count("no product rows") == 2
+    stop(process)
+    expect run_once().exit_code == 1 and published() == from_scratch(old_file)
+
+    deliver(old_file)
+    expect run_once().stderr.contains("published 3 results") and runs().size == 3
+  })
+}
+
 test "the column and the separator can be chosen" with scenarios {
   with_machine(() => {
     write_file("in/sales.csv", "units;sku\n1,5;a/b\n")
