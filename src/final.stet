@@ -51,6 +51,9 @@ pub fn publish(final: Final, format: Format, edit inbox: Inbox, edit pool: Pool)
     }
   }
 
+  // No file takes the results away and leaves none.
+  claim before Store.write_draft(_, entries) { entries.size > 0 }
+
   claim before Recipe.check(checked) { identical(checked, old pool.recipe) }
 
   claim before Store.publish_draft(_) {

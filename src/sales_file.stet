@@ -57,18 +57,11 @@ pub spec fn has_bad_row(all: [[u8]], format: Format) -> Bool {
   line_of(row).size > 0 and product_of(row, all[0], format).size == 0
 }
 
-// A file whose rows end in CR alone reads as one long header. It mustn't pass for one with no
-// sales.
-pub spec fn may_hide_rows(all: [[u8]], format: Format) -> Bool {
-  all.first() is some(header) and line_of(header).has('\r') and products_in(all, format).size == 0
-}
-
 pub spec fn is_acceptable(file: [u8], format: Format) -> Bool {
   parts = split(file, format.separator)
   all = rows_of(file, format.separator)
-  all.size > 0
+  products_in(all, format).size > 0
     and not has_bad_row(all, format)
-    and not may_hide_rows(all, format)
     and is_bare_row(parts.rest, parts.whole_rows.size == 0, format.separator)
 }
 
