@@ -17,7 +17,7 @@ SPEC.md is a brief, so these were decided here.
   It could exit, as it does when the folder is moved, or watch the new folder.
 - **What if an uploader renames a cut-off file,** as `rsync --partial` does? It's published, since
   the rename is the only sign of a finished upload. A size or checksum from the sender would show
-  it. The same goes for a file with only a header, which replaces the results with none.
+  it.
 - **Should the last final file come before the next upload?** After a restart or a chmod it's
   published again, and that stops the upload's running commands. If the command has changed, the old
   file is first forecast in full, and the upload waits. It could be skipped once it's been
@@ -42,6 +42,7 @@ SPEC.md is a brief, so these were decided here.
    held before.
 9. After I edit a program or script that my command line names, its old results are never published
    as new.
+10. A file with no sales never takes my forecasts away.
 
 ## Other rules
 - A closed file that already has the final name when the watcher starts, with no hold, is taken as
@@ -57,10 +58,9 @@ SPEC.md is a brief, so these were decided here.
   trying. It says that the name is held only once that's saved.
 - A final file that's removed, replaced or changed before its results are out isn't published.
 - A refused file is tried again when it or the command's files change, or the watcher is restarted.
-- Blank lines after the header are skipped, and the last row needs no line ending. A file with only
-  a header publishes no results, in place of the earlier ones.
+- Blank lines after the header are skipped, and the last row needs no line ending.
 - Rows end in LF or CR LF, and any other CR is ordinary text. A file whose rows all end in CR alone
-  is refused, and so is any other that has a CR inside its header and no products.
+  is refused.
 - An empty file, a row with no product, an unclosed quote or a row over `--max-row-bytes` has the
   file refused. That option keeps a stray quote from pulling the rest of the file into memory.
 - Products are compared byte for byte, without their quotes. If two columns have the name, the first

@@ -685,7 +685,7 @@ fn World.may_interrupt(edit self, delay: Duration, spared: List<Work> = []) {
 fn World.see_arrival(edit self) {
   @arrival = Clock.now()
   @is_held = false
-  @may_interrupt(500ms, spared: @final_work())
+  if @publishable() is not none { @may_interrupt(500ms, spared: @final_work()) }
 }
 
 fn World.finish_upload(edit self) {
@@ -762,9 +762,9 @@ fn recorded_runs() -> List<Run> {
   found.sorted_by(run => run.started)
 }
 
-// Only the final file is ever published, and only while its name isn't held.
+// Only the final file is ever published, and only if it has a product and its name isn't held.
 fn World.publishable(self) -> List<(Text, Text)>? {
-  if @final is none or @is_held { none } else { @right_results() }
+  if @final_work().is_empty() or @is_held { none } else { @right_results() }
 }
 
 fn World.look_at_results(edit self, since: Moment, allowed: List<(Text, Text)>?) {
@@ -789,8 +789,10 @@ fn World.take_step(edit self, step: Step) {
 
   wait(if step is :finish { 90s } else { 150ms })
   @look_at_results(start, @publishable())
-  if step is :finish and not (@has_outage and @final_work().any(work => work.contains("SOFA"))) {
-    expect @published == @right_results()
+  if step is :finish
+      and @publishable() is some(results)
+      and not (@has_outage and @final_work().any(work => work.contains("SOFA"))) {
+    expect @published == results
   }
 }
 

@@ -58,6 +58,7 @@ pub spec fn are_sections_in(found: [Section], all: [[u8]], format: Format) -> Bo
 pub table Flaw   | message: LogLine {
   no_header      | "the file is empty"
   no_column      | "the header has no product column (see --column and --separator)"
+  no_rows        | "the file has a header, but no product rows"
   cr_endings     | "its rows end in CR alone, and have to end in LF or CR LF"
   no_product     | "it names no product"
   unclosed_quote | "the file ends inside quotes"
@@ -172,12 +173,12 @@ pub fn Index.finish(take self) -> List<Section> {
 
   if @finder.is_inside_quotes() { @give_up(:unclosed_quote) }
   if not @unfinished_row.is_empty() { @add_row(replace(edit @unfinished_row, [])) }
-  if @header is none { @note(:no_header) }
   if @first_bad_row is some(bad_row) { fail bad_row }
-  if @sections.is_empty()
-      and @header is some(header)
-      and rows.without_line_ending(header.row).has('\r') {
-    fail BadRow { number: 1, flaw: :cr_endings }
+  header = @header else fail BadRow { number: @row_number, flaw: :no_header }
+  if @sections.is_empty() {
+    // A file whose rows end in CR alone reads as one long header.
+    has_cr = rows.without_line_ending(header.row).has('\r')
+    fail BadRow { number: 1, flaw: if has_cr { :cr_endings } else { :no_rows } }
   }
 
   take @sections

@@ -35,7 +35,11 @@ test "rows that follow each other share a span" {
   expect index.sections[1].spans == [Span { start: 0, end: 8 }, Span { start: 12, end: 27 }]
 }
 
-expect split("product") == []
+expect split("product{each("", "\n", "\r\n", "\n\n\r\n")}") fails BadRow {
+  number: 1,
+  flaw: :no_rows,
+}
+
 expect split("") fails BadRow { number: 1, flaw: :no_header }
 expect split("item\nbed\n") fails BadRow { number: 1, flaw: :no_column }
 expect split("week,product\n1,bed\n2\n3,\n") fails BadRow { number: 3, flaw: :no_product }
@@ -72,7 +76,11 @@ test "a section is the header and all of its product's rows" (
   }
 
   file = header + lines.map(line => line.text).join("")
-  expect split(file, piece_size) == expected.map((product, text) => (copy product, copy text))
+  if expected.is_empty() {
+    expect split(file, piece_size) fails BadRow { flaw: :no_rows, .. }
+  } else {
+    expect split(file, piece_size) == expected.map((product, text) => (copy product, copy text))
+  }
 }
 
 table Ending | text: Str {
