@@ -349,6 +349,25 @@ test "publishing the last final file for an edited command keeps the next one's 
   })
 }
 
+fn chmod_final() { on_machine(() => file_details.chmod("in/sales.csv", 0o644)) }
+
+test "a chmod of the last final file stops none of the next upload's commands" with scenarios {
+  with_machine(() => {
+    process = start_watching("--jobs 4")
+    deliver(old_file)
+    wait(2m)
+    upload_more(new_file)
+    wait(10s)
+    chmod_final()
+    wait(2m)
+    expect not process.stderr().contains("stopped")
+
+    finish_upload()
+    wait(2m)
+    expect published() == from_scratch(new_file) and runs().size == 6
+  })
+}
+
 test "late rows have a product run again, but only a few times before the end" with scenarios {
   with_machine(() => {
     _ = start_watching()
