@@ -67,6 +67,12 @@ pub fn publish(final: Final, format: Format, edit inbox: Inbox, edit pool: Pool)
       and since == final.version.changed
   }
 
+  // Publishing the same results again stops no command, and throws no result away.
+  claim before Pool.stop_except(_, _) { Store.is_published returned false }
+  claim before Store.remove_results_except(_, _, _) { Store.is_published returned false }
+  claim before Store.write_draft(_, entries) { Store.is_published(entries: entries) returned _ }
+  claim Store.is_published.calls.size <= 1
+
   claim if succeeds { Store.publish_draft returned _ }
 
   confirmed = read_sections(final, format, inbox, edit pool)

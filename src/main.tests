@@ -368,6 +368,86 @@ test "a chmod of the last final file stops none of the next upload's commands" w
   })
 }
 
+// The ways that a final file comes to have just the results that are published.
+type Repeat = chmod | renamed_back | sent_again | reordered | blank_lines
+
+fn Repeat.act(self) {
+  text = match self {
+    :chmod => return chmod_final()
+    :renamed_back => return rename_away_and_back()
+    :sent_again => old_file
+    :reordered => "{header}desk,3\nbed,1\nsofa,2\n"
+    :blank_lines => "{old_file}\n\n"
+  }
+
+  write_file("in/again", text)
+  on_machine(() => io.rename("in/again", "in/sales.csv"))
+}
+
+test "however and whenever the same results come again, each early run is made just once"
+    with scenarios {
+  with_machine(() => {
+    deliver(old_file)
+    expect run_once("--jobs 3").exit_code == 0
+    process = start_watching("--jobs 2")
+    upload_more("{header}bed,10\ncot,bad\nsofa,200\ndesk,30\n")
+    wait(each(0s, 30s, 59.8s, 90s, 3m))
+    each(Repeat.all).act()
+    wait(2s)
+    expect process.stderr().count("published 3 results") == 2
+
+    wait(3m)
+    expect runs() == ["bed,1\n", "bed,10\n", "cot,bad\n", "desk,3\n", "sofa,2\n", "sofa,200\n"]
+    expect published() == from_scratch(old_file) and files_in("out/finished").size == 5
+  })
+}
+
+test "--once exits as soon as the same results are published, while early runs are under way"
+    with scenarios {
+  with_machine(() => {
+    deliver(old_file)
+    expect run_once().exit_code == 0
+    remove_file("in/sales.csv")
+    process = start_watching("--once --jobs 2")
+    upload_more(new_file)
+    wait(10s)
+    Repeat.sent_again.act()
+    expect process.wait_for_exit(5s) == 0
+  })
+}
+
+test "published results that have to be made again stop no early run" with scenarios {
+  with_machine(() => {
+    process = start_watching("--jobs 3")
+    deliver(old_file)
+    wait(2m)
+    on_machine(() => for key in io.list_names("out/finished") { io.remove("out/finished/{key}") })
+    upload_more(new_file)
+    wait(10s)
+    chmod_final()
+    wait(3m)
+    expect process.stderr().count("published 3 results: 0 reused, 3 run") == 2
+    expect files_in("out/finished").size == 5 and runs().size == 8
+  })
+}
+
+test "after a chmod and a restart, the next upload is followed and a leftover one isn't"
+    with scenarios {
+  with_machine(() => {
+    is_leftover = each(false, true)
+    if is_leftover { upload_more(new_file) }
+    wait(1s)
+    Repeat.sent_again.act()
+    expect run_once().exit_code == 0
+    if not is_leftover { upload_more(new_file) }
+    wait(1s)
+    chmod_final()
+    _ = start_watching()
+    wait(2m)
+    expect runs().size == if is_leftover { 3 } else { 5 }
+  })
+}
+
 test "late rows have a product run again, but only a few times before the end" with scenarios {
   with_machine(() => {
     _ = start_watching()
@@ -597,6 +677,7 @@ type Step =
   | outage(is_on: Bool)
   | copy_dies
   | release
+  | chmod_final
   | finish
   | finish_and_go_on
 
@@ -701,10 +782,17 @@ fn World.may_interrupt(edit self, delay: Duration, spared: List<Work> = []) {
   @losses.push(Loss { from: Clock.now() - 50ms, to: Clock.now() + delay, spared })
 }
 
-fn World.see_arrival(edit self) {
+// A file that's refused, or that has just the published results, may cost nothing.
+fn World.see_change(edit self) {
   @arrival = Clock.now()
+  if @publishable() is some(results) and results != @published {
+    @may_interrupt(500ms, spared: @final_work())
+  }
+}
+
+fn World.see_arrival(edit self) {
   @is_held = false
-  if @publishable() is not none { @may_interrupt(500ms, spared: @final_work()) }
+  @see_change()
 }
 
 fn World.finish_upload(edit self) {
@@ -772,6 +860,10 @@ fn World.act(edit self, step: Step) {
       rename_away_and_back()
       @see_arrival()
     }
+    :chmod_final => if @final is not none {
+      chmod_final()
+      @see_change()
+    }
     :finish | :finish_and_go_on => @finish_upload()
   }
 }
@@ -790,9 +882,11 @@ fn World.look_at_results(edit self, since: Moment, allowed: List<(Text, Text)>?)
   manifest = read_file("out/published/MANIFEST")
   if manifest != @manifest {
     expect allowed is not none
-    (@manifest, @published) = (manifest, allowed else [])
-    spared = @published.map(((_, work)) => copy work)
-    @losses.push(Loss { from: since, to: Clock.now(), spared, arrival: @arrival })
+    @manifest = manifest
+    if replace(edit @published, allowed else []) != @published {
+      spared = @published.map(((_, work)) => copy work)
+      @losses.push(Loss { from: since, to: Clock.now(), spared, arrival: @arrival })
+    }
   }
 
   expect published() == @published
@@ -1153,7 +1247,7 @@ fn HoldModel.act(edit self, action: Action) {
     :rename_away_and_back => if @file is not none { rename_away_and_back() }
     :open => if @file is not none and @writer.file is none { @writer.open() }
     :close => @writer.close()
-    :touch => if @file is not none { on_machine(() => file_details.chmod("in/sales.csv", 0o644)) }
+    :touch => if @file is not none { chmod_final() }
   }
 
   on_machine(() => io.sync("in/sales.csv"))
