@@ -18,10 +18,8 @@ SPEC.md is a brief, so these were decided here.
 - **What if an uploader renames a cut-off file,** as `rsync --partial` does? It's published, since
   the rename is the only sign of a finished upload. A size or checksum from the sender would show
   it.
-- **Should the last final file come before the next upload?** After a restart or a chmod it's
-  published again, and that stops the upload's running commands. If the command has changed, the old
-  file is first forecast in full, and the upload waits. It could be skipped once it's been
-  published.
+- **Should the last final file come before the next upload?** If the command has changed, then after
+  a restart the old file is first forecast in full, and the upload waits.
 - **What's a section?** The file is CSV with a header. A product's section is the header and all of
   that product's rows, in the file's order, wherever they are in it.
 - **What does the forecasting command take?** One section on its standard input. What it prints is
@@ -43,6 +41,7 @@ SPEC.md is a brief, so these were decided here.
 9. After I edit a program or script that my command line names, its old results are never published
    as new.
 10. A file with no sales never takes my forecasts away.
+11. Publishing the same results again costs the next upload none of its work.
 
 ## Other rules
 - A closed file that already has the final name when the watcher starts, with no hold, is taken as
@@ -71,13 +70,19 @@ SPEC.md is a brief, so these were decided here.
 - A section looks complete when a whole row of another product follows it, so the last one waits for
   the final file.
 - A product is started early at most three times in one reading of an upload.
-- An early run goes on through a restart or late rows. It's stopped when the final file doesn't have
-  its section. If it fails, it gets one more try with the final file.
+- An early run goes on through a restart or late rows. It's stopped when a final file doesn't have
+  its section, unless that file is a repeat. If it fails, it gets one more try with the final file.
+- A final file is a repeat if it has just the sections that are published, in any order, and the
+  command hasn't changed. It's published again, and counts for `--once`. It stops no command and
+  removes no result, and early work then goes on from where it was.
 - A zero byte in an upload is taken for a part that hasn't arrived, and early work stops there.
 - A rewrite far back in an upload is looked for at 32 MiB a second, so it may be found only by the
   final check.
 - Of several uploads, the one that changed last is followed. None is followed while a final file is
   being worked on.
+- An upload that hasn't changed since the last final file arrived is a leftover, and isn't followed
+  until it changes. A repeat doesn't count as arriving. A new watcher dates a repeat by its last
+  write or `touch`.
 - Publishing new results removes the finished results that they don't use, if those are older than
   the final file's rename or last change. Newer ones may be the next upload's, so they wait for the
   next file.

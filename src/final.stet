@@ -30,8 +30,11 @@ spec fn are_entries_for(entries: [Entry], file: [u8], format: Format, command: R
   }
 }
 
+// A repeat has just the results that were published already.
+pub type Publication = fresh | repeat
+
 // Fails with `FileChanged` if the file stops being the final one meanwhile.
-pub fn publish(final: Final, format: Format, edit inbox: Inbox, edit pool: Pool) {
+pub fn publish(final: Final, format: Format, edit inbox: Inbox, edit pool: Pool) -> Publication {
   // The file is confirmed after all the slow work has succeeded, and only then published.
   claim before Inbox.confirm(_, checked) {
     checked.version == final.version
@@ -76,13 +79,12 @@ pub fn publish(final: Final, format: Format, edit inbox: Inbox, edit pool: Pool)
   claim if succeeds { Store.publish_draft returned _ }
 
   confirmed = read_sections(final, format, inbox, edit pool)
-  run_count = run_missing(final, confirmed, edit inbox, edit pool)
-
   entries = confirmed.map(section => {
     Entry { name: names.result_name(section.product), key: pool.key(section) }
   })
 
   is_repeat = pool.store.is_published(entries)
+  run_count = run_missing(final, confirmed, is_repeat, edit inbox, edit pool)
   pool.store.write_draft(entries)
   if not inbox.confirm(final) { fail FileChanged {} }
   pool.recipe.check()
@@ -91,9 +93,9 @@ pub fn publish(final: Final, format: Format, edit inbox: Inbox, edit pool: Pool)
 
   // The last final file stays in place during the next upload, and may be published again or late.
   // That upload's results are newer than the file, unless something such as a chmod has touched it.
-  if not is_repeat {
-    pool.store.remove_results_except(entries, final.version.changed)
-  }
+  if is_repeat { return :repeat }
+  pool.store.remove_results_except(entries, final.version.changed)
+  :fresh
 }
 
 fn read_sections(final: Final, format: Format, inbox: Inbox, edit pool: Pool) -> List<Section> {
@@ -129,20 +131,32 @@ fn read_sections(final: Final, format: Format, inbox: Inbox, edit pool: Pool) ->
 }
 
 // Sees to it that each section has a result, and returns how many commands that started. One
-// failure doesn't stop the others, since a corrected file will reuse their results.
-fn run_missing(final: Final, confirmed: [Section], edit inbox: Inbox, edit pool: Pool) -> Int {
+// failure doesn't stop the others, since a corrected file will reuse their results. A repeat
+// neither stops the commands that it doesn't need nor waits for them.
+fn run_missing(
+  final: Final,
+  confirmed: [Section],
+  is_repeat: Bool,
+  edit inbox: Inbox,
+  edit pool: Pool,
+) -> Int {
   // No command is stopped whose result this file needs.
   claim before Pool.stop_except(_, wanted) {
     every section in confirmed { wanted.has((old pool).key(section)) }
   }
 
+  claim if is_repeat { Pool.stop_except never called }
+
   var positions = Map<Key, Size>()
   for at, section in confirmed { positions[pool.key(section)] = at }
-  pool.stop_except(Set.of(positions.keys()))
+  if not is_repeat { pool.stop_except(Set.of(positions.keys())) }
+
+  // What ended while the file was read is kept now, since there may be nothing to wait for.
+  _ = pool.collect()
 
   var started_earlier = pool.running_keys(), waiting = Deque<Size>()
   for key, at in positions {
-    if not started_earlier.has(key) { waiting.push_back(at) }
+    if not started_earlier.has(key) and not pool.store.has_result(key) { waiting.push_back(at) }
   }
 
   var run_count = 0, failure_count = 0
@@ -151,7 +165,13 @@ fn run_missing(final: Final, confirmed: [Section], edit inbox: Inbox, edit pool:
       if pool.start_if_needed(final.file, confirmed[at]) { run_count += 1 }
     }
 
-    if waiting.is_empty() and pool.is_idle() { break }
+    have_ended = if is_repeat {
+      not pool.running_keys().any(key => positions.has(key))
+    } else {
+      pool.is_idle()
+    }
+
+    if waiting.is_empty() and have_ended { break }
     pool.wait_or(() => inbox.wait())
     for key in pool.collect() {
       at = positions.get(key) else continue

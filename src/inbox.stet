@@ -251,15 +251,14 @@ pub fn Inbox.confirm(edit self, final: Final) -> Bool {
 
 pub data Candidate { path: Path, version: Version }
 
-// Returns the upload that changed last. One that hasn't changed since `latest_final` arrived is
-// left over from an earlier try.
-pub fn Inbox.find_upload(self, latest_final: Version?) -> Candidate? {
+// Returns the upload that changed last. It leaves out any that hasn't changed `since` then.
+pub fn Inbox.find_upload(self, since: system.FileTime?) -> Candidate? {
   var found = List<Candidate>()
   for name in io.list_names(@folder) {
     if name == @final_name or not glob.matches_wildcard(@upload_pattern, name) { continue }
     path: Path = "{@folder}/{name}"
     version = versions.at(path) else continue
-    if latest_final is some(final) and version.changed < final.changed { continue }
+    if since is some(time) and version.changed < time { continue }
     found.push(Candidate { path, version })
   }
 

@@ -134,12 +134,13 @@ pub fn Store.write_draft(self, entries: [Entry]) {
   io.sync_tree(@draft())
 }
 
+// The order doesn't count, since it's only that of the products' first rows.
 pub fn Store.is_published(self, entries: [Entry]) -> Bool {
   saved = io.read("{@published()}/{manifest_name}") catch io.Error { reason: :missing, .. } {
     return false
   }
 
-  saved == manifest(entries).bytes
+  saved.utf8_lossy().lines().sorted() == manifest(entries).lines().sorted()
 }
 
 // Puts the draft in place of the published results, in one step.

@@ -28,6 +28,7 @@ test "a publication replaces all of the one before, even on a disk that can't sw
   expect published_results() == ["b", "c"]
   expect io.read_text("out/published/MANIFEST") == "b  b.out\nc  c.out\n"
   expect store.is_published(second) and not store.is_published(first)
+  expect store.is_published(second.reversed()) and not store.is_published(second[..1])
 
   store.remove_results_except(second, system.FileTime.of(Clock.now() - 1h))
   expect io.list_names("out/finished") == ["a", "b", "c"]

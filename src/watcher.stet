@@ -1,5 +1,6 @@
 // The main loop.
 import io
+import system
 import tasks
 import ./final
 import ./inbox as inboxes { Final, Inbox }
@@ -23,6 +24,9 @@ pub type Watcher {
   // The latest final file that has had its outcome.
   handled: Version? = none,
   was_refused: Bool = false,
+  // When the latest final file arrived, apart from repeats. An upload that hasn't changed since is
+  // left over from an earlier try.
+  arrived: system.FileTime? = none,
   upload: Upload? = none,
   paused_until: MonotonicTime? = none,
 }
@@ -83,7 +87,7 @@ fn Watcher.work_ahead(edit self) -> Bool {
 }
 
 fn Watcher.follow_upload(edit self) -> Bool {
-  found = @inbox.find_upload(@handled) else {
+  found = @inbox.find_upload(@arrived) else {
     @upload = none
     return false
   }
@@ -101,8 +105,12 @@ fn Watcher.follow_upload(edit self) -> Bool {
 // Returns none if the file turned out not to be final.
 fn Watcher.process(edit self, arrival: Final) -> Outcome? {
   Log.line("{@inbox.final_path} has arrived")
-  @upload = none
-  final.publish(arrival, @format, edit @inbox, edit @pool) catch e {
+  version = arrival.version
+
+  // Another file's upload is put aside, and goes on from where it was if this one is a repeat.
+  if @upload?.is_same_file(version) == true { @upload = none }
+  next_upload = @upload.take()
+  publication = final.publish(arrival, @format, edit @inbox, edit @pool) catch e {
     match e {
       BadRow(reason) => Log.line("not published: {reason}")
       final.CommandsFailed(reason) => Log.line("not published: {reason}")
@@ -113,7 +121,20 @@ fn Watcher.process(edit self, arrival: Final) -> Outcome? {
       else => fail e
     }
 
+    @arrived = version.changed
     return :refused
+  }
+
+  match publication {
+    :fresh => @arrived = version.changed
+    :repeat => {
+      // After a restart, only its last write tells when it first came, as a chmod leaves that time.
+      if @arrived is none and next_upload is none {
+        @arrived = min(version.modified, version.changed)
+      }
+
+      @upload = next_upload
+    }
   }
 
   :published
