@@ -11,12 +11,17 @@ import server/scenarios {
 }
 
 // A stand-in for the forecasting command. It takes a minute, and prints its input in capitals. It
-// fails on a section that has "bad" in it. Each run leaves its input in runs/.
+// fails on a section that has "bad" in it. Each run leaves its input in runs/, and a line in
+// audit.sql if an argument mentions that.
 fn forecast() -> u8 {
   {
     if Env.args().first() is some(option) and option == "--record" { return forecast_by_script() }
     section = io.read_stdin()
     io.save("runs/{Random.below(1 << 60)}", section, durable: false)
+    if Env.args().any(argument => argument.contains("audit.sql")) {
+      io.append_lines("audit.sql", "-- ran\n")
+    }
+
     io.write_stdout(section.upper_ascii())
     if Env.args().is_empty() or Env.args()[0] != "--quick" { _ = tasks.sleep(1m) }
     if section.contains("bad") { 3 } else { 0 }
@@ -622,6 +627,26 @@ test "a change to a log that's among the arguments doesn't throw work away" with
     wait(30s)
     write_file("runs.log", "started bed")
     expect process.wait_for_exit(5m) == 0 and runs().size == 1
+  })
+}
+
+test "a log that's named like a script doesn't count after >>" with scenarios {
+  with_machine(() => {
+    deliver(old_file)
+    process = start_command("{places} --once --jobs 3 forecast -c 'echo ran >> audit.sql; cat'")
+    expect process.wait_for_exit(90s) == 0 and published() == from_scratch(old_file)
+    expect read_file("audit.sql") == "-- ran\n".repeat(3)
+  })
+}
+
+const suspicion = "the command may be writing to"
+
+test "--once gives up on a command that writes to one of its own files" with scenarios {
+  with_machine(() => {
+    deliver(old_file)
+    process = start_command("{places} --once --jobs 1 forecast -a audit.sql")
+    expect process.wait_for_exit(30s) == 1 and runs().size == 3 and published() == []
+    expect process.stderr().contains("{suspicion} \"audit.sql\"")
   })
 }
 

@@ -55,3 +55,18 @@ start_afresh
 once sh -c 'echo ran >> runs.log; ./forecast'
 once sh -c 'echo ran >> runs.log; ./forecast'
 test "$(run_count)" = 3
+
+# Nor does a log that the shell writes to, whatever its name.
+start_afresh
+once sh -c 'echo "-- ran" >> audit.sql; ./forecast'
+test "$(results)" = 'bed.out:1 desk.out:3 sofa.out:2 '
+test "$(wc -l < audit.sql)" = 3
+
+# A command that writes to a file that does count is given up on, and the file is named.
+start_afresh
+status=0
+once --jobs 1 sh -c 'echo >> started; tee -a audit.sql' || status=$?
+test $status = 1
+test "$(run_count)" = 3
+test ! -e out/published
+grep -q 'may be writing to .*audit.sql' log
