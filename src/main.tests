@@ -650,6 +650,93 @@ test "--once gives up on a command that writes to one of its own files" with sce
   })
 }
 
+// Returns a watcher whose ./forecast has just been saved under three runs in a row.
+fn watch_three_saves() -> HostProcess {
+  install("/bin/nice", "nice")
+  install("forecast", "version 1")
+  process = start_command("{places} --jobs 3 nice ./forecast")
+  deliver(old_file)
+  for version in ["2", "3", "4"] {
+    wait(10s)
+    write_file("forecast", "version {version}")
+  }
+
+  wait(2s)
+  expect process.stderr().contains("{suspicion} \"./forecast\"") and runs().size == 9
+  process
+}
+
+test "after three saves that cost runs, the watcher waits a minute and then publishes"
+    with scenarios {
+  with_machine(() => {
+    _ = watch_three_saves()
+    wait(57s)
+    expect runs().size == 9
+    wait(70s)
+    expect published() == from_scratch(old_file) and runs().size == 12
+  })
+}
+
+test "a write to the final name is noticed during that minute" with scenarios {
+  with_machine(() => {
+    process = watch_three_saves()
+    write_in_place(half_file)
+    wait(1s)
+    expect hold_count(process) == 1
+    wait(5m)
+    expect published() == []
+  })
+}
+
+type Turn = save(CommandFile) | await_next_run
+type Turns = List<Turn> where it.size <= 12
+
+test "commands are held back just when changes have cost three runs in a row" (
+  is_early: Bool,
+  turns: Turns,
+) with scenarios {
+  set_time_limit(120s)
+  with_machine(() => {
+    for file in CommandFile.all { write_file(file.path, "") }
+    upload_more(header + List.filled_by(20, number => "item{number},1\n").join(""))
+    if not is_early { finish_upload() }
+    process = start_command("{places} --jobs 1 --depends model forecast script.R")
+    wait(2s)
+
+    var run_count = 1, loss_count = 0, pause_count = 0, paused_at: Moment? = none
+    for at, turn in turns {
+      match turn {
+        :save(file) => {
+          (saved_at, said) = (Clock.now(), process.stderr().size)
+          write_file(file.path, "version {at}")
+          wait(2s)
+          if paused_at is none {
+            loss_count += 1
+            if loss_count < 3 { run_count += 1 } else { paused_at = saved_at }
+            if loss_count >= 3 { pause_count += 1 }
+          }
+
+          expect process.stderr()[said..].contains(file.path)
+        }
+        :await_next_run => {
+          for _ in 0..65 {
+            if runs().size == run_count { wait(1s) }
+          }
+
+          run_count += 1
+          if paused_at.take() is some(time) {
+            expect Clock.now() >= time + 1m
+          } else {
+            loss_count = 0
+          }
+        }
+      }
+
+      expect runs().size == run_count and process.stderr().count(suspicion) == pause_count
+    }
+  })
+}
+
 test "a result is reused with the same arguments, and not with others" with scenarios {
   with_machine(() => {
     deliver("{header}bed,1\n")

@@ -98,3 +98,25 @@ test "a command that gains no file keeps its keys" {
   expect command.key("section")
     == "f46a66057d291b048441b941b2c6c29374e3ebc2d8f73c4eb9b53c948d93bf94"
 }
+
+test "a word that a shell writes to doesn't count, unless it's also named elsewhere" {
+  name = each("audit.sql", "./model")
+  quote = each("", "'", "\"")
+  redirection =
+    "{each(">", ">>", "2>>", "&>", ">|", ">&")}{each("", " ", " \t ")}{quote}{name}{quote}"
+  install(name, "version 1")
+  first = read_recipe("cat{redirection};cat")
+  install(name, "version two")
+  first.check()
+  expect read_recipe("cat{redirection};cat").key("section") == first.key("section")
+
+  argument = each("{name} {redirection}", "cat {redirection} {name}")
+  expect_noticed(argument, () => install(name, "version three"))
+}
+
+test "a word that only comes somewhere after a > still counts" {
+  before = each("2>&1 ", ">&2 ", "tee >(", "> log|", ">log\n", "grep '>' ", "grep \"<a>\"|")
+  name = each("model.sql", "./model")
+  install(name, "version 1")
+  expect_noticed("{before}{name}", () => install(name, "version two"))
+}
