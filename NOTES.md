@@ -91,8 +91,14 @@ SPEC.md is a brief, so these were decided here.
 - A program among the arguments that can be run but not read is known by its identity, size and
   times, so a `touch` or chmod of it has everything run again.
 - A link that has an upload's name and leads out of the folder prevents all early work.
-- A command mustn't write to a file that counts as one of its own, as in `sh -c 'f > log.sql'`. That
-  looks like an edit, so it would be run again without end.
+- A word follows `>` if only `|` or `&`, then blanks, then opening quotes come between. So the words
+  in `>| log.sql` and `> "log.sql"` don't count, and those in `>(./model)` and `'>' model.sql` do.
+- A change to the command's files while no command runs doesn't count toward a pause, or lengthen
+  one. A file that needs no command is published or refused during a pause. A new watcher counts
+  from nothing.
+- A command mustn't write to a file that counts as one of its own, as in `tee -a log.sql`. That
+  looks like an edit. If it does so only for some products, the other products' results may keep it
+  from being paused.
 - A command has no time limit, and its errors go to the watcher's. It fails if it leaves a process
   running for 3 s. When it's stopped it gets SIGTERM, and SIGKILL 3 s later.
 - On a disk that can't swap two folders, such as NFS, OUT/published is missing for a moment during a

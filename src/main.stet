@@ -119,6 +119,8 @@ fn watch(edit watching: Watcher, is_once: Bool) -> u8 {
     if is_once {
       return if outcome is :published { 0 } else { 1 }
     }
+
+    if outcome is :paused { Log.line("no command will be started for {pool.pause}") }
   }
 }
 

@@ -646,7 +646,7 @@ test "--once gives up on a command that writes to one of its own files" with sce
     deliver(old_file)
     process = start_command("{places} --once --jobs 1 forecast -a audit.sql")
     expect process.wait_for_exit(30s) == 1 and runs().size == 3 and published() == []
-    expect process.stderr().contains("{suspicion} \"audit.sql\"")
+    expect process.stderr().contains("{suspicion} audit.sql,")
   })
 }
 
@@ -662,7 +662,7 @@ fn watch_three_saves() -> HostProcess {
   }
 
   wait(2s)
-  expect process.stderr().contains("{suspicion} \"./forecast\"") and runs().size == 9
+  expect process.stderr().contains("{suspicion} ./forecast,") and runs().size == 9
   process
 }
 
@@ -1004,6 +1004,12 @@ fn World.look_at_results(edit self, since: Moment, allowed: List<(Text, Text)>?)
   expect published() == @published
 }
 
+// The third edit that costs runs, and each later one, keeps commands from starting for a minute.
+fn World.longest_pause(self) -> Duration {
+  if @edits.size < 3 { return 0s }
+  max(@edits[@edits.size - 1] + time_to_notice_edit + 1m - Clock.now(), 0s)
+}
+
 fn World.take_step(edit self, step: Step) {
   (start, allowed_before) = (Clock.now(), @publishable())
   @act(step)
@@ -1012,7 +1018,7 @@ fn World.take_step(edit self, step: Step) {
   wait(50ms)
   @look_at_results(start, allowed_before)
 
-  wait(if step is :finish { 90s } else { 150ms })
+  wait(if step is :finish { 90s + @longest_pause() } else { 150ms })
   @look_at_results(start, @publishable())
   if step is :finish
       and @publishable() is some(results)

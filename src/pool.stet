@@ -15,6 +15,11 @@ import ./store { Key, Store }
 // How long a command has to clean up, between SIGTERM and SIGKILL.
 pub const grace = 3s
 
+// A command that writes to one of its own files would be restarted without end. So once changes to
+// those have cost runs this many times in a row, each such change is followed by a pause.
+const losses_before_pause = 3
+pub const pause = 1m
+
 // How much of the sales file is handled between two looks at anything else.
 pub const chunk_bytes = 1 << 20
 
@@ -36,6 +41,10 @@ pub type Pool {
   commands: Children<Key>,
   jobs: Map<Key, Job> = Map(),
   exits: List<Exit> = [],
+  // How many changes to the recipe have cost runs since a result was last kept.
+  loss_count: Int = 0,
+  // No command starts until `collect` finds that this time has come.
+  paused_until: MonotonicTime? = none,
 }
   claim @jobs.size <= @max_running
 
@@ -44,7 +53,7 @@ pub fn Pool.new(results: Store, take command: Recipe, max_running: JobLimit) -> 
 }
 
 pub fn Pool.key(self, section: Section) -> Key { @recipe.key(section.digest()) }
-pub fn Pool.has_room(self) -> Bool { @jobs.size < @max_running }
+pub fn Pool.has_room(self) -> Bool { @jobs.size < @max_running and @paused_until is none }
 pub fn Pool.is_idle(self) -> Bool { @jobs.is_empty() }
 
 pub fn Pool.running_keys(self) -> Set<Key> { Set.of(@jobs.keys()) }
@@ -248,6 +257,8 @@ pub fn Pool.collect(edit self) -> List<Key> {
   }
 
   @recipe.check()
+  if @paused_until is some(time) and Clock.monotonic() >= time { @paused_until = none }
+
   var failed = List<Key>()
   for exit in replace(edit @exits, []) {
     Job { product, output, write_error } =
@@ -258,6 +269,7 @@ pub fn Pool.collect(edit self) -> List<Key> {
     } else {
       output.close()
       @store.keep_result(exit.key)
+      @loss_count = 0
       Log.line("{product}: finished")
     }
 
@@ -289,13 +301,21 @@ fn why_unusable(run: exec.RunResult, write_error: io.Error?) -> LogLine? {
   }
 }
 
-// Throws away the work in progress, and goes on with the recipe as it is now.
-pub fn Pool.reload_recipe(edit self) {
+// Throws away the work in progress, and goes on with the recipe as it is now. Returns whether
+// that has begun a pause.
+pub fn Pool.reload_recipe(edit self) -> Bool {
+  costs_runs = not @is_idle()
   @commands.stop_all()
   for key, _ in @jobs { @store.remove_scratch_files(key) }
   @jobs.clear()
   @exits.clear()
   @recipe = Recipe.read(copy @recipe.definition)
+
+  if not costs_runs { return false }
+  @loss_count += 1
+  if @loss_count < losses_before_pause { return false }
+  @paused_until = Clock.monotonic() + pause
+  true
 }
 
 // Gives the commands their time to clean up, even in a canceled task.

@@ -24,6 +24,28 @@ fn is_script(name: Str) -> Bool {
 
 const word_breaks = ascii_set(" \t\n\"';&|()<>")
 
+const blanks = ascii_set(" \t")
+const quotes = ascii_set("\"'")
+
+// Takes what follows a `>`, and drops the word that a shell would write to. There's none in
+// `>(program)`, or after a closing quote, as in `grep '>' model.sql`.
+fn after_target(text: Str) -> Str {
+  operator_end = if text.get(0) is some('|' | '&') { 1 } else { 0 }
+  rest = text[text.skip(text.skip(operator_end, blanks), quotes)..]
+  rest[(rest.find_in(word_breaks) else rest.size)..]
+}
+
+// It leaves out each word that follows `>` or `>>`.
+fn words_in(argument: Str) -> List<Str> {
+  var words = List<Str>()
+  for at, piece in argument.split('>').list() {
+    rest = if at == 0 { piece } else { after_target(piece) }
+    words.extend(rest.split_in(word_breaks))
+  }
+
+  words
+}
+
 // The value in `-fVALUE`.
 fn short_option_value(word: Str) -> Str? {
   if word.starts_with("-") and word.size > 1 and word[1].is_letter() { word[2..] } else { none }
@@ -33,7 +55,7 @@ fn short_option_value(word: Str) -> Str? {
 // command knows which, so each reading counts. One that names no file does no harm.
 fn names_in(argument: Str) -> List<Text> {
   var names = Set<Text>()
-  for word in [argument] + argument.split_in(word_breaks) {
+  for word in [argument] + words_in(argument) {
     for name in [word, word.cut('=').1 else "", short_option_value(word) else ""] {
       if not name.is_empty() { names.add(name) }
     }
@@ -73,9 +95,19 @@ fn Definition.files(self) -> List<File> {
 }
 
 // One of the recipe's files has changed since it was read.
-pub data RecipeChanged {}
+pub data RecipeChanged { file: Text }
 
-pub type Recipe { pub readonly definition: Definition, versions: List<Version?>, hash: Sha256 }
+data Sighting { file: Text, version: Version? }
+
+fn File.look(self) -> Sighting? {
+  path = try @path
+
+  // An argument may be any text, such as a shell line that's too long for a name.
+  version = versions.at(path) catch io.Error { reason: :invalid, .. } { none }
+  Sighting { file: path.display(), version }
+}
+
+pub type Recipe { pub readonly definition: Definition, seen: List<Sighting>, hash: Sha256 }
 
 pub fn Recipe.read(take definition: Definition) -> Recipe {
   // No argument can contain a zero byte, so different commands can't join into the same text.
@@ -84,19 +116,14 @@ pub fn Recipe.read(take definition: Definition) -> Recipe {
   for argument in definition.arguments { hash.add("{argument}\0") }
 
   // The version is taken before the contents, so that `check` notices a change in between.
-  var seen = List<Version?>()
+  var seen = List<Sighting>()
   for file in definition.files() {
-    version = version_of(file.path)
-    hash.add("{file.fingerprint(version)}\0")
-    seen.push(version)
+    sighting = file.look()
+    hash.add("{file.fingerprint(sighting?.version)}\0")
+    if sighting is some(found) { seen.push(found) }
   }
 
-  Recipe { definition, versions: seen, hash }
-}
-
-fn version_of(file: Path?) -> Version? {
-  // An argument may be any text, such as a shell line that's too long for a name.
-  versions.at(try file) catch io.Error { reason: :invalid, .. } { none }
+  Recipe { definition, seen, hash }
 }
 
 fn File.fingerprint(self, version: Version?) -> Text {
@@ -117,7 +144,13 @@ fn hash_file(path: Path) -> Digest {
 }
 
 pub fn Recipe.check(self) {
-  if @definition.files().map(file => version_of(file.path)) != @versions { fail RecipeChanged {} }
+  now = @definition.files().filter_map(file => file.look())
+  if now == @seen { return }
+
+  // If they're only in another order, it's the program that has become a different one of them.
+  sightings = now + @seen
+  changed = sightings.first_where(one => now.has(one) != @seen.has(one)) else sightings[0]
+  fail RecipeChanged { file: changed.file }
 }
 
 pub fn Recipe.command(self) -> Command {

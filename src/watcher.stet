@@ -15,7 +15,8 @@ const pause_after_error = 1m
 // Reports are read even while there's an upload to catch up on, or a kill would lose them all.
 const busy_wait = 1ms
 
-pub type Outcome = published | refused
+// `paused` means that changes to the command's files keep costing runs, so none starts for a while.
+pub type Outcome = published | refused | paused
 
 pub type Watcher {
   inbox: Inbox,
@@ -35,17 +36,21 @@ pub fn Watcher.new(take inbox: Inbox, take pool: Pool, format: Format) -> Watche
   Watcher { inbox, pool, format }
 }
 
-// Watches until a new final file has been published or refused. Fails if the task is canceled.
+// Watches until a new final file has been published or refused, or a pause begins. Fails if the
+// task is canceled.
 pub fn Watcher.next_outcome(edit self) -> Outcome {
   loop {
-    return @watch_with_recipe() catch RecipeChanged(_) {
-      Log.line("the command's files have changed, so its earlier results may not be reused")
-      @pool.reload_recipe()
+    return @watch_with_recipe() catch RecipeChanged(change) {
+      file = change.file
+      Log.line("the command's files have changed ({file}), so earlier results may not be reused")
+      is_paused = @pool.reload_recipe()
       @upload = none
 
       // The change may be the mend for a file that was refused.
       if @was_refused { @handled = none }
-      continue
+      if not is_paused { continue }
+      Log.line("the command may be writing to {file}, which counts as one of its own files")
+      :paused
     }
   }
 }
