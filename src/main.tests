@@ -1603,3 +1603,26 @@ test "a copy that dies on top of the file that a link leads to isn't published" 
     expect published() == from_scratch(old_file) and hold_count(process) == 1
   })
 }
+
+// Makes the link, or replaces it in one step.
+fn point(link: Path, target: Path) {
+  on_machine(() => {
+    file_details.make_symlink(target, "new-link")
+    io.rename("new-link", link, durable: false)
+  })
+}
+
+test "a copy that dies after the folder's link is repointed isn't published" with scenarios {
+  with_machine(() => {
+    write_file("b/.keep", "")
+    point("link", "in")
+    deliver(old_file)
+    process = start_command("--file link/sales.csv --out out forecast --quick")
+    wait(5s)
+    point("link", "b")
+    write_file("b/sales.csv", half_file)
+    exit_code = process.wait_for_exit(5s)
+    expect published() == from_scratch(old_file)
+    expect exit_code == 1 and process.stderr().contains("different folder")
+  })
+}

@@ -126,3 +126,18 @@ kill -CONT $watcher
 wait_for "weren't reported"
 wait_for 'published 3 results'
 stop TERM
+
+# The folder's link may be replaced by one to the same folder, but one to another ends the watcher.
+mkdir elsewhere
+start link/sales.csv
+wait_for '3 reused'
+ln -sfn ./in link
+sleep 1.5
+kill -0 $watcher
+ln -sfn elsewhere link
+printf "$half" > link/sales.csv
+wait_for 'different folder'
+status=0
+wait $watcher || status=$?
+test $status = 1
+test "$(results)" = 'bed.out:1 desk.out:3 sofa.out:2 '
