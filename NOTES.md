@@ -12,9 +12,6 @@ SPEC.md is a brief, so these were decided here.
 - **Should a new file be held when reports were lost?** It's trusted by its name, with a warning,
   since holding it would also stop a complete upload (rule 8). So a copy that died just then is
   published. Reports were lost when two other files in the folder took 100,000 writes a second.
-- **Should the watcher notice that its folder's path leads somewhere new?** After a link on the way
-  is repointed, it still finds files but gets no reports, so a copy that dies quickly is published.
-  It could exit, as it does when the folder is moved, or watch the new folder.
 - **What if an uploader renames a cut-off file,** as `rsync --partial` does? It's published, since
   the rename is the only sign of a finished upload. A size or checksum from the sender would show
   it.
@@ -105,3 +102,5 @@ SPEC.md is a brief, so these were decided here.
   publication. If the watcher ends just then, the next one puts the earlier results back.
 - An error on OUT's disk while keeping or publishing results ends the watcher with 1, and so does a
   final file that can't be read, or the loss of its folder.
+- A folder is the same if it has the same device and inode. While its path leads nowhere, as when a
+  link is removed and made again, the watcher waits.

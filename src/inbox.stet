@@ -19,8 +19,19 @@ const settle_time = 100ms
 // An open file that had the final name, and its version at that time.
 pub type Final { pub readonly file: io.File, pub readonly version: Version }
 
+// Reports still come from the old folder, so nothing in the new one can be trusted.
+pub data FolderChanged { folder: Path }
+
+pub FolderChanged is Shown {
+  fn text(self) -> LogLine {
+    "{@folder} now leads to a different folder, which wasn't being watched"
+  }
+}
+
 pub type Inbox {
   folder: Path,
+  // What that path led to when the watch began.
+  watched: unix.Metadata,
   pub readonly final_path: Path,
   final_name: Text,
   // The name of an upload in the same folder, which may have `*` and `?` in it.
@@ -54,6 +65,7 @@ pub fn Inbox.watch(file: Setting, upload_pattern: Text?, results: Store) -> Inbo
   final_path: Path = "{file}"
   var inbox = Inbox {
     folder,
+    watched: file_details.metadata(folder, follow: true) else fail io.error(folder, :missing),
     final_path,
     final_name,
     upload_pattern: upload_pattern else "{final_name}.part",
@@ -74,6 +86,8 @@ pub fn Inbox.wait(edit self) {
 
 // Reads the reports that are queued, and any more that come in this time.
 pub fn Inbox.catch_up(edit self, time: Duration) {
+  claim if succeeds { Inbox.check_folder returned _ }
+
   tasks.limit_waits(time, () => while @read_changes() and tasks.yield_now() {})
 }
 
@@ -108,9 +122,23 @@ fn is_resized(before: Version?, after: Version?) -> Bool {
     and earlier.size != later.size
 }
 
-// Whether the last look found nothing under the final name, in a folder that was there.
+// Returns false if the folder's path leads nowhere just now, as while a link is being made again.
+fn Inbox.check_folder(self) -> Bool {
+  claim if succeeds {
+    last file_details.metadata(@folder, true) returned found and match found {
+      some(now) => result and now.device == @watched.device and now.inode == @watched.inode
+      none => not result
+    }
+  }
+
+  now = file_details.metadata(@folder, follow: true) else return false
+  if not now.is_same_file(@watched) { fail FolderChanged { folder: @folder } }
+  true
+}
+
+// Whether the last look found nothing under the final name, and found the folder that's watched.
 spec fn Inbox.was_found_empty(self) -> Bool {
-  io.exists(@final_path) returned false and io.exists(@folder) returned true
+  io.exists(@final_path) returned false and Inbox.check_folder returned true
 }
 
 // Waits for changes, and returns false if the wait was cut short.
@@ -126,6 +154,7 @@ fn Inbox.read_changes(edit self) -> Bool {
   }
 
   claim if succeeds { Hold.save called and not @hold.is_due() }
+  claim if succeeds { Inbox.check_folder returned _ }
 
   changes = @watch.next_skipping((_, is_folder) => is_folder)
   reports = changes else []
@@ -185,8 +214,8 @@ fn Inbox.handle_change(edit self, change: unix.Change) {
   }
 }
 
-// Looks for what isn't always reported: a write, or that nothing has the name. Then it saves any
-// change to the hold.
+// Looks for what isn't always reported: a write, that nothing has the name, or that the path leads
+// to another folder. Then it saves any change to the hold.
 fn Inbox.update_hold(edit self) {
   claim @hold.is_held
     == ((old @hold.is_held or is_resized(old @last_seen, @last_seen)) and not @was_found_empty())
@@ -195,13 +224,16 @@ fn Inbox.update_hold(edit self) {
   }
 
   claim if succeeds { Hold.save called and not @hold.is_due() }
+  claim if succeeds { Inbox.check_folder returned _ }
 
   now = versions.at(@final_path)
   if is_resized(@last_seen, now) { @hold.set(true) }
   @last_seen = now
 
-  // A folder that can't be reached just now may still have the file in it.
-  if @hold.is_held and not io.exists(@final_path) and io.exists(@folder) { @hold.set(false) }
+  // The folder is checked last, so that an empty new one can't end the old one's hold. One that
+  // can't be reached just now may still have the file in it.
+  seems_gone = @hold.is_held and not io.exists(@final_path)
+  if @check_folder() and seems_gone { @hold.set(false) }
   @hold.save()
 }
 
@@ -240,6 +272,7 @@ pub fn Inbox.confirm(edit self, final: Final) -> Bool {
 
   // The reports are read first, and a file that's unchanged and not held does pass.
   claim before Inbox.seems_unchanged(_, _) { Inbox.catch_up returned _ }
+  claim before Inbox.seems_unchanged(_, _) { Inbox.check_folder returned _ }
   claim if succeeds and not result {
     @hold.is_held or (last versions.at(@final_path) returned now and now != final.version)
   }
