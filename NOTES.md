@@ -1,28 +1,13 @@
 # Notes
 
 ## Open questions about the spec
-SPEC.md is a brief, so these were decided here.
-- **How is a file known to be final?** It's uploaded under another name and then renamed, as rsync
-  and most SFTP clients can do. A write under the final name has that name held (see README.md),
-  since an upload that died there looks just like one that finished.
-- **Should a rename that the system doesn't report end a hold?** That's one made by another machine
-  on a shared disk, or one lost when thousands of changes in the folder overflow the system's queue.
-  The hold stays, since it looks just like a removal and then a copy that died, so there rule 2
-  outranks rule 8. The watcher says when reports were lost, and renaming away and back releases it.
-- **Should a new file be held when reports were lost?** It's trusted by its name, with a warning,
-  since holding it would also stop a complete upload (rule 8). So a copy that died just then is
-  published. Reports were lost when two other files in the folder took 100,000 writes a second.
-- **What if an uploader renames a cut-off file,** as `rsync --partial` does? It's published, since
-  the rename is the only sign of a finished upload. A size or checksum from the sender would show
-  it.
-- **Should the last final file come before the next upload?** If the command has changed, then after
-  a restart the old file is first forecast in full, and the upload waits.
-- **What's a section?** The file is CSV with a header. A product's section is the header and all of
-  that product's rows, in the file's order, wherever they are in it.
-- **What does the forecasting command take?** One section on its standard input. What it prints is
-  that product's result.
-- **What if the command fails for one product?** Nothing is published, since the spec has the
-  results published together.
+- **Should a watcher that's started again after its folder was switched trust the file there?** It
+  does, as it would any copy that no watcher saw. So if a service manager restarts it at once, a
+  copy that died in the new folder is published after all, against rule 2. The exiting watcher could
+  hold that name, but a complete file would then need a release too.
+- **Should a command that writes to its own file for only some products be paused?** It may not be,
+  since each result that's kept starts the count again. With `--jobs 1`, if bed finishes and then
+  sofa's run appends to audit.sql, both are run again without end. Each message names the file.
 
 ## Rules that must always hold
 1. The published results are what I'd get by processing the finished file from scratch.
@@ -33,14 +18,31 @@ SPEC.md is a brief, so these were decided here.
 6. The sales file is only read, and nothing that's in it can name a file outside the output folder.
 7. A file that any of my watchers saw being written under the final name isn't published until I
    release it, however often the watcher is restarted.
-8. A complete upload that's renamed into place while the watcher runs is published, whatever was
-   held before.
+8. A complete upload is published if the watcher sees it renamed into place, whatever was held
+   before.
 9. After I edit a program or script that my command line names, its old results are never published
    as new.
 10. A file with no sales never takes my forecasts away.
 11. Publishing the same results again costs the next upload none of its work.
 
+## Limits on those rules
+- The rename is the only sign of a finished upload, so a cut-off file that its uploader renames is
+  trusted, as with `rsync --partial`.
+- A rename that the system doesn't report doesn't end a hold, since it looks just like a removal and
+  then a copy that died. That's one made by another machine, or lost when the system's queue
+  overflows. Renaming away and back releases the name.
+- After lost reports, a new file under a name that isn't held is trusted, with a warning. So a copy
+  that died just then is published.
+- Rule 9 covers the scripts and programs that README.md describes. Anything else needs `--depends`.
+
 ## Other rules
+- A file is final once it's renamed to the final name. A write under that name holds it.
+- The file is CSV with a header. A product's section is the header and all of that product's rows,
+  in the file's order, wherever they are in it. The command takes one section on its standard input,
+  and what it prints is that product's result.
+- If the command fails for one product, nothing is published.
+- After an edit to the command and a restart, the last final file is forecast in full before the
+  next upload.
 - A closed file that already has the final name when the watcher starts, with no hold, is taken as
   final, and is published again.
 - Once the watcher is running, a final file that's open for writing waits until it's closed. It's
@@ -94,13 +96,13 @@ SPEC.md is a brief, so these were decided here.
   one. A file that needs no command is published or refused during a pause. A new watcher counts
   from nothing.
 - A command mustn't write to a file that counts as one of its own, as in `tee -a log.sql`. That
-  looks like an edit. If it does so only for some products, the other products' results may keep it
-  from being paused.
+  looks like an edit, so its runs are thrown away.
 - A command has no time limit, and its errors go to the watcher's. It fails if it leaves a process
   running for 3 s. When it's stopped it gets SIGTERM, and SIGKILL 3 s later.
 - On a disk that can't swap two folders, such as NFS, OUT/published is missing for a moment during a
   publication. If the watcher ends just then, the next one puts the earlier results back.
 - An error on OUT's disk while keeping or publishing results ends the watcher with 1, and so does a
-  final file that can't be read, or the loss of its folder.
+  final file that can't be read, or the loss of its folder. So does a path that comes to lead to a
+  different folder.
 - A folder is the same if it has the same device and inode. While its path leads nowhere, as when a
   link is removed and made again, the watcher waits.
