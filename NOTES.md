@@ -1,13 +1,9 @@
 # Notes
 
 ## Open questions about the spec
-- **Should a watcher that's started again after its folder was switched trust the file there?** It
-  does, as it would any copy that no watcher saw. So if a service manager restarts it at once, a
-  copy that died in the new folder is published after all, against rule 2. The exiting watcher could
-  hold that name, but a complete file would then need a release too.
-- **Should a command that writes to its own file for only some products be paused?** It may not be,
-  since each result that's kept starts the count again. With `--jobs 1`, if bed finishes and then
-  sofa's run appends to audit.sql, both are run again without end. Each message names the file.
+- **Should mending the command retry the failures of a file that's published?** It doesn't, since
+  the ticket names only a restart and a rename away and back. A refused file is retried after an
+  edit, so `--allow-failures` makes a mend take one more step.
 
 ## Rules that must always hold
 1. The published results are what I'd get by processing the finished file from scratch.
@@ -24,6 +20,11 @@
    as new.
 10. A file with no sales never takes my forecasts away.
 11. Publishing the same results again costs the next upload none of its work.
+12. Each product of a published file has exactly one file: its own result or its failure. I never
+    get last week's forecast, or a failed run's output, in its place, even after a crash.
+13. Nothing is published with more failures than I allowed, or with no result.
+14. A failure never costs another product its finished result, or keeps the failed product from
+    being tried again.
 
 ## Limits on those rules
 - The rename is the only sign of a finished upload, so a cut-off file that its uploader renames is
@@ -34,13 +35,27 @@
 - After lost reports, a new file under a name that isn't held is trusted, with a warning. So a copy
   that died just then is published.
 - Rule 9 covers the scripts and programs that README.md describes. Anything else needs `--depends`.
+- A watcher that's started after its folder was switched trusts the file there, as it would any copy
+  that no watcher saw. So an automatic restart may publish a copy that died in the new folder.
+- A command that writes to its own file for only some products may never be paused, since each
+  result that's kept starts the count again. It's then restarted without end, and each message names
+  the file.
 
 ## Other rules
 - A file is final once it's renamed to the final name. A write under that name holds it.
 - The file is CSV with a header. A product's section is the header and all of that product's rows,
   in the file's order, wherever they are in it. The command takes one section on its standard input,
   and what it prints is that product's result.
-- If the command fails for one product, nothing is published.
+- A product is given up once `--tries` runs that were started for the final file have failed. Early
+  runs don't count, nor do those that were started for an earlier file or cut off by a stop or an
+  edit. A further try waits behind every product that's waiting for its first.
+- A file is published if at most `--allow-failures` products were given up, and one has a result.
+  It's refused if a product's last try couldn't be started or its result couldn't be saved. The
+  reasons for earlier tries don't matter.
+- A failure is never reused. The published file's failures are tried again at a restart, or when the
+  file is renamed away and back, touched or sent again. No upload is followed meanwhile.
+- A change to the final file or the command's files, even a `touch`, gives each product that has no
+  result yet all its tries again.
 - After an edit to the command and a restart, the last final file is forecast in full before the
   next upload.
 - A closed file that already has the final name when the watcher starts, with no hold, is taken as
@@ -70,10 +85,11 @@
   the final file.
 - A product is started early at most three times in one reading of an upload.
 - An early run goes on through a restart or late rows. It's stopped when a final file doesn't have
-  its section, unless that file is a repeat. If it fails, it gets one more try with the final file.
+  its section, unless that file is a repeat. If it fails, it has all its tries with the final file.
 - A final file is a repeat if it has just the sections that are published, in any order, and the
-  command hasn't changed. It's published again, and counts for `--once`. It stops no command and
-  removes no result, and early work then goes on from where it was.
+  command hasn't changed, whichever products fail. It's published again or refused, and counts for
+  `--once`. Either way it stops no command and removes no result, and early work then goes on from
+  where it was.
 - A zero byte in an upload is taken for a part that hasn't arrived, and early work stops there.
 - A rewrite far back in an upload is looked for at 32 MiB a second, so it may be found only by the
   final check.
@@ -97,8 +113,11 @@
   from nothing.
 - A command mustn't write to a file that counts as one of its own, as in `tee -a log.sql`. That
   looks like an edit, so its runs are thrown away.
-- A command has no time limit, and its errors go to the watcher's. It fails if it leaves a process
-  running for 3 s. When it's stopped it gets SIGTERM, and SIGKILL 3 s later.
+- A command fails if it runs over `--time-limit`, or leaves a process running for 3 s. When it's
+  stopped it gets SIGTERM, and SIGKILL 3 s later.
+- What a command writes on standard error is logged in whole lines after its product's name, even
+  while it's being stopped. A line over 4,096 bytes is split. Control characters, and bytes that
+  aren't UTF-8, are escaped.
 - On a disk that can't swap two folders, such as NFS, OUT/published is missing for a moment during a
   publication. If the watcher ends just then, the next one puts the earlier results back.
 - An error on OUT's disk while keeping or publishing results ends the watcher with 1, and so does a
