@@ -7,6 +7,7 @@ import io
 import system
 import tasks
 import ./digests
+import ./error_stream { ErrorStream }
 import ./hashed_file { HashedFile }
 import ./recipe { Recipe }
 import ./sections { Section }
@@ -28,7 +29,7 @@ pub data FileChanged {}
 
 // The output passes through this program, because a command that wrote straight to a full disk
 // might not notice, and would exit with 0.
-type Job { product: Text, output: io.File, write_error: io.Error? = none }
+type Job { product: Text, output: io.File, errors: ErrorStream, write_error: io.Error? = none }
 
 type Exit { key: Key, result: exec.RunResult }
 
@@ -113,7 +114,7 @@ pub fn Pool.start_if_needed(edit self, file: io.File, section: Section) -> Bool 
   options = exec.Start {
     input: :file(@store.input_path(key), :read),
     output: :pipe,
-    error: :inherit,
+    error: :pipe,
     // Whatever the command starts ends with it, after a little time to exit by itself.
     group: :tree(grace),
   }
@@ -123,7 +124,8 @@ pub fn Pool.start_if_needed(edit self, file: io.File, section: Section) -> Bool 
     panic("a key that has no job has no command")
   }
 
-  @jobs[key] = Job { product: section.product.utf8_lossy(), output }
+  product = section.product.utf8_lossy()
+  @jobs[key] = Job { product, output, errors: ErrorStream.new(product) }
   true
 }
 
@@ -207,8 +209,12 @@ fn Pool.handle_events(edit self) {
   while @commands.next() is some(event) {
     match take event {
       :output(key, bytes) => @save_output(key, bytes)
-      :exited(key, result) => @exits.push(Exit { key, result })
-      :error(_, _) | :writable(_) => panic("only a command's output is a pipe")
+      :error(key, bytes) => @jobs[key].errors.add(bytes)
+      :exited(key, result) => {
+        @jobs[key].errors.finish()
+        @exits.push(Exit { key, result })
+      }
+      :writable(_) => panic("a command's input is a file")
     }
   }
 }
@@ -261,7 +267,7 @@ pub fn Pool.collect(edit self) -> List<Key> {
 
   var failed = List<Key>()
   for exit in replace(edit @exits, []) {
-    Job { product, output, write_error } =
+    Job { product, output, write_error, .. } =
       @jobs.swap_remove(exit.key) else panic("every command has a job")
     if why_unusable(exit.result, write_error) is some(reason) {
       Log.line("{product}: {reason}")
@@ -305,7 +311,7 @@ fn why_unusable(run: exec.RunResult, write_error: io.Error?) -> LogLine? {
 // that has begun a pause.
 pub fn Pool.reload_recipe(edit self) -> Bool {
   costs_runs = not @is_idle()
-  @commands.stop_all()
+  @stop_all()
   for key, _ in @jobs { @store.remove_scratch_files(key) }
   @jobs.clear()
   @exits.clear()
@@ -318,5 +324,16 @@ pub fn Pool.reload_recipe(edit self) -> Bool {
   true
 }
 
-// Gives the commands their time to clean up, even in a canceled task.
-pub fn Pool.shut_down(take self) { @commands.stop_all() }
+// Gives the commands their time to clean up, even in a canceled task. `Children.stop_all` would
+// drop what they write on standard error meanwhile.
+fn Pool.stop_all(edit self) {
+  tasks.uncanceled(forever, () => {
+    for key, _ in @jobs { @commands.stop(key) }
+    while not @commands.is_empty() {
+      @commands.wait()
+      @handle_events()
+    }
+  })
+}
+
+pub fn Pool.shut_down(take self) { @stop_all() }

@@ -56,3 +56,16 @@ test "a section that has changed since it was read isn't run" {
   expect pool.start_if_needed(io.open("sales"), bed) fails FileChanged {}
   expect Exec.calls == [] and io.list_names("out/scratch") == []
 }
+
+test "a command's errors are logged after its product's name, however it ends" {
+  var (pool, bed) = set_up(Script { steps: [:stderr("one\ntw"), :stderr("o"), :sleep(1h)] })
+  expect pool.start_if_needed(io.open("sales"), bed)
+  _ = tasks.sleep(1s)
+  match each(0..3) {
+    0 => pool.wait()
+    1 => _ = pool.reload_recipe()
+    else => pool.shut_down()
+  }
+
+  expect Log.lines == [`"bed": one`, `"bed": two`]
+}

@@ -22,7 +22,7 @@ cat > forecast <<'END'
 rows=$(tail -n +2 /dev/stdin)
 echo $rows >> runs
 case $rows in
-  *slow*) sleep 60 & echo $! > helper; wait ;;
+  *slow*) trap 'printf "cleaning up" >&2; exit' TERM; sleep 60 & echo $! > helper; wait ;;
   *leak*) sleep 60 & ;;
 esac
 echo "$rows" | awk -F, '{ total += $2 } END { print total }'
@@ -83,6 +83,7 @@ kill -TERM $watcher
 status=0
 wait $watcher || status=$?
 test $status = 143  # This is how the shell reports SIGTERM.
+grep -qx '"slow": cleaning up' log
 wait_for is_gone "$(cat helper)"
 
 rm helper
