@@ -40,6 +40,7 @@ data Options {
   column: Text = "product",  // the column that names the product
   separator: SeparatorText = ",",  // the character between cells
   jobs: pool.JobLimit?,  // how many commands run at once (default: one for each core)
+  time_limit: Positive?,  // a command that's still running after this long is stopped, and fails
   // a longer row is taken for a quote that isn't closed
   max_row_bytes: sections.RowLimit = 64 << 20,
   depends: List<cli.File>,  // a file that PROGRAM reads, so that a change to it reruns everything
@@ -54,10 +55,13 @@ Options is cli.Cli {
   partial as "--partial NAME"
   column as "--column NAME"
   separator as "--separator CHARACTER"
+  time_limit as "--time-limit SECONDS"
   depends as "--depends FILE"
   program as "PROGRAM"
   arguments as "ARGUMENTS"
 }
+
+type Positive = Int where it >= 1
 
 type NamePattern = Text
   where not it.has('/'), "is a name in the same folder as --file, with no slash"
@@ -101,7 +105,8 @@ fn run(options: Options) -> u8 {
     dependencies,
   })
 
-  commands = Pool.new(results, command, options.jobs else cores.count())
+  time_limit = options.time_limit.map(seconds => Duration.from_seconds(seconds)) else forever
+  commands = Pool.new(results, command, options.jobs else cores.count(), time_limit)
   var watching = Watcher.new(arrivals, commands, options.format())
   Log.line("watching for {options.file}")
   exit_code = watch(edit watching, options.once) catch e {

@@ -3,6 +3,7 @@ import file_changes
 import file_details
 import json { Json }
 import sim
+import sockets
 import system
 import unix
 import server/scenarios {
@@ -16,6 +17,7 @@ import server/scenarios {
 fn forecast() -> u8 {
   {
     if Env.args().first() is some(option) and option == "--record" { return forecast_by_script() }
+    if Env.args().first() is some(option) and option == "--sum" { return forecast_by_plan() }
     section = io.read_stdin()
     io.save("runs/{Random.below(1 << 60)}", section, durable: false)
     if Env.args().any(argument => argument.contains("audit.sql")) {
@@ -182,6 +184,9 @@ test "a mistake in the command line exits with 2" with scenarios {
     write_file("documents/letter", "")
     mistake = each(
       "{places} --jobs 0 forecast",
+      "{places} --time-limit 0 forecast",
+      "{places} --time-limit 1h forecast",
+      "{places} --time-limit 1.5 forecast",
       "{places} --separator ab forecast",
       "{places} no-such-program",
       "{places} --depends no-such-file forecast",
@@ -1717,5 +1722,78 @@ test "a link that's replaced by another to the same folder changes nothing" with
     on_machine(() => io.rename("a/in/new", "a/in/sales.csv"))
     wait(5s)
     expect published() == from_scratch(new_file) and process.exit_code() is none
+  })
+}
+
+// What one run of `forecast --sum` does. One that hangs exits with 0 on SIGTERM.
+type Conduct = succeed | break_down | hang
+
+// A product's runs follow these in turn, and then keep to the last.
+fn plan(product: Str, conducts: [Conduct]) {
+  write_file("plans/{product}", conducts.map(conduct => conduct.name).join(" "))
+}
+
+// A stand-in that takes two seconds to add up the units, unless it has another plan. Each run adds
+// its product to the file "started", and says on standard error which of that product's it is.
+fn forecast_by_plan() -> u8 {
+  rows = io.read_stdin().utf8_lossy().lines()[1..].map(row => copy row)
+  product = rows[0].cut(',').0
+  io.append_lines("started", "{product}\n")
+  number = io.read_text("started").lines().count(line => line == product)
+  io.print_error("run {number}")
+
+  planned = io.read_text("plans/{product}") catch io.Error { reason: :missing, .. } { "succeed" }
+  name = planned.words().list().first_items(number).last() else panic("a plan isn't empty")
+  conduct = Conduct.from_name(name) else panic("a plan has only conducts")
+  total = rows.sum(row => row.cut(',').1?.to_int() else panic("a row has units"))
+  io.write_stdout(if conduct is :succeed { "{total}" } else { "99" })
+  _ = sockets.until_signal(
+    [:term],
+    1m,
+    () => tasks.sleep(if conduct is :hang { forever } else { 2s }),
+  )
+  if conduct is :break_down { 3 } else { 0 }
+}
+
+// The product of each run of `forecast --sum` so far, in order.
+fn started() -> Text { (read_file("started") else "").lines().join(" ") }
+
+fn sum_once(options: Str = "") -> CommandResult {
+  run_command("{places} --once {options} forecast --sum")
+}
+
+fn start_summing(options: Str) -> HostProcess {
+  process = start_command("{places} {options} forecast --sum")
+  wait(1s)
+  process
+}
+
+const old_sums: List<(Text, Text)> = [("bed.out", "1"), ("desk.out", "3"), ("sofa.out", "2")]
+
+test "a run that's over its time limit has failed, even if it then exits with 0" with scenarios {
+  with_machine(() => {
+    plan("sofa", [:hang, :succeed])
+    deliver(old_file)
+    start = Clock.now()
+    refused = sum_once("--jobs 1 --time-limit 3")
+    expect refused.exit_code == 1 and 7s <= Clock.now() - start < 8s and published() == []
+    expect refused.stderr.contains(`"sofa": the command ran over its time limit`)
+
+    expect sum_once("--time-limit {each(60, Int.max_value())}").exit_code == 0
+    expect published() == old_sums and started() == "bed sofa desk sofa"
+  })
+}
+
+test "an early run's time limit counts from its own start" with scenarios {
+  with_machine(() => {
+    plan("bed", [:hang, :succeed])
+    upload_more(old_file)
+    process = start_summing("--once --time-limit 10 --jobs 3")
+    wait(5s)
+    if each(false, true) { finish_upload() }
+    wait(3s)
+    expect not process.stderr().contains("time limit")
+    wait(2s)
+    expect process.stderr().contains(`"bed": the command ran over its time limit`)
   })
 }

@@ -39,6 +39,7 @@ pub type Pool {
   pub readonly store: Store,
   pub readonly recipe: Recipe,
   max_running: JobLimit,
+  time_limit: Duration,
   commands: Children<Key>,
   jobs: Map<Key, Job> = Map(),
   exits: List<Exit> = [],
@@ -49,8 +50,13 @@ pub type Pool {
 }
   claim @jobs.size <= @max_running
 
-pub fn Pool.new(results: Store, take command: Recipe, max_running: JobLimit) -> Pool {
-  Pool { store: results, recipe: command, max_running, commands: Children<Key>.new(0) }
+pub fn Pool.new(
+  results: Store,
+  take command: Recipe,
+  max_running: JobLimit,
+  time_limit: Duration,
+) -> Pool {
+  Pool { store: results, recipe: command, max_running, time_limit, commands: Children<Key>.new(0) }
 }
 
 pub fn Pool.key(self, section: Section) -> Key { @recipe.key(section.digest()) }
@@ -86,7 +92,9 @@ pub fn Pool.start_if_needed(edit self, file: io.File, section: Section) -> Bool 
       and old @recipe.key_for(input.written()) == old @key(section)
   }
 
-  claim before Children<Key>.add(_, key, _, _, _) { key == old @key(section) }
+  claim before Children<Key>.add(_, key, _, timeout, _) {
+    key == old @key(section) and timeout == old @time_limit
+  }
 
   // Any other section is started.
   claim if succeeds {
@@ -120,7 +128,7 @@ pub fn Pool.start_if_needed(edit self, file: io.File, section: Section) -> Bool 
   }
 
   started = exec.start(@recipe.command(), options)
-  if not @commands.add(key, started, forever, exec.StopOptions { grace }) {
+  if not @commands.add(key, started, @time_limit, exec.StopOptions { grace }) {
     panic("a key that has no job has no command")
   }
 
@@ -300,7 +308,8 @@ fn why_unusable(run: exec.RunResult, write_error: io.Error?) -> LogLine? {
     :exited(0) => "the command left a process running, so its output may be incomplete"
     :exited(code) => "the command exited with {code}"
     :killed(signal) => "the command was killed by signal {signal}"
-    :canceled | :timed_out | :too_large => "stopped"
+    :timed_out => "the command ran over its time limit"
+    :canceled | :too_large => "stopped"
     :needs_terminal => "the command needed the terminal"
     :not_runnable => "the command isn't a program (a script needs a #! line)"
     :failed(e) => "the command couldn't be run: {e}"

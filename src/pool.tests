@@ -24,7 +24,7 @@ fn set_up(script: Script) -> (Pool, Section) {
   index.add(sales)
   (results, _) = store.open("out")
   command = Recipe.read(recipe.Definition { program: "forecast", arguments: [], dependencies: [] })
-  (Pool.new(results, command, 2), copy index.sections[0])
+  (Pool.new(results, command, 2, forever), copy index.sections[0])
 }
 
 test "a section is run once, and what the command prints is kept" {
