@@ -8,6 +8,10 @@ import ./recipe { Recipe }
 import ./sales_file
 import ./sections { Format, Index, Section }
 import ./store { Entry, Key, Store }
+import ./tries { Tries, TryLimit }
+
+// How much failure the operator puts up with.
+pub data Tolerance { tries: TryLimit }
 
 pub data CommandsFailed { count: Int }
 
@@ -34,7 +38,13 @@ spec fn are_entries_for(entries: [Entry], file: [u8], format: Format, command: R
 pub type Publication = fresh | repeat
 
 // Fails with `FileChanged` if the file stops being the final one meanwhile.
-pub fn publish(final: Final, format: Format, edit inbox: Inbox, edit pool: Pool) -> Publication {
+pub fn publish(
+  final: Final,
+  format: Format,
+  tolerance: Tolerance,
+  edit inbox: Inbox,
+  edit pool: Pool,
+) -> Publication {
   // The file is confirmed after all the slow work has succeeded, and only then published.
   claim before Inbox.confirm(_, checked) {
     checked.version == final.version
@@ -84,7 +94,7 @@ pub fn publish(final: Final, format: Format, edit inbox: Inbox, edit pool: Pool)
   })
 
   is_repeat = pool.store.is_published(entries)
-  run_count = run_missing(final, confirmed, is_repeat, edit inbox, edit pool)
+  run_count = run_missing(final, confirmed, is_repeat, tolerance, edit inbox, edit pool)
   pool.store.write_draft(entries)
   if not inbox.confirm(final) { fail FileChanged {} }
   pool.recipe.check()
@@ -130,13 +140,14 @@ fn read_sections(final: Final, format: Format, inbox: Inbox, edit pool: Pool) ->
   index.finish()
 }
 
-// Sees to it that each section has a result, and returns how many commands that started. One
+// Sees to it that each section has a result, and returns how many of them were run for it. One
 // failure doesn't stop the others, since a corrected file will reuse their results. A repeat
 // neither stops the commands that it doesn't need nor waits for them.
 fn run_missing(
   final: Final,
   confirmed: [Section],
   is_repeat: Bool,
+  tolerance: Tolerance,
   edit inbox: Inbox,
   edit pool: Pool,
 ) -> Int {
@@ -154,15 +165,15 @@ fn run_missing(
   // What ended while the file was read is kept now, since there may be nothing to wait for.
   _ = pool.collect()
 
-  var started_earlier = pool.running_keys(), waiting = Deque<Size>()
+  var started_earlier = pool.running_keys(), waiting = Tries.new(tolerance.tries)
   for key, at in positions {
-    if not started_earlier.has(key) and not pool.store.has_result(key) { waiting.push_back(at) }
+    if not started_earlier.has(key) and not pool.store.has_result(key) { waiting.add(at) }
   }
 
-  var run_count = 0, failure_count = 0
+  var started = Set<Size>(), failure_count = 0
   loop {
-    while pool.has_room() and waiting.pop_front() is some(at) {
-      if pool.start_if_needed(final.file, confirmed[at]) { run_count += 1 }
+    while pool.has_room() and waiting.next() is some(at) {
+      if pool.start_if_needed(final.file, confirmed[at]) { started.add(at) }
     }
 
     have_ended = if is_repeat {
@@ -177,12 +188,16 @@ fn run_missing(
       at = positions.get(key) else continue
 
       // Only a run that's made for this file can count against it.
-      if started_earlier.swap_remove(key) { waiting.push_back(at) } else { failure_count += 1 }
+      if started_earlier.swap_remove(key) {
+        waiting.add(at)
+      } else if not waiting.retry(at) {
+        failure_count += 1
+      }
     }
 
     if not inbox.seems_unchanged(final) { fail FileChanged {} }
   }
 
   if failure_count > 0 { fail CommandsFailed { count: failure_count } }
-  run_count
+  started.size
 }

@@ -12,6 +12,7 @@ import ./pool { Pool }
 import ./recipe { Recipe }
 import ./sections
 import ./store
+import ./tries { TryLimit }
 import ./versions
 import ./watcher { Watcher }
 
@@ -41,6 +42,7 @@ data Options {
   separator: SeparatorText = ",",  // the character between cells
   jobs: pool.JobLimit?,  // how many commands run at once (default: one for each core)
   time_limit: Positive?,  // a command that's still running after this long is stopped, and fails
+  tries: TryLimit = 1,  // how many of a product's runs for the final file fail before it's given up
   // a longer row is taken for a quote that isn't closed
   max_row_bytes: sections.RowLimit = 64 << 20,
   depends: List<cli.File>,  // a file that PROGRAM reads, so that a change to it reruns everything
@@ -107,7 +109,8 @@ fn run(options: Options) -> u8 {
 
   time_limit = options.time_limit.map(seconds => Duration.from_seconds(seconds)) else forever
   commands = Pool.new(results, command, options.jobs else cores.count(), time_limit)
-  var watching = Watcher.new(arrivals, commands, options.format())
+  tolerance = final.Tolerance { tries: options.tries }
+  var watching = Watcher.new(arrivals, commands, options.format(), tolerance)
   Log.line("watching for {options.file}")
   exit_code = watch(edit watching, options.once) catch e {
     watching.shut_down()

@@ -184,6 +184,7 @@ test "a mistake in the command line exits with 2" with scenarios {
     write_file("documents/letter", "")
     mistake = each(
       "{places} --jobs 0 forecast",
+      "{places} --tries 0 forecast",
       "{places} --time-limit 0 forecast",
       "{places} --time-limit 1h forecast",
       "{places} --time-limit 1.5 forecast",
@@ -1795,5 +1796,49 @@ test "an early run's time limit counts from its own start" with scenarios {
     expect not process.stderr().contains("time limit")
     wait(2s)
     expect process.stderr().contains(`"bed": the command ran over its time limit`)
+  })
+}
+
+test "a product that fails is tried again, after the others have had their first try"
+    with scenarios {
+  with_machine(() => {
+    plan("bed", [:break_down, :break_down, :succeed])
+    deliver(old_file)
+    if each(false, true) {
+      ended = sum_once("--jobs 1 --tries 3")
+      expect ended.exit_code == 0
+        and ended.stderr.contains("published 3 results: 0 reused, 3 run\n")
+      expect started() == "bed sofa desk bed bed" and published() == old_sums
+    } else {
+      expect sum_once("--jobs 1 --tries 2").exit_code == 1
+      expect started() == "bed sofa desk bed" and published() == []
+    }
+  })
+}
+
+test "a product whose early run fails has all its tries, and its first before any further one"
+    with scenarios {
+  with_machine(() => {
+    plan("bed", [:hang, :break_down])
+    plan("sofa", [:break_down, :succeed])
+    plan("desk", [:hang])
+    upload_more("{header}bed,1\nsofa,2\n")
+    process = start_summing("--once --jobs 2 --tries 2 --time-limit 10")
+    upload_more("desk,3")
+    finish_upload()
+    expect process.wait_for_exit(1m) == 1
+
+    // sofa's second try is already waiting when bed's early run fails.
+    expect started() == "bed sofa desk bed sofa bed desk"
+  })
+}
+
+test "a run that's cut off by an edit doesn't use up a try" with scenarios {
+  with_machine(() => {
+    plan("bed", [:hang, :succeed])
+    deliver("{header}bed,1\n")
+    process = start_summing("--once")
+    write_file("/bin/forecast", "version 2")
+    expect process.wait_for_exit(1m) == 0 and started() == "bed bed"
   })
 }

@@ -22,6 +22,7 @@ pub type Watcher {
   inbox: Inbox,
   pool: Pool,
   format: Format,
+  tolerance: final.Tolerance,
   // The latest final file that has had its outcome.
   handled: Version? = none,
   was_refused: Bool = false,
@@ -32,8 +33,13 @@ pub type Watcher {
   paused_until: MonotonicTime? = none,
 }
 
-pub fn Watcher.new(take inbox: Inbox, take pool: Pool, format: Format) -> Watcher {
-  Watcher { inbox, pool, format }
+pub fn Watcher.new(
+  take inbox: Inbox,
+  take pool: Pool,
+  format: Format,
+  tolerance: final.Tolerance,
+) -> Watcher {
+  Watcher { inbox, pool, format, tolerance }
 }
 
 // Watches until a new final file has been published or refused, or a pause begins. Fails if the
@@ -115,7 +121,7 @@ fn Watcher.process(edit self, arrival: Final) -> Outcome? {
   // Another file's upload is put aside, and goes on from where it was if this one is a repeat.
   if @upload?.is_same_file(version) == true { @upload = none }
   next_upload = @upload.take()
-  publication = final.publish(arrival, @format, edit @inbox, edit @pool) catch e {
+  publication = final.publish(arrival, @format, @tolerance, edit @inbox, edit @pool) catch e {
     match e {
       BadRow(reason) => Log.line("not published: {reason}")
       final.CommandsFailed(reason) => Log.line("not published: {reason}")
