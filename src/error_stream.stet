@@ -1,18 +1,25 @@
-// Passes what one run writes on standard error to the log, in whole lines that name its product.
+// Passes what one run writes on standard error to the log, in whole lines that name its product,
+// and keeps the end of it.
 import system
 
 // A longer line is split, so that one with no end can't fill the memory.
 const max_line_bytes = 4096
 
+const max_tail_bytes = 65_536
+
 pub type ErrorStream {
   product: Text,
   // The start of a line whose end hasn't come.
   line: List<u8> = [],
+  pub readonly tail: List<u8> = [],
 }
 
 pub fn ErrorStream.new(take product: Text) -> ErrorStream { ErrorStream { product } }
 
 pub fn ErrorStream.add(edit self, bytes: [u8]) {
+  @tail.extend(bytes)
+  if @tail.size > max_tail_bytes { @tail.remove_range(0, @tail.size - max_tail_bytes) }
+
   @line.extend(bytes)
   var rest = @line[..]
   loop {
@@ -33,7 +40,7 @@ pub fn ErrorStream.add(edit self, bytes: [u8]) {
 
 // Call this once the run has ended.
 pub fn ErrorStream.finish(edit self) {
-  if not @line.is_empty() { @add("\n") }
+  if not @line.is_empty() { @log(@line) }
 }
 
 // It's escaped as one text, since a line that began with JSON would have its brace escaped too.

@@ -33,3 +33,11 @@ test "however lines are cut into chunks, each is logged in order" (lengths: Leng
   pieces = lines.flat_map(line => line.bytes.chunks(4096).map(piece => piece.utf8_lossy()))
   expect logged(lines.join("\n"), Int(size) + 1) == pieces
 }
+
+test "the last 65,536 bytes are kept as they were written" {
+  written = List.filled_by(each(0, 1, 65_535, 65_536, 65_537, 200_000), at => u8(at % 251))
+  var errors = ErrorStream.new("sofa")
+  for chunk in written.chunks(each(1000, 70_000)) { errors.add(chunk) }
+  errors.finish()
+  expect errors.tail == written.last_items(65_536)
+}

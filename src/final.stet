@@ -2,7 +2,7 @@
 // the file is read from its start, and a result is used only if its key is one of this file's.
 import io
 import ./inbox as inboxes { Final, Inbox }
-import ./names
+import ./names { Kind }
 import ./pool as pools { Pool, FileChanged, chunk_bytes }
 import ./recipe { Recipe }
 import ./sales_file
@@ -11,7 +11,7 @@ import ./store { Entry, Key, Store }
 import ./tries { Tries, TryLimit }
 
 // How much failure the operator puts up with.
-pub data Tolerance { tries: TryLimit }
+pub data Tolerance { tries: TryLimit, failures: Int }
 
 pub data CommandsFailed { count: Int }
 
@@ -29,13 +29,26 @@ spec fn are_entries_for(entries: [Entry], file: [u8], format: Format, command: R
   rows = sales_file.rows_of(file, format.separator)
   products = sales_file.products_in(rows, format)
   entries.size == products.size and every at, entry in entries {
-    names.is_name_of(entry.name, products[at])
+    names.is_name_of(entry.name, products[at], entry.kind)
       and entry.key == command.key_for(sales_file.section_in(rows, products[at], format))
   }
 }
 
 // A repeat has just the results that were published already.
-pub type Publication = fresh | repeat
+pub data Publication { is_repeat: Bool, has_failures: Bool }
+
+// What came of running a file's sections.
+data Runs {
+  // The products that were run for this file, whatever came of them.
+  started: Set<Key> = Set(),
+  given_up: Set<Key> = Set(),
+  has_unpublishable: Bool = false,
+}
+
+// Whether the failures so far rule the file out, whatever comes of its other products.
+fn Runs.are_hopeless(self, tolerance: Tolerance) -> Bool {
+  @has_unpublishable or @given_up.size > tolerance.failures
+}
 
 // Fails with `FileChanged` if the file stops being the final one meanwhile.
 pub fn publish(
@@ -89,23 +102,46 @@ pub fn publish(
   claim if succeeds { Store.publish_draft returned _ }
 
   confirmed = read_sections(final, format, inbox, edit pool)
-  entries = confirmed.map(section => {
-    Entry { name: names.result_name(section.product), key: pool.key(section) }
-  })
+  is_repeat = pool.store.is_published(entries_for(confirmed, pool, Set()))
+  runs = run_missing(final, confirmed, is_repeat, tolerance, edit inbox, edit pool)
+  entries = entries_for(confirmed, pool, runs.given_up)
+  failure_count = entries.count(entry => entry.kind is :failure)
+  if runs.has_unpublishable or failure_count > tolerance.failures or failure_count == entries.size {
+    fail CommandsFailed { count: failure_count }
+  }
 
-  is_repeat = pool.store.is_published(entries)
-  run_count = run_missing(final, confirmed, is_repeat, tolerance, edit inbox, edit pool)
   pool.store.write_draft(entries)
   if not inbox.confirm(final) { fail FileChanged {} }
   pool.recipe.check()
   pool.store.publish_draft()
-  Log.line("published {entries.size} results: {entries.size - run_count} reused, {run_count} run")
+  log_publication(
+    entries.size - failure_count,
+    runs.started.difference(runs.given_up).size,
+    failure_count,
+  )
 
   // The last final file stays in place during the next upload, and may be published again or late.
   // That upload's results are newer than the file, unless something such as a chmod has touched it.
-  if is_repeat { return :repeat }
-  pool.store.remove_results_except(entries, final.version.changed)
-  :fresh
+  if not is_repeat {
+    pool.store.remove_results_except(entries, final.version.changed)
+  }
+
+  Publication { is_repeat, has_failures: failure_count > 0 }
+}
+
+fn entries_for(confirmed: [Section], pool: Pool, given_up: Set<Key>) -> List<Entry> {
+  confirmed.map(section => {
+    key = pool.key(section)
+    kind: Kind = if given_up.has(key) { :failure } else { :forecast }
+    Entry { name: names.file_name(section.product, kind), key, kind }
+  })
+}
+
+fn log_publication(result_count: Int, run_count: Int, failure_count: Int) {
+  var line: LogLine =
+    "published {result_count} results: {result_count - run_count} reused, {run_count} run"
+  if failure_count > 0 { line.add(", {failure_count} failed") }
+  Log.line(line)
 }
 
 fn read_sections(final: Final, format: Format, inbox: Inbox, edit pool: Pool) -> List<Section> {
@@ -140,9 +176,9 @@ fn read_sections(final: Final, format: Format, inbox: Inbox, edit pool: Pool) ->
   index.finish()
 }
 
-// Sees to it that each section has a result, and returns how many of them were run for it. One
-// failure doesn't stop the others, since a corrected file will reuse their results. A repeat
-// neither stops the commands that it doesn't need nor waits for them.
+// Sees to it that each section has a result or is given up. No number of failures stops the others,
+// since a corrected file will reuse their results. A repeat neither stops the commands that it
+// doesn't need nor waits for them.
 fn run_missing(
   final: Final,
   confirmed: [Section],
@@ -150,7 +186,7 @@ fn run_missing(
   tolerance: Tolerance,
   edit inbox: Inbox,
   edit pool: Pool,
-) -> Int {
+) -> Runs {
   // No command is stopped whose result this file needs.
   claim before Pool.stop_except(_, wanted) {
     every section in confirmed { wanted.has((old pool).key(section)) }
@@ -170,10 +206,12 @@ fn run_missing(
     if not started_earlier.has(key) and not pool.store.has_result(key) { waiting.add(at) }
   }
 
-  var started = Set<Size>(), failure_count = 0
+  var runs = Runs {}
   loop {
     while pool.has_room() and waiting.next() is some(at) {
-      if pool.start_if_needed(final.file, confirmed[at]) { started.add(at) }
+      if pool.start_if_needed(final.file, confirmed[at]) {
+        runs.started.add(pool.key(confirmed[at]))
+      }
     }
 
     have_ended = if is_repeat {
@@ -184,20 +222,21 @@ fn run_missing(
 
     if waiting.is_empty() and have_ended { break }
     pool.wait_or(() => inbox.wait())
-    for key in pool.collect() {
-      at = positions.get(key) else continue
+    for failure in pool.collect() {
+      at = positions.get(failure.key) else continue
 
       // Only a run that's made for this file can count against it.
-      if started_earlier.swap_remove(key) {
+      if started_earlier.swap_remove(failure.key) {
         waiting.add(at)
       } else if not waiting.retry(at) {
-        failure_count += 1
+        runs.given_up.add(failure.key)
+        if not failure.is_publishable { runs.has_unpublishable = true }
+        if not runs.are_hopeless(tolerance) { pool.store.save_failure(failure.key, failure.report) }
       }
     }
 
     if not inbox.seems_unchanged(final) { fail FileChanged {} }
   }
 
-  if failure_count > 0 { fail CommandsFailed { count: failure_count } }
-  started.size
+  runs
 }

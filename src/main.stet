@@ -43,6 +43,7 @@ data Options {
   jobs: pool.JobLimit?,  // how many commands run at once (default: one for each core)
   time_limit: Positive?,  // a command that's still running after this long is stopped, and fails
   tries: TryLimit = 1,  // how many of a product's runs for the final file fail before it's given up
+  allow_failures: Count = 0,  // publish a file even if up to this many products are given up
   // a longer row is taken for a quote that isn't closed
   max_row_bytes: sections.RowLimit = 64 << 20,
   depends: List<cli.File>,  // a file that PROGRAM reads, so that a change to it reruns everything
@@ -64,6 +65,7 @@ Options is cli.Cli {
 }
 
 type Positive = Int where it >= 1
+type Count = Int where it >= 0
 
 type NamePattern = Text
   where not it.has('/'), "is a name in the same folder as --file, with no slash"
@@ -109,7 +111,7 @@ fn run(options: Options) -> u8 {
 
   time_limit = options.time_limit.map(seconds => Duration.from_seconds(seconds)) else forever
   commands = Pool.new(results, command, options.jobs else cores.count(), time_limit)
-  tolerance = final.Tolerance { tries: options.tries }
+  tolerance = final.Tolerance { tries: options.tries, failures: options.allow_failures }
   var watching = Watcher.new(arrivals, commands, options.format(), tolerance)
   Log.line("watching for {options.file}")
   exit_code = watch(edit watching, options.once) catch e {
@@ -125,7 +127,11 @@ fn watch(edit watching: Watcher, is_once: Bool) -> u8 {
   loop {
     outcome = watching.next_outcome()
     if is_once {
-      return if outcome is :published { 0 } else { 1 }
+      return match outcome {
+        :published => 0
+        :published_with_failures => 3
+        :refused | :paused => 1
+      }
     }
 
     if outcome is :paused { Log.line("no command will be started for {pool.pause}") }

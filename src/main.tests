@@ -184,6 +184,7 @@ test "a mistake in the command line exits with 2" with scenarios {
     write_file("documents/letter", "")
     mistake = each(
       "{places} --jobs 0 forecast",
+      "{places} --allow-failures -1 forecast",
       "{places} --tries 0 forecast",
       "{places} --time-limit 0 forecast",
       "{places} --time-limit 1h forecast",
@@ -1840,5 +1841,93 @@ test "a run that's cut off by an edit doesn't use up a try" with scenarios {
     process = start_summing("--once")
     write_file("/bin/forecast", "version 2")
     expect process.wait_for_exit(1m) == 0 and started() == "bed bed"
+  })
+}
+
+const new_sums: List<(Text, Text)> = [("bed.out", "10"), ("desk.out", "30"), ("sofa.out", "200")]
+
+// The published file of a product that broke down in its run with this number.
+fn breakdown(product: Str, run: Int) -> (Text, Text) {
+  ("{product}.err", "the command exited with 3\nrun {run}\n")
+}
+
+fn manifest_names() -> List<Text> {
+  (read_file("out/published/MANIFEST") else "").lines().map(line => copy line[66..])
+}
+
+fn publish_old_sums() {
+  deliver(old_file)
+  expect sum_once("--jobs 1").exit_code == 0
+}
+
+test "an allowed failure is published in its result's place, and is never reused" with scenarios {
+  with_machine(() => {
+    publish_old_sums()
+    plan("sofa", [:break_down])
+    deliver(new_file)
+    refused = sum_once("--jobs 1")
+    expect refused.exit_code == 1 and refused.stderr.contains("\n\"sofa\": run 2\n")
+    expect published() == old_sums
+
+    partly = sum_once("--allow-failures 1")
+    expect partly.exit_code == 3 and started() == "bed sofa desk bed sofa desk sofa"
+    expect partly.stderr.contains("published 2 results: 2 reused, 0 run, 1 failed\n")
+    expect published() == new_sums[..2] + [breakdown("sofa", 3)]
+    expect manifest_names() == ["bed.out", "sofa.err", "desk.out"]
+    expect files_in("out/scratch") == []
+
+    plan("sofa", [:succeed])
+    wholly = sum_once("--allow-failures 1")
+    expect wholly.exit_code == 0 and started() == "bed sofa desk bed sofa desk sofa sofa"
+    expect wholly.stderr.contains("published 3 results: 2 reused, 1 run\n")
+      and published() == new_sums
+  })
+}
+
+test "a file with too many failures, or with no result, is refused" with scenarios {
+  with_machine(() => {
+    publish_old_sums()
+    for product in ["bed", "sofa", "desk"] { plan(product, [:break_down]) }
+    deliver(new_file)
+    expect sum_once("--allow-failures 5").exit_code == 1 and published() == old_sums
+    plan("bed", [:succeed])
+    expect sum_once("--allow-failures 1").exit_code == 1 and published() == old_sums
+    expect files_in("out/scratch") == []
+
+    remove_file("started")
+    expect sum_once("--jobs 1 --allow-failures 2").exit_code == 3 and started() == "sofa desk"
+    expect published() == [("bed.out", "10"), breakdown("desk", 1), breakdown("sofa", 1)]
+  })
+}
+
+test "a product that hangs doesn't keep the others back" with scenarios {
+  with_machine(() => {
+    plan("sofa", [:hang])
+    deliver(old_file)
+    start = Clock.now()
+    ended = sum_once("--jobs 1 --time-limit 3 --allow-failures 1")
+    expect ended.exit_code == 3 and 7s <= Clock.now() - start < 8s
+    expect ended.stderr.contains("published 2 results: 0 reused, 2 run, 1 failed\n")
+    expect published()
+      == old_sums[..2] + [("sofa.err", "the command ran over its time limit\nrun 1\n")]
+  })
+}
+
+test "a failure is that of the last try, and isn't retried while its file sits there"
+    with scenarios {
+  with_machine(() => {
+    plan("sofa", [:break_down])
+    _ = start_summing("--jobs 1 --tries 2 --allow-failures 1")
+    upload_more(new_file)
+    wait(1m)
+    expect started() == "bed sofa"
+    finish_upload()
+    wait(10m)
+    expect started() == "bed sofa sofa desk sofa"
+    expect published() == new_sums[..2] + [breakdown("sofa", 3)]
+
+    if each(false, true) { rename_away_and_back() } else { deliver("{new_file}bed,1\n") }
+    wait(10m)
+    expect published().last() == breakdown("sofa", 5)
   })
 }

@@ -1,6 +1,12 @@
-// Names a product's result file. The product comes from the upload, so it may be any bytes.
+// Names a product's published file. The product comes from the upload, so it may be any bytes.
 import codec
 import sha256
+
+// What a product's file holds.
+pub table Kind | ending: Str {
+  forecast     | ".out"
+  failure      | ".err"
+}
 
 // Linux allows 255 bytes in a name, and this leaves room for a hash and the extension.
 const max_stem_bytes = 180
@@ -56,27 +62,27 @@ fn escape(product: [u8]) -> Text {
 }
 
 // A name gives back its product, or else the product's hash. Only the second kind has a `~`.
-pub spec fn is_name_of(name: [u8], product: [u8]) -> Bool {
-  stem = name.strip_suffix(".out") else return false
+pub spec fn is_name_of(name: [u8], product: [u8], kind: Kind) -> Bool {
+  stem = name.strip_suffix(kind.ending) else return false
   if not stem.has('~') { return spells(stem, product) }
   stem.size >= 64 and codec.hex_decoded(stem[stem.size - 64..]) == sha256.sha256_of(product)
 }
 
-pub fn result_name(product: [u8]) -> Text {
+pub fn file_name(product: [u8], kind: Kind) -> Text {
   claim result.size <= 255
   claim every byte in result.bytes { byte != '/' and byte != 0 }
-  claim is_name_of(result, product)
+  claim is_name_of(result, product, kind)
 
   stem = escape(product)
-  if stem.size <= max_stem_bytes { return "{stem}.out" }
-  "{stem.first_bytes(max_stem_bytes)}~{codec.hex(sha256.sha256(product))}.out"
+  if stem.size <= max_stem_bytes { return "{stem}{kind.ending}" }
+  "{stem.first_bytes(max_stem_bytes)}~{codec.hex(sha256.sha256(product))}{kind.ending}"
 }
 
 // Two products share a name only if they're a collision in SHA-256.
-pub proof fn names_differ(a: [u8], b: [u8]) {
+pub proof fn names_differ(a: [u8], b: [u8], a_kind: Kind, b_kind: Kind) {
   require a != b, sha256.sha256_of(a) != sha256.sha256_of(b)
 
-  claim if result_name(a) returns first {
-    if result_name(b) returns second { first != second }
+  claim if file_name(a, a_kind) returns first {
+    if file_name(b, b_kind) returns second { first != second }
   }
 }

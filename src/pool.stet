@@ -33,6 +33,16 @@ type Job { product: Text, output: io.File, errors: ErrorStream, write_error: io.
 
 type Exit { key: Key, result: exec.RunResult }
 
+// A run that gave no result.
+pub data Failure {
+  key: Key,
+  // A line with the reason, and then the end of what the run wrote on standard error.
+  report: List<u8>,
+  // It isn't if the command couldn't be started or its result couldn't be saved, since that says
+  // nothing about the product.
+  is_publishable: Bool,
+}
+
 pub type JobLimit = Int where it >= 1
 
 pub type Pool {
@@ -245,9 +255,9 @@ fn Pool.save_output(edit self, key: Key, bytes: [u8]) {
   }
 }
 
-// Keeps the results of the commands that have succeeded, and returns the keys of those that failed.
+// Keeps the results of the commands that have succeeded, and returns the runs that failed.
 // If the recipe has changed, nobody knows which one they ran, so it fails and keeps nothing.
-pub fn Pool.collect(edit self) -> List<Key> {
+pub fn Pool.collect(edit self) -> List<Failure> {
   claim before Store.keep_result(_, _) {
     Recipe.check returned _ and last why_unusable returned none
   }
@@ -265,7 +275,7 @@ pub fn Pool.collect(edit self) -> List<Key> {
       if (old self).is_usable(exit) {
         Store.keep_result(key: exit.key) returned _
       } else {
-        result.has(exit.key)
+        result.any(failure => failure.key == exit.key)
       }
     }
   }
@@ -273,13 +283,18 @@ pub fn Pool.collect(edit self) -> List<Key> {
   @recipe.check()
   if @paused_until is some(time) and Clock.monotonic() >= time { @paused_until = none }
 
-  var failed = List<Key>()
+  var failed = List<Failure>()
   for exit in replace(edit @exits, []) {
-    Job { product, output, write_error, .. } =
+    Job { product, output, errors, write_error } =
       @jobs.swap_remove(exit.key) else panic("every command has a job")
     if why_unusable(exit.result, write_error) is some(reason) {
       Log.line("{product}: {reason}")
-      failed.push(copy exit.key)
+      failed.push(Failure {
+        key: exit.key,
+        report: concat(["{reason}\n", errors.tail]),
+        is_publishable: write_error is none
+          and exit.result.status is not :not_runnable | :failed(_),
+      })
     } else {
       output.close()
       @store.keep_result(exit.key)

@@ -46,7 +46,8 @@ test "nothing is kept if the command fails, or if part of its output is lost" {
   if is_write_lost { Fs.failing_changes = [0] }
 
   pool.wait()
-  expect pool.collect() == [pool.key(bed)]
+  expect pool.collect().map(failure => (copy failure.key, failure.is_publishable))
+    == [(pool.key(bed), not is_write_lost)]
   expect io.list_names("out/finished") == [] and io.list_names("out/scratch") == []
 }
 
@@ -68,4 +69,19 @@ test "a command's errors are logged after its product's name, however it ends" {
   }
 
   expect Log.lines == [`"bed": one`, `"bed": two`]
+}
+
+test "a failure's report has its reason and its errors, and none of its output" {
+  var (pool, bed) = set_up(Script { steps: [:stdout("99"), :stderr("too few\r\nweeks")], code: 3 })
+  expect pool.start_if_needed(io.open("sales"), bed)
+  pool.wait()
+  expect pool.collect()[0].report == "the command exited with 3\ntoo few\r\nweeks".bytes
+}
+
+test "a command that can't be started isn't a failure to publish" {
+  var (pool, bed) = set_up(Script { runnable: false })
+  if each(false, true) { Exec.scripts.clear() }
+  expect pool.start_if_needed(io.open("sales"), bed)
+  pool.wait()
+  expect pool.collect().map(failure => failure.is_publishable) == [false]
 }

@@ -1,19 +1,20 @@
 // The output folder, which has these inside it:
 //
-//   published/  the latest final file's results. It's only ever replaced whole
+//   published/  the latest final file's results and failures. It's only ever replaced whole
 //   finished/   each finished result, under its key. A file gets here only once it's complete
 //   holds/      an empty file for each hold, named by its ids with dots between them
 //   scratch/    work in progress, which the next run throws away
 import file_changes
 import io
 import system
+import ./names { Kind }
 
 // Names everything that a result depends on, so a finished result is right for any file that has a
 // section with its key.
 pub type Key = Text
 
 // One file of a publication.
-pub data Entry { name: Text, key: Key }
+pub data Entry { name: Text, key: Key, kind: Kind = :forecast }
 
 // One way to recognize a final name. A hold is saved under several, and any of them finds it.
 pub type HoldId = Text
@@ -42,7 +43,16 @@ fn Store.holds(self) -> Path { "{@top}/holds" }
 fn Store.scratch(self) -> Path { "{@top}/scratch" }
 fn Store.draft(self) -> Path { "{@scratch()}/draft" }
 fn Store.replaced(self) -> Path { "{@scratch()}/replaced" }
+fn Store.failures(self) -> Path { "{@scratch()}/failures" }
 fn Store.result_path(self, key: Key) -> Path { "{@finished()}/{key}" }
+fn Store.failure_path(self, key: Key) -> Path { "{@failures()}/{key}" }
+
+fn Store.source_path(self, entry: Entry) -> Path {
+  match entry.kind {
+    :forecast => @result_path(entry.key)
+    :failure => @failure_path(entry.key)
+  }
+}
 
 // A Path reads some characters as escapes, and the name has to reach the disk byte for byte.
 fn Store.draft_path(self, entry: Entry) -> Path {
@@ -76,6 +86,14 @@ pub fn Store.keep_result(self, key: Key) {
   io.rename(@output_path(key), @result_path(key))
 }
 
+// A failure's report waits on disk for the draft, since there may be too many to hold in memory.
+pub fn Store.save_failure(self, key: Key, report: [u8]) {
+  io.make_folders(@failures(), durable: false)
+  io.save(@failure_path(key), report, durable: false)
+}
+
+pub fn Store.remove_failures(self) { io.remove_tree(@failures(), durable: false) }
+
 fn Store.find_holds(self, ids: [HoldId]) -> List<Text> {
   io.list_names(@holds()).filter(name => ids.any(id => name.split('.').has(id)))
 }
@@ -100,16 +118,16 @@ fn manifest(entries: [Entry]) -> Text {
 // Does the slow part of publishing, out of sight. The results are copied and not linked, so that
 // an edit to a published file can't change what's reused later.
 pub fn Store.write_draft(self, entries: [Entry]) {
-  // Each entry's new file is filled from the result that has its key, and none is left out.
+  // Each entry's new file is filled from the result or failure that has its key, and none is left
+  // out.
   claim before io.open(source) {
-    last io.create_new(path) returned _ and any entry in entries {
-      path == @draft_path(entry) and source == @result_path(entry.key)
-    }
+    last io.create_new(path) returned _
+      and any entry in entries { path == @draft_path(entry) and source == @source_path(entry) }
   }
 
   claim if succeeds {
     every entry in entries {
-      io.create_new(@draft_path(entry)) returned _ and io.open(@result_path(entry.key)) returned _
+      io.create_new(@draft_path(entry)) returned _ and io.open(@source_path(entry)) returned _
     }
   }
 
@@ -126,7 +144,7 @@ pub fn Store.write_draft(self, entries: [Entry]) {
     // The name has to be new, since a disk that ignores case has one name for two products.
     path = @draft_path(entry)
     draft = io.create_new(path, replacing: path)
-    io.open(@result_path(entry.key)).read_with(chunk => draft.add(chunk))
+    io.open(@source_path(entry)).read_with(chunk => draft.add(chunk))
     draft.close()
   }
 

@@ -16,7 +16,7 @@ const pause_after_error = 1m
 const busy_wait = 1ms
 
 // `paused` means that changes to the command's files keep costing runs, so none starts for a while.
-pub type Outcome = published | refused | paused
+pub type Outcome = published | published_with_failures | refused | paused
 
 pub type Watcher {
   inbox: Inbox,
@@ -63,10 +63,14 @@ pub fn Watcher.next_outcome(edit self) -> Outcome {
 
 fn Watcher.watch_with_recipe(edit self) -> Outcome {
   loop {
-    if @inbox.open_final(@handled) is some(arrival) and @process(arrival) is some(outcome) {
-      @handled = arrival.version
-      @was_refused = outcome is :refused
-      return outcome
+    if @inbox.open_final(@handled) is some(arrival) {
+      processed = @process(arrival)
+      @pool.store.remove_failures()
+      if processed is some(outcome) {
+        @handled = arrival.version
+        @was_refused = outcome is :refused
+        return outcome
+      }
     }
 
     has_more = @work_ahead()
@@ -136,19 +140,18 @@ fn Watcher.process(edit self, arrival: Final) -> Outcome? {
     return :refused
   }
 
-  match publication {
-    :fresh => @arrived = version.changed
-    :repeat => {
-      // After a restart, only its last write tells when it first came, as a chmod leaves that time.
-      if @arrived is none and next_upload is none {
-        @arrived = min(version.modified, version.changed)
-      }
-
-      @upload = next_upload
+  if publication.is_repeat {
+    // After a restart, only its last write tells when it first came, as a chmod leaves that time.
+    if @arrived is none and next_upload is none {
+      @arrived = min(version.modified, version.changed)
     }
+
+    @upload = next_upload
+  } else {
+    @arrived = version.changed
   }
 
-  :published
+  if publication.has_failures { :published_with_failures } else { :published }
 }
 
 pub fn Watcher.shut_down(take self) {
