@@ -13,7 +13,7 @@ import ./tries { Tries, TryLimit }
 // How much failure the operator puts up with.
 pub data Tolerance { tries: TryLimit, failures: Int }
 
-pub data CommandsFailed { count: Int }
+pub data CommandsFailed { count: Int, is_repeat: Bool }
 
 pub CommandsFailed is Shown {
   fn text(self) -> LogLine { "the command failed for {@count} of the products" }
@@ -34,7 +34,7 @@ spec fn are_entries_for(entries: [Entry], file: [u8], format: Format, command: R
   }
 }
 
-// A repeat has just the results that were published already.
+// A repeat has just the sections that were published already, whichever of them fail.
 pub data Publication { is_repeat: Bool, has_failures: Bool }
 
 // What came of running a file's sections.
@@ -107,7 +107,7 @@ pub fn publish(
   entries = entries_for(confirmed, pool, runs.given_up)
   failure_count = entries.count(entry => entry.kind is :failure)
   if runs.has_unpublishable or failure_count > tolerance.failures or failure_count == entries.size {
-    fail CommandsFailed { count: failure_count }
+    fail CommandsFailed { count: failure_count, is_repeat }
   }
 
   pool.store.write_draft(entries)

@@ -1931,3 +1931,48 @@ test "a failure is that of the last try, and isn't retried while its file sits t
     expect published().last() == breakdown("sofa", 5)
   })
 }
+
+test "trying the published file's failures again stops no early run" with scenarios {
+  with_machine(() => {
+    plan("sofa", [:break_down, :succeed])
+    deliver(old_file)
+    process = start_summing("--jobs 4 --allow-failures 1")
+    wait(5s)
+    expect published() == old_sums[..2] + [breakdown("sofa", 1)]
+
+    upload_more(new_file)
+    wait(500ms)
+    rename_away_and_back()
+    wait(5s)
+    expect published() == old_sums and not process.stderr().contains("stopped")
+
+    finish_upload()
+    wait(5s)
+    expect published() == new_sums and started().words().count() == 7
+  })
+}
+
+test "a repeat costs the next upload nothing, even if it fails again or is refused" with scenarios {
+  with_machine(() => {
+    plan("sofa", [:break_down, :succeed])
+    deliver(old_file)
+    expect sum_once("--allow-failures 1").exit_code == 3
+    remove_file("in/sales.csv")
+    remove_file("started")
+
+    // cot waits for a place, so it starts only if the upload is still followed after the repeat.
+    conduct = each(Conduct.succeed, Conduct.break_down)
+    allowed = each(0, 1)
+    plan("sofa", [conduct])
+    process = start_summing("--jobs 2 --allow-failures {allowed}")
+    upload_more("{header}bed,10\nlamp,4\nrug,5\nstool,6\ncot,7\ndesk,30\n")
+    wait(each(500ms, 2.5s, 10s))
+    each(Repeat.sent_again, Repeat.reordered).act()
+    wait(1m)
+    expect started().words().list().sorted() == ["bed", "cot", "lamp", "rug", "sofa", "stool"]
+    expect files_in("out/finished").size == if conduct is :succeed { 8 } else { 7 }
+    expect process.stderr().contains("not published") == (conduct is :break_down and allowed == 0)
+    expect published()
+      == if conduct is :succeed { old_sums } else { old_sums[..2] + [breakdown("sofa", 1)] }
+  })
+}

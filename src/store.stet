@@ -152,13 +152,19 @@ pub fn Store.write_draft(self, entries: [Entry]) {
   io.sync_tree(@draft())
 }
 
-// The order doesn't count, since it's only that of the products' first rows.
+// Returns the lines without their names' endings, which only say whether a product failed. They're
+// sorted, since their order is only that of the products' first rows.
+fn sections_in(listing: Str) -> List<Str> {
+  listing.lines().map(line => line.cut_last('.').0).sorted()
+}
+
+// Whether these are just the sections that are published, whichever of them failed.
 pub fn Store.is_published(self, entries: [Entry]) -> Bool {
   saved = io.read("{@published()}/{manifest_name}") catch io.Error { reason: :missing, .. } {
     return false
   }
 
-  saved.utf8_lossy().lines().sorted() == manifest(entries).lines().sorted()
+  sections_in(saved.utf8_lossy()) == sections_in(manifest(entries))
 }
 
 // Puts the draft in place of the published results, in one step.

@@ -90,3 +90,16 @@ test "a folder that has other files, or that's in use, is refused" {
   (_, _lock) = open("out")
   expect open("out") fails io.Error { reason: :busy, .. }
 }
+
+test "a failure takes its result's place, and the same sections are still published" {
+  (store, _lock) = open("out")
+  whole = store.publish(["a", "b"])
+  store.save_failure("b", "why")
+  partial = [copy whole[0], Entry { name: "b.err", key: "b", kind: :failure }]
+  expect store.is_published(partial)
+
+  store.write_draft(partial)
+  store.publish_draft()
+  expect published_results() == ["a", "why"] and store.is_published(whole)
+  expect not store.is_published([copy whole[0], Entry { name: "b.out", key: "c" }])
+}

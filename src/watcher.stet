@@ -125,22 +125,29 @@ fn Watcher.process(edit self, arrival: Final) -> Outcome? {
   // Another file's upload is put aside, and goes on from where it was if this one is a repeat.
   if @upload?.is_same_file(version) == true { @upload = none }
   next_upload = @upload.take()
-  publication = final.publish(arrival, @format, @tolerance, edit @inbox, edit @pool) catch e {
+  (outcome, is_repeat) = {
+    publication = final.publish(arrival, @format, @tolerance, edit @inbox, edit @pool)
+    ending: Outcome = if publication.has_failures { :published_with_failures } else { :published }
+    (ending, publication.is_repeat)
+  } catch e {
     match e {
-      BadRow(reason) => Log.line("not published: {reason}")
-      final.CommandsFailed(reason) => Log.line("not published: {reason}")
+      BadRow(reason) => {
+        Log.line("not published: {reason}")
+        (:refused, false)
+      }
+      final.CommandsFailed(reason) => {
+        Log.line("not published: {reason}")
+        (:refused, reason.is_repeat)
+      }
       FileChanged(_) => {
         Log.line("not published: {@inbox.final_path} has changed or gone")
         return none
       }
       else => fail e
     }
-
-    @arrived = version.changed
-    return :refused
   }
 
-  if publication.is_repeat {
+  if is_repeat {
     // After a restart, only its last write tells when it first came, as a chmod leaves that time.
     if @arrived is none and next_upload is none {
       @arrived = min(version.modified, version.changed)
@@ -151,7 +158,7 @@ fn Watcher.process(edit self, arrival: Final) -> Outcome? {
     @arrived = version.changed
   }
 
-  if publication.has_failures { :published_with_failures } else { :published }
+  outcome
 }
 
 pub fn Watcher.shut_down(take self) {
