@@ -863,6 +863,7 @@ const time_to_notice_edit = 1.5s
 // An uploader and an operator, and what they can expect, worked out without the program's code.
 type World {
   watcher: HostProcess,
+  allows_failure: Bool,
   rows: List<Row> = [],
   command_files: List<Text> = List.filled(CommandFile.all.size, "version 1"),
   has_outage: Bool = false,
@@ -870,22 +871,25 @@ type World {
   final: Text? = none,
   arrival: Moment? = none,
   is_held: Bool = false,
+  // The results of the published sections, one of which may have a failure in its place.
   published: List<(Text, Text)> = [],
+  has_failure: Bool = false,
   manifest: Text? = none,
   losses: List<Loss> = [],
   edits: List<Moment> = [],
 }
 
-fn start_with_script() -> HostProcess {
-  process = start_command("{places} --jobs 2 --depends model forecast --record script.R")
+fn start_with_script(allows_failure: Bool) -> HostProcess {
+  options = if allows_failure { "--tries 2 --allow-failures 1" } else { "" }
+  process = start_command("{places} {options} --jobs 2 --depends model forecast --record script.R")
   wait(1s)
   process
 }
 
-fn World.new() -> World {
+fn World.new(allows_failure: Bool) -> World {
   for file in CommandFile.all { write_file(file.path, "version 1") }
   upload_more(header)
-  World { watcher: start_with_script() }
+  World { watcher: start_with_script(allows_failure), allows_failure }
 }
 
 // What the command, as it is now, makes of the final file.
@@ -930,7 +934,7 @@ fn World.restart_watcher(edit self, ending: Ending) {
   @may_interrupt(200ms)
   stop(@watcher, if ending is :stop { :term } else { :kill })
   if ending is :power_cut { power_loss() }
-  @watcher = start_with_script()
+  @watcher = start_with_script(@allows_failure)
 }
 
 fn World.act(edit self, step: Step) {
@@ -1006,9 +1010,22 @@ fn World.look_at_results(edit self, since: Moment, allowed: List<(Text, Text)>?)
       spared = @published.map(((_, work)) => copy work)
       @losses.push(Loss { from: since, to: Clock.now(), spared, arrival: @arrival })
     }
+
+    @has_failure = manifest?.contains("sofa.err") == true
+    if @has_failure {
+      sofa = @published.last() else panic("a failure has a section")
+      expect @allows_failure and @published.size > 1
+      expect recorded_runs().count(run => run.work == sofa.1 and run.has_failed) >= 2
+    }
   }
 
-  expect published() == @published
+  expect published() == @published.map(((name, text)) => {
+    if @has_failure and name == "sofa.out" {
+      ("sofa.err", "the command exited with 3\n")
+    } else {
+      (copy name, copy text)
+    }
+  })
 }
 
 // The third edit that costs runs, and each later one, keeps commands from starting for a minute.
@@ -1027,10 +1044,10 @@ fn World.take_step(edit self, step: Step) {
 
   wait(if step is :finish { 90s + @longest_pause() } else { 150ms })
   @look_at_results(start, @publishable())
-  if step is :finish
-      and @publishable() is some(results)
-      and not (@has_outage and @final_work().any(work => work.contains("SOFA"))) {
-    expect @published == results
+  if step is :finish and @publishable() is some(results) {
+    may_fail = @has_outage and @final_work().any(work => work.contains("SOFA"))
+    if not may_fail or (@allows_failure and results.size > 1) { expect @published == results }
+    if not may_fail { expect not @has_failure }
   }
 }
 
@@ -1050,9 +1067,9 @@ fn World.expect_no_needless_run(self) {
   }
 }
 
-fn play(steps: [Step]) {
+fn play(steps: [Step], allows_failure: Bool = false) {
   with_machine(() => {
-    var world = World.new()
+    var world = World.new(allows_failure)
     for step in steps + [:outage(false), :finish] { world.take_step(step) }
     world.expect_no_needless_run()
   })
@@ -1085,6 +1102,12 @@ test "whatever happens, just finished files are published, and no work is done t
 ) with scenarios {
   set_time_limit(120s)
   play(if has_earlier_file { [Step.finish] + steps } else { steps })
+}
+
+test "the same holds when a failure is allowed, and one is published to begin with" (steps: Steps)
+    with scenarios {
+  set_time_limit(120s)
+  play([Step.outage(true), :append(:sofa, :bed), :finish] + steps, allows_failure: true)
 }
 
 // Random steps seldom have an older file published in the middle of an upload.
@@ -1974,5 +1997,117 @@ test "a repeat costs the next upload nothing, even if it fails again or is refus
     expect process.stderr().contains("not published") == (conduct is :break_down and allowed == 0)
     expect published()
       == if conduct is :succeed { old_sums } else { old_sums[..2] + [breakdown("sofa", 1)] }
+  })
+}
+
+type Plan = List<Conduct> where 1 <= it.size <= 4
+type Few = Int where 0 <= it <= 3
+
+// One use of --once, on the old file or the new one.
+data Round { is_new: Bool, plans: [Plan; 3], further_tries: Few, allowed: Few, is_parallel: Bool }
+type Rounds = List<Round> where it.size <= 4
+
+const products: List<Text> = ["bed", "sofa", "desk"]
+
+// The owner's rules for failures, worked out without any of the program's code.
+type FailureModel {
+  // Each product that has a result, and whether that's for the new file.
+  finished: Set<(Text, Bool)> = Set(),
+  published: List<(Text, Text)> = [],
+}
+
+// Returns the runs that one job would make in turn, and the files of the products that failed.
+fn FailureModel.run(edit self, round: Round) -> (List<Text>, Map<Text, Text>) {
+  var order = List<Text>(), failures = Map<Text, Text>()
+  for turn in 1..=round.further_tries + 1 {
+    for at, product in products {
+      if @finished.has((copy product, round.is_new)) { continue }
+      order.push(product)
+      conducts = round.plans[at]
+      match conducts[min(turn, conducts.size) - 1] {
+        :succeed => {
+          @finished.add((copy product, round.is_new))
+          _ = failures.swap_remove(product)
+        }
+        :break_down => failures[product] = "the command exited with 3\nrun {turn}\n"
+        :hang => failures[product] = "the command ran over its time limit\nrun {turn}\n"
+      }
+    }
+  }
+
+  (order, failures)
+}
+
+fn FailureModel.publish(edit self, is_new: Bool, failures: Map<Text, Text>) {
+  @published = (if is_new { new_sums } else { old_sums }).map(((name, total)) => {
+    product = name.trim_suffix(".out")
+    if failures.get(product) is some(report) {
+      ("{product}.err", copy report)
+    } else {
+      (copy name, copy total)
+    }
+  })
+}
+
+test "whichever runs fail, the tries, the files, the counts and the exit code are the model's" (
+  rounds: Rounds,
+) with scenarios {
+  set_time_limit(120s)
+  with_machine(() => {
+    var model = FailureModel {}, published_is_new: Bool? = none
+    for round in rounds {
+      write_file("started", "")
+      for at, product in products { plan(product, round.plans[at]) }
+      deliver(if round.is_new { new_file } else { old_file })
+      limits = "--time-limit 3 --tries {round.further_tries + 1} --allow-failures {round.allowed}"
+      ended = sum_once("--jobs {if round.is_parallel { 3 } else { 1 }} {limits}")
+
+      reused = products.count(product => model.finished.has((copy product, round.is_new)))
+      (order, failures) = model.run(round)
+      expect started().words().list().sorted().join(" ") == order.sorted().join(" ")
+      if not round.is_parallel { expect started() == order.join(" ") }
+
+      if failures.size > round.allowed or failures.size == 3 {
+        expect ended.exit_code == 1
+      } else {
+        // A repeat removes no result.
+        if replace(edit published_is_new, round.is_new) != round.is_new {
+          model.finished.retain(((_, is_new)) => is_new == round.is_new)
+        }
+
+        model.publish(round.is_new, failures)
+        (count, failed) =
+          (3 - failures.size, if failures.is_empty() { "" } else { ", {failures.size} failed" })
+        expect ended.stderr.contains(
+          "published {count} results: {reused} reused, {count - reused} run{failed}\n"
+        )
+        expect ended.exit_code == if failures.is_empty() { 0 } else { 3 }
+      }
+
+      expect published() == model.published
+    }
+  })
+}
+
+test "whatever fails, results and failures come and go in one step" with scenarios {
+  set_time_limit(120s)
+  with_machine(() => {
+    report = "the command exited with 3\n"
+    first = [("bed.err", copy report)] + from_scratch("{header}sofa,2\n")
+    second = from_scratch("{header}bed,1\n") + [("sofa.err", copy report)]
+    deliver("{header}bed,bad\nsofa,2\n")
+    expect run_once("--allow-failures 1").exit_code == 3 and published() == first
+    deliver("{header}bed,1\nsofa,bad\n")
+
+    interrupted = simulate(() => run_once("--allow-failures 1"))
+
+    // A fault may end sofa's command in another way, which is then its reason.
+    reason = interrupted.stderr.lines().filter_map(line => line.strip_prefix(`"sofa": `)).last()
+    expect (reason is some(text) and published() == second[..1] + [("sofa.err", "{text}\n")])
+      or (interrupted.exit_code != 3 and published() == first)
+
+    expect run_once("--allow-failures 1").exit_code == 3
+    power_loss()
+    expect published() == second
   })
 }
