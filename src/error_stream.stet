@@ -17,6 +17,9 @@ pub type ErrorStream {
 pub fn ErrorStream.new(take product: Text) -> ErrorStream { ErrorStream { product } }
 
 pub fn ErrorStream.add(edit self, bytes: [u8]) {
+  claim @tail == (old @tail + bytes).last_items(65_536)
+  claim @line.size <= 4096
+
   @tail.extend(bytes)
   if @tail.size > max_tail_bytes { @tail.remove_range(0, @tail.size - max_tail_bytes) }
 

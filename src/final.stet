@@ -77,8 +77,18 @@ pub fn publish(
     }
   }
 
-  // No file takes the results away and leaves none.
-  claim before Store.write_draft(_, entries) { entries.size > 0 }
+  // No file takes the results away and leaves none, or has more failures than are allowed.
+  claim before Store.write_draft(_, entries) {
+    (any entry in entries { entry.kind is :forecast })
+      and entries.count(entry => entry.kind is :failure) <= tolerance.failures
+  }
+
+  // A product has a failure in place of its result just when it was given up for this file.
+  claim before Store.write_draft(_, entries) {
+    last run_missing returned runs
+      and not runs.has_unpublishable
+      and every entry in entries { (entry.kind is :failure) == runs.given_up.has(entry.key) }
+  }
 
   claim before Recipe.check(checked) { identical(checked, old pool.recipe) }
 
@@ -96,7 +106,12 @@ pub fn publish(
   // Publishing the same results again stops no command, and throws no result away.
   claim before Pool.stop_except(_, _) { Store.is_published returned false }
   claim before Store.remove_results_except(_, _, _) { Store.is_published returned false }
-  claim before Store.write_draft(_, entries) { Store.is_published(entries: entries) returned _ }
+  claim before Store.write_draft(_, entries) {
+    any Store.is_published(_, compared) returned _ {
+      compared.size == entries.size and every at, entry in entries { compared[at].key == entry.key }
+    }
+  }
+
   claim Store.is_published.calls.size <= 1
 
   claim if succeeds { Store.publish_draft returned _ }
@@ -193,6 +208,13 @@ fn run_missing(
   }
 
   claim if is_repeat { Pool.stop_except never called }
+
+  // A report is saved under its own run's key, and only once that product has had its tries.
+  claim before Store.save_failure(_, key, report) {
+    last Tries.retry returned false
+      and last Pool.collect returned failures
+      and failures.any(one => one.key == key and one.report == report and one.is_publishable)
+  }
 
   var positions = Map<Key, Size>()
   for at, section in confirmed { positions[pool.key(section)] = at }

@@ -21,6 +21,7 @@ claim never uses store.Store.write_draft except [final.publish]
 claim never uses store.Store.publish_draft except [final.publish]
 claim never uses store.Store.remove_results_except except [final.publish]
 claim never uses store.Store.keep_result except [pool.Pool.collect]
+claim never uses store.Store.save_failure except [final.run_missing]
 claim never uses store.Store.remove_hold except [hold.Hold.save]
 claim never uses hold.Hold.announce except [hold.Hold.save]
 claim never uses store.Store.save_hold except [hold.Hold.save]

@@ -31,7 +31,7 @@ pub fn Tries.retry(edit self, product: Size) -> Bool {
   claim result == (@failure_counts[product] < @limit)
   claim if result { @further.last() == product } else { @further == old @further }
 
-  @failure_counts.increment(product)
+  @failure_counts.get_or_insert(product, 0) += 1
   if @failure_counts[product] >= @limit { return false }
   @further.push_back(product)
   true
