@@ -991,8 +991,10 @@ fn World.act(edit self, step: Step) {
   }
 }
 
+// A command that's killed as it saves its record leaves a hidden file, which isn't a record.
 fn recorded_runs() -> List<Run> {
-  found = files_in("runs").map(((_, text)) => json.decode<Run>(text) catch e { panic("{e}") })
+  records = files_in("runs").filter(((name, _)) => not name.starts_with("."))
+  found = records.map(((_, text)) => json.decode<Run>(text) catch e { panic("{e}") })
   found.sorted_by(run => run.started)
 }
 
@@ -1104,10 +1106,18 @@ test "whatever happens, just finished files are published, and no work is done t
   play(if has_earlier_file { [Step.finish] + steps } else { steps })
 }
 
-test "the same holds when a failure is allowed, and one is published to begin with" (steps: Steps)
-    with scenarios {
+const publish_a_failure: List<Step> = [:outage(true), :append(:sofa, :bed), :finish]
+
+test "a published failure outlasts a kill and a power cut while it's tried again" with scenarios {
+  restarts: List<Step> = [:release, :restart_watcher(:kill), :restart_watcher(:power_cut)]
+  play(publish_a_failure + restarts, allows_failure: true)
+}
+
+test "whatever happens after a failure is published, each product has its own result or failure" (
+  steps: Steps,
+) with scenarios {
   set_time_limit(120s)
-  play([Step.outage(true), :append(:sofa, :bed), :finish] + steps, allows_failure: true)
+  play(publish_a_failure + steps, allows_failure: true)
 }
 
 // Random steps seldom have an older file published in the middle of an upload.
