@@ -48,6 +48,9 @@ fn Store.result_path(self, key: Key) -> Path { "{@finished()}/{key}" }
 fn Store.failure_path(self, key: Key) -> Path { "{@failures()}/{key}" }
 
 fn Store.source_path(self, entry: Entry) -> Path {
+  claim result
+    == if entry.kind is :failure { @failure_path(entry.key) } else { @result_path(entry.key) }
+
   match entry.kind {
     :forecast => @result_path(entry.key)
     :failure => @failure_path(entry.key)
