@@ -40,6 +40,8 @@
 - A command that writes to its own file for only some products may never be paused, since each
   result that's kept starts the count again. It's then restarted without end, and each message names
   the file.
+- A time limit isn't enforced while the watcher is held up, as when nobody reads its log or it's
+  copying a repeat's results. A run that ends by itself in that time is judged by how it ended.
 
 ## Other rules
 - A file is final once it's renamed to the final name. A write under that name holds it.
@@ -116,8 +118,8 @@
 - A command fails if it runs over `--time-limit`, or leaves a process running for 3 s. When it's
   stopped it gets SIGTERM, and SIGKILL 3 s later.
 - What a command writes on standard error is logged in whole lines after its product's name, even
-  while it's being stopped. A line over 4,096 bytes is split. Control characters, and bytes that
-  aren't UTF-8, are escaped.
+  while it's being stopped. A line over 4,096 bytes is split. Control characters other than a tab,
+  and bytes that aren't UTF-8, are escaped.
 - On a disk that can't swap two folders, such as NFS, OUT/published is missing for a moment during a
   publication. If the watcher ends just then, the next one puts the earlier results back.
 - An error on OUT's disk while keeping or publishing results ends the watcher with 1, and so does a
