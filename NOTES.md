@@ -1,9 +1,13 @@
 # Notes
 
 ## Open questions about the spec
-- **Should mending the command retry the failures of a file that's published?** It doesn't, since
-  the ticket names only a restart and a rename away and back. A refused file is retried after an
-  edit, so `--allow-failures` makes a mend take one more step.
+- **Are these the names that you want when an `--ending` makes two files share one?** Rules 5 and 12
+  outrank the usual names there, and the file is still published.
+  - A result that would be called MANIFEST is `%4DANIFEST`, as for the product MANIFEST with
+    `--ending ''`.
+  - A failure is PRODUCT~failed if PRODUCT.err is the name for a result of any of the file's
+    products, whether or not that one failed too. That's every failure with `--ending .err`, and
+    sofa's with `--ending ''` if there's also a product called sofa.err.
 
 ## Rules that must always hold
 1. The published results are what I'd get by processing the finished file from scratch.
@@ -25,6 +29,7 @@
 13. Nothing is published with more failures than I allowed, or with no result.
 14. A failure never costs another product its finished result, or keeps the failed product from
     being tried again.
+15. Changing `--ending` never reruns a finished result.
 
 ## Limits on those rules
 - The rename is the only sign of a finished upload, so a cut-off file that its uploader renames is
@@ -42,6 +47,8 @@
   the file.
 - A time limit isn't enforced while the watcher is held up, as when nobody reads its log or it's
   copying a repeat's results. A run that ends by itself in that time is judged by how it ended.
+- Mending the command doesn't retry a published file's failures. An edit reruns every product, and I
+  choose when that happens.
 
 ## Other rules
 - A file is final once it's renamed to the final name. A write under that name holds it.
@@ -83,15 +90,19 @@
 - A byte-order mark at the file's start is passed on with the header, but isn't part of its first
   cell.
 - In a result's name, unsafe bytes are written as `%2F`. A very long one is cut, and gets a hash.
+  With an ending of over 10 characters it's cut further, just enough to fit in 255 bytes.
+- The word after `--ending` is the ending even if it starts with a dash, as `-forecast.csv` does.
+- The names are those of the watcher that publishes. They stay until the next publication, so a new
+  ending renames nothing while the final file is missing, held or refused.
 - A section looks complete when a whole row of another product follows it, so the last one waits for
   the final file.
 - A product is started early at most three times in one reading of an upload.
 - An early run goes on through a restart or late rows. It's stopped when a final file doesn't have
   its section, unless that file is a repeat. If it fails, it has all its tries with the final file.
 - A final file is a repeat if it has just the sections that are published, in any order, and the
-  command hasn't changed, whichever products fail. It's published again or refused, and counts for
-  `--once`. Either way it stops no command and removes no result, and early work then goes on from
-  where it was.
+  command hasn't changed, whichever products fail and whatever their files are called. It's
+  published again or refused, and counts for `--once`. Either way it stops no command and removes no
+  result, and early work then goes on from where it was.
 - A zero byte in an upload is taken for a part that hasn't arrived, and early work stops there.
 - A rewrite far back in an upload is looked for at 32 MiB a second, so it may be found only by the
   final check.
