@@ -108,7 +108,7 @@ pub fn publish(
   claim before Store.remove_results_except(_, _, _) { Store.is_published returned false }
   claim before Store.write_draft(_, entries) {
     any Store.is_published(_, compared) returned _ {
-      compared.size == entries.size and every at, entry in entries { compared[at].key == entry.key }
+      compared.size == entries.size and every at, entry in entries { compared[at] == entry.key }
     }
   }
 
@@ -117,7 +117,7 @@ pub fn publish(
   claim if succeeds { Store.publish_draft returned _ }
 
   confirmed = read_sections(final, format, inbox, edit pool)
-  is_repeat = pool.store.is_published(entries_for(confirmed, pool, Set()))
+  is_repeat = pool.store.is_published(confirmed.map(section => pool.key(section)))
   runs = run_missing(final, confirmed, is_repeat, tolerance, edit inbox, edit pool)
   entries = entries_for(confirmed, pool, runs.given_up)
   failure_count = entries.count(entry => entry.kind is :failure)

@@ -155,19 +155,14 @@ pub fn Store.write_draft(self, entries: [Entry]) {
   io.sync_tree(@draft())
 }
 
-// Returns the lines without their names' endings, which only say whether a product failed. They're
-// sorted, since their order is only that of the products' first rows.
-fn sections_in(listing: Str) -> List<Str> {
-  listing.lines().map(line => line.cut_last('.').0).sorted()
-}
-
-// Whether these are just the sections that are published, whichever of them failed.
-pub fn Store.is_published(self, entries: [Entry]) -> Bool {
+// Whether these are the keys of just the sections that are published, in any order, whichever of
+// them failed and whatever their files are called.
+pub fn Store.is_published(self, keys: [Key]) -> Bool {
   saved = io.read("{@published()}/{manifest_name}") catch io.Error { reason: :missing, .. } {
     return false
   }
 
-  sections_in(saved.utf8_lossy()) == sections_in(manifest(entries))
+  saved.utf8_lossy().lines().map(line => copy line.cut(' ').0).sorted() == keys.sorted()
 }
 
 // Puts the draft in place of the published results, in one step.

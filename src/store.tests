@@ -23,12 +23,12 @@ fn published_results() -> List<Text> {
 test "a publication replaces all of the one before, even on a disk that can't swap" {
   Fs.supports_swaps = each(true, false)
   (store, _lock) = open("out")
-  first = store.publish(["a", "b"])
+  _ = store.publish(["a", "b"])
   second = store.publish(["b", "c"])
   expect published_results() == ["b", "c"]
   expect io.read_text("out/published/MANIFEST") == "b  b.out\nc  c.out\n"
-  expect store.is_published(second) and not store.is_published(first)
-  expect store.is_published(second.reversed()) and not store.is_published(second[..1])
+  expect store.is_published(["b", "c"]) and not store.is_published(["a", "b"])
+  expect store.is_published(["c", "b"]) and not store.is_published(["b"])
 
   store.remove_results_except(second, system.FileTime.of(Clock.now() - 1h))
   expect io.list_names("out/finished") == ["a", "b", "c"]
@@ -96,10 +96,18 @@ test "a failure takes its result's place, and the same sections are still publis
   whole = store.publish(["a", "b"])
   store.save_failure("b", "why")
   partial = [copy whole[0], Entry { name: "b.err", key: "b", kind: :failure }]
-  expect store.is_published(partial)
+  expect store.is_published(["a", "b"])
 
   store.write_draft(partial)
   store.publish_draft()
-  expect published_results() == ["a", "why"] and store.is_published(whole)
-  expect not store.is_published([copy whole[0], Entry { name: "b.out", key: "c" }])
+  expect published_results() == ["a", "why"] and store.is_published(["a", "b"])
+  expect not store.is_published(["a", "c"])
+}
+
+test "the same sections are published whatever their files are called" {
+  (store, _lock) = open("out")
+  _ = store.publish(["a"])
+  store.write_draft([Entry { name: each("a", "a_forecast.csv", "a b.c"), key: "a" }])
+  store.publish_draft()
+  expect store.is_published(["a"]) and not store.is_published(["b"])
 }
