@@ -2,7 +2,7 @@
 // the file is read from its start, and a result is used only if its key is one of this file's.
 import io
 import ./inbox as inboxes { Final, Inbox }
-import ./names { Kind }
+import ./names { Ending }
 import ./pool as pools { Pool, FileChanged, chunk_bytes }
 import ./recipe { Recipe }
 import ./sales_file
@@ -25,12 +25,21 @@ spec fn is_contents_of(final: Final, contents: [u8]) -> Bool {
 }
 
 // There's an entry for each of the file's products, with its name and the key of its section.
-spec fn are_entries_for(entries: [Entry], file: [u8], format: Format, command: Recipe) -> Bool {
+spec fn are_entries_for(
+  entries: [Entry],
+  file: [u8],
+  format: Format,
+  command: Recipe,
+  ending: Ending,
+) -> Bool {
   rows = sales_file.rows_of(file, format.separator)
   products = sales_file.products_in(rows, format)
   entries.size == products.size and every at, entry in entries {
-    names.is_name_of(entry.name, products[at], entry.kind)
-      and entry.key == command.key_for(sales_file.section_in(rows, products[at], format))
+    names.is_name_of(
+      entry.name,
+      products[at],
+      if entry.kind is :failure { names.failure_ending } else { ending },
+    ) and entry.key == command.key_for(sales_file.section_in(rows, products[at], format))
   }
 }
 
@@ -55,6 +64,7 @@ pub fn publish(
   final: Final,
   format: Format,
   tolerance: Tolerance,
+  ending: Ending,
   edit inbox: Inbox,
   edit pool: Pool,
 ) -> Publication {
@@ -72,7 +82,7 @@ pub fn publish(
     every contents: List<u8> {
       if is_contents_of(final, contents) {
         sales_file.is_acceptable(contents, format)
-          and are_entries_for(entries, contents, format, old pool.recipe)
+          and are_entries_for(entries, contents, format, old pool.recipe, ending)
       }
     }
   }
@@ -119,7 +129,7 @@ pub fn publish(
   confirmed = read_sections(final, format, inbox, edit pool)
   is_repeat = pool.store.is_published(confirmed.map(section => pool.key(section)))
   runs = run_missing(final, confirmed, is_repeat, tolerance, edit inbox, edit pool)
-  entries = entries_for(confirmed, pool, runs.given_up)
+  entries = entries_for(confirmed, pool, runs.given_up, ending)
   failure_count = entries.count(entry => entry.kind is :failure)
   if runs.has_unpublishable or failure_count > tolerance.failures or failure_count == entries.size {
     fail CommandsFailed { count: failure_count, is_repeat }
@@ -144,11 +154,19 @@ pub fn publish(
   Publication { is_repeat, has_failures: failure_count > 0 }
 }
 
-fn entries_for(confirmed: [Section], pool: Pool, given_up: Set<Key>) -> List<Entry> {
+fn entries_for(
+  confirmed: [Section],
+  pool: Pool,
+  given_up: Set<Key>,
+  ending: Ending,
+) -> List<Entry> {
   confirmed.map(section => {
     key = pool.key(section)
-    kind: Kind = if given_up.has(key) { :failure } else { :forecast }
-    Entry { name: names.file_name(section.product, kind), key, kind }
+    if given_up.has(key) {
+      Entry { name: names.file_name(section.product, names.failure_ending), key, kind: :failure }
+    } else {
+      Entry { name: names.file_name(section.product, ending), key }
+    }
   })
 }
 

@@ -8,6 +8,7 @@ import tasks
 import ./final
 import ./hold
 import ./inbox { Inbox }
+import ./names
 import ./pool { Pool }
 import ./recipe { Recipe }
 import ./sections
@@ -37,7 +38,9 @@ claim never uses Inbox.handle_change except [Inbox.read_changes]
 // the results that the final file confirms.
 data Options {
   file: cli.File,  // the name that the file has once it's complete
-  out: cli.File,  // a new or empty folder. The results go in FOLDER/published
+  out: cli.File,   // a new or empty folder. The results go in FOLDER/published
+  // what follows the product in a result's name (default: .out)
+  ending: cli.AnyText = cli.AnyText(".out"),
   partial: NamePattern?,  // its name while it's uploaded, where * is any text (default: FILE.part)
   column: Text = "product",  // the column that names the product
   separator: SeparatorText = ",",  // the character between cells
@@ -52,10 +55,13 @@ data Options {
   program: cli.Setting,     // reads one product's rows on standard input, and prints a result
   arguments: cli.Rest,
 }
+  where names.is_ending(ending.text()),
+    "--ending is up to 20 ASCII letters, digits, dots, dashes and underscores"
 
 Options is cli.Cli {
   file as "--file FILE"
   out as "--out FOLDER"
+  ending as "--ending TEXT"
   partial as "--partial NAME"
   column as "--column NAME"
   separator as "--separator CHARACTER"
@@ -113,7 +119,7 @@ fn run(options: Options) -> u8 {
   time_limit = options.time_limit.map(seconds => Duration.from_seconds(seconds)) else forever
   commands = Pool.new(results, command, options.jobs else cores.count(), time_limit)
   tolerance = final.Tolerance { tries: options.tries, failures: options.allow_failures }
-  var watching = Watcher.new(arrivals, commands, options.format(), tolerance)
+  var watching = Watcher.new(arrivals, commands, options.format(), tolerance, options.ending.text())
   Log.line("watching for {options.file}")
   exit_code = watch(edit watching, options.once) catch e {
     watching.shut_down()

@@ -1765,7 +1765,7 @@ type Conduct = succeed | break_down | hang
 
 // A product's runs follow these in turn, and then keep to the last.
 fn plan(product: Str, conducts: [Conduct]) {
-  write_file("plans/{product}", conducts.map(conduct => conduct.name).join(" "))
+  write_file("plans/{product.percent_encode()}", conducts.map(conduct => conduct.name).join(" "))
 }
 
 // A stand-in that takes two seconds to add up the units, unless it has another plan. Each run adds
@@ -1777,7 +1777,12 @@ fn forecast_by_plan() -> u8 {
   number = io.read_text("started").lines().count(line => line == product)
   io.print_error("run {number}")
 
-  planned = io.read_text("plans/{product}") catch io.Error { reason: :missing, .. } { "succeed" }
+  planned = io.read_text(
+    "plans/{product.percent_encode()}"
+  ) catch io.Error { reason: :missing, .. } {
+    "succeed"
+  }
+
   name = planned.words().list().first_items(number).last() else panic("a plan isn't empty")
   conduct = Conduct.from_name(name) else panic("a plan has only conducts")
   total = rows.sum(row => row.cut(',').1?.to_int() else panic("a row has units"))
@@ -2119,5 +2124,115 @@ test "whatever fails, results and failures come and go in one step" with scenari
     expect run_once("--allow-failures 1").exit_code == 3
     power_loss()
     expect published() == second
+  })
+}
+
+// Expects just these files beside MANIFEST, which names them in this order.
+fn expect_files(files: [(Text, Text)]) {
+  expect published() == files.sorted() and manifest_names() == files.map(((name, _)) => copy name)
+}
+
+fn old_sums_with(ending: Str) -> List<(Text, Text)> {
+  [("bed{ending}", "1"), ("sofa{ending}", "2"), ("desk{ending}", "3")]
+}
+
+test "another ending has the same results published under new names" with scenarios {
+  with_machine(() => {
+    deliver(old_file)
+    expect sum_once("--jobs 1 --ending .csv").exit_code == 0
+    expect_files([("bed.csv", "1"), ("sofa.csv", "2"), ("desk.csv", "3")])
+
+    for (options, ending) in [("--ending _forecast.csv", "_forecast.csv"), ("", ".out")] {
+      again = sum_once(options)
+      expect again.exit_code == 0 and started() == "bed sofa desk"
+      expect again.stderr.contains("published 3 results: 3 reused, 0 run\n")
+      expect_files(old_sums_with(ending))
+    }
+  })
+}
+
+test "an ending may be empty, or start with a dash" with scenarios {
+  with_machine(() => {
+    deliver(old_file)
+    ending = each("", "-forecast.csv", "-", "--", "-h", "..")
+    expect sum_once(each("--ending '{ending}'", "--ending={ending}")).exit_code == 0
+    expect_files(old_sums_with(ending))
+  })
+}
+
+test "a product is spelled as usual before the ending, and keeps its dots" with scenarios {
+  with_machine(() => {
+    deliver("{old_file}a/b,4\n702.611.50,5\n")
+    expect sum_once("--ending .csv").exit_code == 0
+    expect_files(old_sums_with(".csv") + [("a%2Fb.csv", "4"), ("702.611.50.csv", "5")])
+  })
+}
+
+test "a failure has its usual name beside results with another ending" with scenarios {
+  with_machine(() => {
+    plan("sofa", [:break_down, :succeed])
+    deliver(new_file)
+    options = "--jobs 1 --allow-failures 1 --ending _forecast.csv"
+    expect sum_once(options).exit_code == 3
+    expect_files([("bed_forecast.csv", "10"), breakdown("sofa", 1), ("desk_forecast.csv", "30")])
+
+    expect sum_once(options).exit_code == 0 and started() == "bed sofa desk sofa"
+    expect_files([
+      ("bed_forecast.csv", "10"),
+      ("sofa_forecast.csv", "200"),
+      ("desk_forecast.csv", "30"),
+    ])
+  })
+}
+
+test "early results are published under the ending of the watcher that publishes" with scenarios {
+  with_machine(() => {
+    first = start_summing("--jobs 1")
+    upload_more(new_file)
+    wait(1m)
+    stop(first)
+    expect started() == "bed sofa"
+
+    second = start_summing("--ending .csv")
+    finish_upload()
+    wait(1m)
+    expect_files([("bed.csv", "10"), ("sofa.csv", "200"), ("desk.csv", "30")])
+    expect second.stderr().contains("published 3 results: 2 reused, 1 run\n")
+  })
+}
+
+test "an ending that's too long or has other characters exits with 2" with scenarios {
+  with_machine(() => {
+    deliver(old_file)
+    expect sum_once("--jobs 1 --ending _weekly_forecast.csv").exit_code == 0
+    expect_files(old_sums_with("_weekly_forecast.csv"))
+
+    if each(false, true) { deliver(new_file) }
+    for ending in ["_monthly_forecast.csv", "/x", "'.c sv'", ".kök"] {
+      expect sum_once("--ending {ending}").exit_code == 2 and started() == "bed sofa desk"
+      expect_files(old_sums_with("_weekly_forecast.csv"))
+    }
+  })
+}
+
+// After the chmod the early results are older than the final file, so only a repeat spares them.
+test "publishing under another ending costs the next upload nothing" with scenarios {
+  with_machine(() => {
+    deliver(old_file)
+    first = start_summing("--jobs 1 --ending '{each(".out", "", "_a.b.c")}'")
+    wait(1m)
+    upload_more(new_file)
+    wait(1m)
+    stop(first)
+    chmod_final()
+
+    ending = each(".csv", "", "_forecast.csv")
+    _ = start_summing("--jobs 1 --ending '{ending}'")
+    wait(1m)
+    expect_files(old_sums_with(ending))
+    finish_upload()
+    wait(1m)
+    expect started() == "bed sofa desk bed sofa desk"
+    expect_files([("bed{ending}", "10"), ("sofa{ending}", "200"), ("desk{ending}", "30")])
   })
 }

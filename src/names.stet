@@ -3,12 +3,22 @@ import codec
 import sha256
 
 // What a product's file holds.
-pub table Kind | ending: Str {
-  forecast     | ".out"
-  failure      | ".err"
+pub type Kind = forecast | failure
+
+// What the operator has each result's name end with.
+pub type Ending = Text where is_ending(it)
+
+pub fn is_ending(text: Str) -> Bool {
+  text.size <= 20
+    and text.bytes.all(byte => byte is 'a'..='z' | 'A'..='Z' | '0'..='9' | '.' | '-' | '_')
 }
 
-// Linux allows 255 bytes in a name, and this leaves room for a hash and the extension.
+pub const failure_ending = ".err"
+
+// This is Linux's limit.
+const max_name_bytes = 255
+
+// A longer stem is cut, and gets a hash.
 const max_stem_bytes = 180
 
 const hex_digits = "0123456789ABCDEF"
@@ -62,27 +72,28 @@ fn escape(product: [u8]) -> Text {
 }
 
 // A name gives back its product, or else the product's hash. Only the second kind has a `~`.
-pub spec fn is_name_of(name: [u8], product: [u8], kind: Kind) -> Bool {
-  stem = name.strip_suffix(kind.ending) else return false
+pub spec fn is_name_of(name: [u8], product: [u8], ending: [u8]) -> Bool {
+  stem = name.strip_suffix(ending) else return false
   if not stem.has('~') { return spells(stem, product) }
   stem.size >= 64 and codec.hex_decoded(stem[stem.size - 64..]) == sha256.sha256_of(product)
 }
 
-pub fn file_name(product: [u8], kind: Kind) -> Text {
+pub fn file_name(product: [u8], ending: Ending) -> Text {
   claim result.size <= 255
   claim every byte in result.bytes { byte != '/' and byte != 0 }
-  claim is_name_of(result, product, kind)
+  claim is_name_of(result, product, ending)
 
   stem = escape(product)
-  if stem.size <= max_stem_bytes { return "{stem}{kind.ending}" }
-  "{stem.first_bytes(max_stem_bytes)}~{codec.hex(sha256.sha256(product))}{kind.ending}"
+  if stem.size <= max_stem_bytes { return "{stem}{ending}" }
+  tail = "~{codec.hex(sha256.sha256(product))}{ending}"
+  "{stem.first_bytes(min(max_stem_bytes, max_name_bytes - tail.size))}{tail}"
 }
 
 // Two products share a name only if they're a collision in SHA-256.
-pub proof fn names_differ(a: [u8], b: [u8], a_kind: Kind, b_kind: Kind) {
+pub proof fn names_differ(a: [u8], b: [u8], ending: Ending) {
   require a != b, sha256.sha256_of(a) != sha256.sha256_of(b)
 
-  claim if file_name(a, a_kind) returns first {
-    if file_name(b, b_kind) returns second { first != second }
+  claim if file_name(a, ending) returns first {
+    if file_name(b, ending) returns second { first != second }
   }
 }

@@ -4,6 +4,7 @@ import system
 import tasks
 import ./final
 import ./inbox as inboxes { Final, Inbox }
+import ./names { Ending }
 import ./pool as pools { FileChanged, Pool }
 import ./recipe { RecipeChanged }
 import ./sections { BadRow, Format }
@@ -23,6 +24,7 @@ pub type Watcher {
   pool: Pool,
   format: Format,
   tolerance: final.Tolerance,
+  ending: Ending,
   // The latest final file that has had its outcome.
   handled: Version? = none,
   was_refused: Bool = false,
@@ -38,8 +40,9 @@ pub fn Watcher.new(
   take pool: Pool,
   format: Format,
   tolerance: final.Tolerance,
+  ending: Ending,
 ) -> Watcher {
-  Watcher { inbox, pool, format, tolerance }
+  Watcher { inbox, pool, format, tolerance, ending }
 }
 
 // Watches until a new final file has been published or refused, or a pause begins. Fails if the
@@ -126,9 +129,9 @@ fn Watcher.process(edit self, arrival: Final) -> Outcome? {
   if @upload?.is_same_file(version) == true { @upload = none }
   next_upload = @upload.take()
   (outcome, is_repeat) = {
-    publication = final.publish(arrival, @format, @tolerance, edit @inbox, edit @pool)
-    ending: Outcome = if publication.has_failures { :published_with_failures } else { :published }
-    (ending, publication.is_repeat)
+    publication = final.publish(arrival, @format, @tolerance, @ending, edit @inbox, edit @pool)
+    success: Outcome = if publication.has_failures { :published_with_failures } else { :published }
+    (success, publication.is_repeat)
   } catch e {
     match e {
       BadRow(reason) => {
