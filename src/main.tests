@@ -2236,3 +2236,15 @@ test "publishing under another ending costs the next upload nothing" with scenar
     expect_files([("bed{ending}", "10"), ("sofa{ending}", "200"), ("desk{ending}", "30")])
   })
 }
+
+test "a result that would be called MANIFEST is published beside it" with scenarios {
+  with_machine(() => {
+    (product, ending) = each(("MANIFEST", ""), ("MANI", "FEST"))
+    deliver("{old_file}{product},4\n")
+    expect sum_once("--ending '{ending}'").exit_code == 0
+    expect_files(old_sums_with(ending) + [("%4DANIFEST", "4")])
+
+    expect sum_once().stderr.contains("published 4 results: 4 reused, 0 run\n")
+    expect_files(old_sums_with(".out") + [("{product}.out", "4")])
+  })
+}

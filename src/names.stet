@@ -15,6 +15,9 @@ pub fn is_ending(text: Str) -> Bool {
 
 pub const failure_ending = ".err"
 
+// The list of the published files, which is in the same folder as they are.
+pub const manifest_name = "MANIFEST"
+
 // This is Linux's limit.
 const max_name_bytes = 255
 
@@ -51,7 +54,7 @@ spec fn spells(stem: [u8], product: [u8]) -> Bool {
   unescaped(stem) == product.map(byte => Int(byte))
 }
 
-fn escape(product: [u8]) -> Text {
+fn escape(product: [u8], escapes_first: Bool = false) -> Text {
   claim every byte in result.bytes { byte != '/' and byte != 0 and byte != '~' }
   claim spells(result, product)
 
@@ -61,7 +64,7 @@ fn escape(product: [u8]) -> Text {
     invariant spells(escaped, product[..at])
     invariant every i in max(escaped.size - 2, 0)..escaped.size { escaped[i] != '%' }
 
-    if is_kept(byte, at == 0, is_utf8) {
+    if is_kept(byte, at == 0, is_utf8) and not (at == 0 and escapes_first) {
       escaped.push(byte)
     } else {
       escaped.extend(['%', hex_digits[byte / 16], hex_digits[byte % 16]])
@@ -83,7 +86,8 @@ pub fn file_name(product: [u8], ending: Ending) -> Text {
   claim every byte in result.bytes { byte != '/' and byte != 0 }
   claim is_name_of(result, product, ending)
 
-  stem = escape(product)
+  var stem = escape(product)
+  if "{stem}{ending}" == manifest_name { stem = escape(product, escapes_first: true) }
   if stem.size <= max_stem_bytes { return "{stem}{ending}" }
   tail = "~{codec.hex(sha256.sha256(product))}{ending}"
   "{stem.first_bytes(min(max_stem_bytes, max_name_bytes - tail.size))}{tail}"

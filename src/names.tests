@@ -40,3 +40,11 @@ test "an ending has only ASCII letters, digits, dots, dashes and underscores" {
   allowed = "abcdefghijklmnopqrstuvwxyzABCDEFGHIJKLMNOPQRSTUVWXYZ0123456789.-_"
   expect is_ending("a{char}b") == allowed.contains("{char}")
 }
+
+test "only a name that would be the manifest's has its first letter escaped" {
+  at = each(1..=8)
+  (product, ending) = (manifest_name[..at], manifest_name[at..])
+  expect file_name(product, ending) == "%4DANIFEST"
+  expect file_name(product, "{ending}.out") == "MANIFEST.out"
+  expect file_name(product.lower_ascii(), ending.lower_ascii()) == "manifest"
+}

@@ -7,7 +7,7 @@
 import file_changes
 import io
 import system
-import ./names { Kind }
+import ./names { Kind, manifest_name }
 
 // Names everything that a result depends on, so a finished result is right for any file that has a
 // section with its key.
@@ -18,8 +18,6 @@ pub data Entry { name: Text, key: Key, kind: Kind = :forecast }
 
 // One way to recognize a final name. A hold is saved under several, and any of them finds it.
 pub type HoldId = Text
-
-const manifest_name = "MANIFEST"
 
 pub type Store { top: Path }
 
@@ -143,15 +141,16 @@ pub fn Store.write_draft(self, entries: [Entry]) {
 
   io.remove_tree(@draft(), durable: false)
   io.make_folders(@draft())
+  io.save("{@draft()}/{manifest_name}", manifest(entries), durable: false)
   for entry in entries {
-    // The name has to be new, since a disk that ignores case has one name for two products.
+    // The name has to be new, since a disk that ignores case has one name for two products, or for
+    // a product and the manifest.
     path = @draft_path(entry)
     draft = io.create_new(path, replacing: path)
     io.open(@source_path(entry)).read_with(chunk => draft.add(chunk))
     draft.close()
   }
 
-  io.save("{@draft()}/{manifest_name}", manifest(entries), durable: false)
   io.sync_tree(@draft())
 }
 

@@ -111,3 +111,13 @@ test "the same sections are published whatever their files are called" {
   store.publish_draft()
   expect store.is_published(["a"]) and not store.is_published(["b"])
 }
+
+test "the manifest never replaces a result, even on a disk that ignores case" {
+  Fs.ignores_case = true
+  (store, _lock) = open("out")
+  _ = store.publish(["a"])
+  expect store.write_draft([Entry { name: "manifest", key: "a" }]) fails io.Error {
+    reason: :exists,
+    ..,
+  }
+}
