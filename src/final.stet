@@ -35,11 +35,12 @@ spec fn are_entries_for(
   rows = sales_file.rows_of(file, format.separator)
   products = sales_file.products_in(rows, format)
   entries.size == products.size and every at, entry in entries {
-    names.is_name_of(
-      entry.name,
-      products[at],
-      if entry.kind is :failure { names.failure_ending } else { ending },
-    ) and entry.key == command.key_for(sales_file.section_in(rows, products[at], format))
+    is_named = match entry.kind {
+      :forecast => names.is_name_of(entry.name, products[at], ending)
+      :failure => names.is_failure_name_of(entry.name, products[at])
+    }
+
+    is_named and entry.key == command.key_for(sales_file.section_in(rows, products[at], format))
   }
 }
 
@@ -160,12 +161,13 @@ fn entries_for(
   given_up: Set<Key>,
   ending: Ending,
 ) -> List<Entry> {
+  result_names = Set.of(confirmed.map(section => names.result_name(section.product, ending)))
   confirmed.map(section => {
     key = pool.key(section)
     if given_up.has(key) {
-      Entry { name: names.file_name(section.product, names.failure_ending), key, kind: :failure }
+      Entry { name: names.failure_name(section.product, result_names), key, kind: :failure }
     } else {
-      Entry { name: names.file_name(section.product, ending), key }
+      Entry { name: names.result_name(section.product, ending), key }
     }
   })
 }

@@ -2248,3 +2248,37 @@ test "a result that would be called MANIFEST is published beside it" with scenar
     expect_files(old_sums_with(".out") + [("{product}.out", "4")])
   })
 }
+
+fn displaced_breakdown(product: Str) -> (Text, Text) {
+  ("{product}~failed", breakdown(product, 1).1)
+}
+
+test "a failure never has the name of another product's result" with scenarios {
+  with_machine(() => {
+    (other, ending) = each(("sofa.err", ""), ("sofa.", "err"), ("so", "fa.err"))
+    (sofa_fails, other_fails) = (each(false, true), each(false, true))
+    if sofa_fails { plan("sofa", [:break_down]) }
+    if other_fails { plan(other, [:break_down]) }
+    deliver("{header}bed,1\nsofa,2\n{other},3\n")
+
+    ended = sum_once("--allow-failures 2 --ending '{ending}'")
+    expect ended.exit_code == if sofa_fails or other_fails { 3 } else { 0 }
+    expect_files([
+      ("bed{ending}", "1"),
+      if sofa_fails { displaced_breakdown("sofa") } else { ("sofa{ending}", "2") },
+      if other_fails { breakdown(other, 1) } else { ("sofa.err", "3") },
+    ])
+  })
+}
+
+test "a failure can't be taken for its own result when the ending is .err" with scenarios {
+  with_machine(() => {
+    plan("sofa", [:break_down, :succeed])
+    deliver(old_file)
+    expect sum_once("--allow-failures 1 --ending .err").exit_code == 3
+    expect_files([("bed.err", "1"), displaced_breakdown("sofa"), ("desk.err", "3")])
+
+    expect sum_once("--allow-failures 1 --ending .err").exit_code == 0
+    expect_files(old_sums_with(".err"))
+  })
+}

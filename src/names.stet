@@ -5,15 +5,20 @@ import sha256
 // What a product's file holds.
 pub type Kind = forecast | failure
 
+const max_ending_bytes = 20
+
 // What the operator has each result's name end with.
 pub type Ending = Text where is_ending(it)
 
 pub fn is_ending(text: Str) -> Bool {
-  text.size <= 20
+  text.size <= max_ending_bytes
     and text.bytes.all(byte => byte is 'a'..='z' | 'A'..='Z' | '0'..='9' | '.' | '-' | '_')
 }
 
-pub const failure_ending = ".err"
+const failure_ending = ".err"
+
+// A failure has this ending if its usual name is a result's. No `Ending` has a `~`.
+const spare_ending = "~failed"
 
 // The list of the published files, which is in the same folder as they are.
 pub const manifest_name = "MANIFEST"
@@ -81,9 +86,14 @@ pub spec fn is_name_of(name: [u8], product: [u8], ending: [u8]) -> Bool {
   stem.size >= 64 and codec.hex_decoded(stem[stem.size - 64..]) == sha256.sha256_of(product)
 }
 
-pub fn file_name(product: [u8], ending: Ending) -> Text {
+fn file_name(product: [u8], ending: Str) -> Text {
+  require ending.size <= max_ending_bytes
+
   claim result.size <= 255
-  claim every byte in result.bytes { byte != '/' and byte != 0 }
+  claim if not ending.has('/') and not ending.has(0) {
+    every byte in result.bytes { byte != '/' and byte != 0 }
+  }
+
   claim is_name_of(result, product, ending)
 
   var stem = escape(product)
@@ -91,6 +101,19 @@ pub fn file_name(product: [u8], ending: Ending) -> Text {
   if stem.size <= max_stem_bytes { return "{stem}{ending}" }
   tail = "~{codec.hex(sha256.sha256(product))}{ending}"
   "{stem.first_bytes(min(max_stem_bytes, max_name_bytes - tail.size))}{tail}"
+}
+
+pub fn result_name(product: [u8], ending: Ending) -> Text { file_name(product, ending) }
+
+pub spec fn is_failure_name_of(name: [u8], product: [u8]) -> Bool {
+  is_name_of(name, product, failure_ending) or is_name_of(name, product, spare_ending)
+}
+
+// `result_names` has a name for each of the file's products, even those that failed, since a report
+// under any of them would be read as a forecast.
+pub fn failure_name(product: [u8], result_names: Set<Text>) -> Text {
+  usual = file_name(product, failure_ending)
+  if result_names.has(usual) { file_name(product, spare_ending) } else { usual }
 }
 
 // Two products share a name only if they're a collision in SHA-256.
