@@ -2018,8 +2018,23 @@ test "a repeat costs the next upload nothing, even if it fails again or is refus
 type Plan = List<Conduct> where 1 <= it.size <= 4
 type Few = Int where 0 <= it <= 3
 
+table Naming     | option: Str              | result: Str     | failure: Str {
+  usual          | ""                       | ".out"          | ".err"
+  csv            | "--ending _forecast.csv" | "_forecast.csv" | ".err"
+  bare           | "--ending ''"            | ""              | ".err"
+  like_a_failure | "--ending .err"          | ".err"          | "~failed"
+}
+
 // One use of --once, on the old file or the new one.
-data Round { is_new: Bool, plans: [Plan; 3], further_tries: Few, allowed: Few, is_parallel: Bool }
+data Round {
+  is_new: Bool,
+  plans: [Plan; 3],
+  further_tries: Few,
+  allowed: Few,
+  is_parallel: Bool,
+  naming: Naming,
+}
+
 type Rounds = List<Round> where it.size <= 4
 
 const products: List<Text> = ["bed", "sofa", "desk"]
@@ -2053,13 +2068,13 @@ fn FailureModel.run(edit self, round: Round) -> (List<Text>, Map<Text, Text>) {
   (order, failures)
 }
 
-fn FailureModel.publish(edit self, is_new: Bool, failures: Map<Text, Text>) {
-  @published = (if is_new { new_sums } else { old_sums }).map(((name, total)) => {
+fn FailureModel.publish(edit self, round: Round, failures: Map<Text, Text>) {
+  @published = (if round.is_new { new_sums } else { old_sums }).map(((name, total)) => {
     product = name.trim_suffix(".out")
     if failures.get(product) is some(report) {
-      ("{product}.err", copy report)
+      (product + round.naming.failure, copy report)
     } else {
-      (copy name, copy total)
+      (product + round.naming.result, copy total)
     }
   })
 }
@@ -2075,7 +2090,8 @@ test "whichever runs fail, the tries, the files, the counts and the exit code ar
       for at, product in products { plan(product, round.plans[at]) }
       deliver(if round.is_new { new_file } else { old_file })
       limits = "--time-limit 3 --tries {round.further_tries + 1} --allow-failures {round.allowed}"
-      ended = sum_once("--jobs {if round.is_parallel { 3 } else { 1 }} {limits}")
+      ended =
+        sum_once("--jobs {if round.is_parallel { 3 } else { 1 }} {limits} {round.naming.option}")
 
       reused = products.count(product => model.finished.has((copy product, round.is_new)))
       (order, failures) = model.run(round)
@@ -2090,7 +2106,7 @@ test "whichever runs fail, the tries, the files, the counts and the exit code ar
           model.finished.retain(((_, is_new)) => is_new == round.is_new)
         }
 
-        model.publish(round.is_new, failures)
+        model.publish(round, failures)
         (count, failed) =
           (3 - failures.size, if failures.is_empty() { "" } else { ", {failures.size} failed" })
         expect ended.stderr.contains(
@@ -2280,5 +2296,74 @@ test "a failure can't be taken for its own result when the ending is .err" with 
 
     expect sum_once("--allow-failures 1 --ending .err").exit_code == 0
     expect_files(old_sums_with(".err"))
+  })
+}
+
+// Products and endings that are made of these often run together into the same name.
+table Piece | text: Str {
+  a         | "a"
+  err       | ".err"
+  mani      | "MANI"
+  fest      | "FEST"
+}
+
+type Pieces = List<Piece> where it.size <= 2
+data Sale { start: Piece, rest: Pieces, has_failed: Bool }
+type Sales = List<Sale> where it.size <= 6
+
+fn joined(pieces: [Piece]) -> Text { pieces.map(piece => piece.text).join("") }
+
+test "whatever the products and the ending, each product has a file of its own" (
+  sales: Sales,
+  ending: Pieces,
+) with scenarios {
+  set_time_limit(120s)
+  with_machine(() => {
+    var has_failed = Map.of(sales, sale => (sale.start.text + joined(sale.rest), sale.has_failed))
+    has_failed["bed"] = false
+    rows = has_failed.map((product, failed) => "{product},{if failed { "bad" } else { "1" }}\n")
+    deliver(header + rows.join(""))
+    ended = run_once("--allow-failures 6 --ending '{joined(ending)}'")
+    expect ended.exit_code == if has_failed.values().has(true) { 3 } else { 0 }
+
+    stems = has_failed.keys().map(product => {
+      if product.starts_with(".") { "%2E{product[1..]}" } else { copy product }
+    })
+
+    results = stems.map(stem => stem + joined(ending))
+    expect_files(List.filled_by(rows.size, at => {
+      if rows[at].contains("bad") {
+        usual = "{stems[at]}.err"
+        (
+          if results.has(usual) { "{stems[at]}~failed" } else { usual },
+          "the command exited with 3\n",
+        )
+      } else {
+        (
+          if results[at] == "MANIFEST" { "%4DANIFEST" } else { copy results[at] },
+          (header + rows[at]).upper_ascii(),
+        )
+      }
+    }))
+  })
+}
+
+test "whatever fails, the names are all old or all new, and nothing is run again" with scenarios {
+  set_time_limit(120s)
+  with_machine(() => {
+    publish_old_sums()
+
+    // A program that a disk error hides looks just like one that was removed. That's a change to
+    // the command, which does have everything run again.
+    has_errors = each(false, true)
+    left_out: List<sim.FaultKind> = if has_errors { [] } else { [:error] }
+    interrupted = simulate(except: left_out, () => sum_once("--ending .csv"))
+    is_renamed = interrupted.exit_code == 0 or published() != old_sums
+    expect_files(old_sums_with(if is_renamed { ".csv" } else { ".out" }))
+
+    expect sum_once("--ending .csv").exit_code == 0
+    if not has_errors { expect started() == "bed sofa desk" }
+    power_loss()
+    expect_files(old_sums_with(".csv"))
   })
 }
