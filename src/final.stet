@@ -88,6 +88,8 @@ pub fn publish(
     }
   }
 
+  claim before Store.write_draft(_, entries) { last entries_for returned made and made == entries }
+
   // No file takes the results away and leaves none, or has more failures than are allowed.
   claim before Store.write_draft(_, entries) {
     (any entry in entries { entry.kind is :forecast })
@@ -161,6 +163,23 @@ fn entries_for(
   given_up: Set<Key>,
   ending: Ending,
 ) -> List<Entry> {
+  // A failure is never where a result belongs, whether that's its own product's or another's.
+  claim every entry in result {
+    entry.kind is :forecast
+      or every section in confirmed { entry.name != names.result_name(section.product, ending) }
+  }
+
+  // It has its usual name unless a result's name is that one.
+  claim result.size == confirmed.size and every at, entry in result {
+    entry.kind is :forecast or entry.name.ends_with(".err") or any section in confirmed {
+      names.is_name_of(names.result_name(section.product, ending), confirmed[at].product, ".err")
+    }
+  }
+
+  claim every at, entry in result {
+    confirmed[at].product.is_empty() or entry.name != names.manifest_name
+  }
+
   result_names = Set.of(confirmed.map(section => names.result_name(section.product, ending)))
   confirmed.map(section => {
     key = pool.key(section)

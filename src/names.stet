@@ -62,6 +62,7 @@ spec fn spells(stem: [u8], product: [u8]) -> Bool {
 fn escape(product: [u8], escapes_first: Bool = false) -> Text {
   claim every byte in result.bytes { byte != '/' and byte != 0 and byte != '~' }
   claim spells(result, product)
+  claim if escapes_first and not product.is_empty() { result.starts_with("%") }
 
   is_utf8 = product.utf8() is not none
   var escaped = List<u8>()
@@ -86,15 +87,16 @@ pub spec fn is_name_of(name: [u8], product: [u8], ending: [u8]) -> Bool {
   stem.size >= 64 and codec.hex_decoded(stem[stem.size - 64..]) == sha256.sha256_of(product)
 }
 
+spec fn is_one_name(name: [u8]) -> Bool {
+  name.size <= 255 and every byte in name { byte != '/' and byte != 0 }
+}
+
 fn file_name(product: [u8], ending: Str) -> Text {
   require ending.size <= max_ending_bytes
 
-  claim result.size <= 255
-  claim if not ending.has('/') and not ending.has(0) {
-    every byte in result.bytes { byte != '/' and byte != 0 }
-  }
-
+  claim if is_one_name(ending) { is_one_name(result) }
   claim is_name_of(result, product, ending)
+  claim product.is_empty() or result != manifest_name
 
   var stem = escape(product)
   if "{stem}{ending}" == manifest_name { stem = escape(product, escapes_first: true) }
@@ -103,7 +105,13 @@ fn file_name(product: [u8], ending: Str) -> Text {
   "{stem.first_bytes(min(max_stem_bytes, max_name_bytes - tail.size))}{tail}"
 }
 
-pub fn result_name(product: [u8], ending: Ending) -> Text { file_name(product, ending) }
+pub fn result_name(product: [u8], ending: Ending) -> Text {
+  claim is_one_name(result) and is_name_of(result, product, ending)
+  claim product.is_empty() or result != manifest_name
+  claim not result.ends_with(spare_ending)
+
+  file_name(product, ending)
+}
 
 pub spec fn is_failure_name_of(name: [u8], product: [u8]) -> Bool {
   is_name_of(name, product, failure_ending) or is_name_of(name, product, spare_ending)
@@ -112,15 +120,26 @@ pub spec fn is_failure_name_of(name: [u8], product: [u8]) -> Bool {
 // `result_names` has a name for each of the file's products, even those that failed, since a report
 // under any of them would be read as a forecast.
 pub fn failure_name(product: [u8], result_names: Set<Text>) -> Text {
+  claim is_one_name(result) and is_failure_name_of(result, product) and result != manifest_name
+  claim result.ends_with(spare_ending) or not result_names.has(result)
+
+  // Any other failure has its usual name.
+  claim result.ends_with(failure_ending)
+    or any name in result_names { is_name_of(name, product, failure_ending) }
+
   usual = file_name(product, failure_ending)
   if result_names.has(usual) { file_name(product, spare_ending) } else { usual }
 }
 
-// Two products share a name only if they're a collision in SHA-256.
-pub proof fn names_differ(a: [u8], b: [u8], ending: Ending) {
+// Two results, or two failures, share a name only if their products are a collision in SHA-256.
+pub proof fn names_differ(a: [u8], b: [u8], ending: Ending, result_names: Set<Text>) {
   require a != b, sha256.sha256_of(a) != sha256.sha256_of(b)
 
-  claim if file_name(a, ending) returns first {
-    if file_name(b, ending) returns second { first != second }
+  claim if result_name(a, ending) returns first {
+    if result_name(b, ending) returns second { first != second }
+  }
+
+  claim if failure_name(a, result_names) returns first {
+    if failure_name(b, result_names) returns second { first != second }
   }
 }
