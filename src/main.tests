@@ -1970,6 +1970,30 @@ test "a failure is that of the last try, and isn't retried while its file sits t
   })
 }
 
+test "a mended command waits for a restart or a rename, and then runs every product"
+    with scenarios {
+  with_machine(() => {
+    plan("sofa", [:break_down, :succeed])
+    deliver(old_file)
+    options = "--jobs 1 --allow-failures 1"
+    process = start_summing(options)
+    wait(1m)
+    write_file("/bin/forecast", "version 2")
+    wait(10m)
+    expect started() == "bed sofa desk" and published() == old_sums[..2] + [breakdown("sofa", 1)]
+
+    if each(false, true) {
+      rename_away_and_back()
+    } else {
+      stop(process)
+      _ = start_summing(options)
+    }
+
+    wait(1m)
+    expect started() == "bed sofa desk bed sofa desk" and published() == old_sums
+  })
+}
+
 test "trying the published file's failures again stops no early run" with scenarios {
   with_machine(() => {
     plan("sofa", [:break_down, :succeed])
