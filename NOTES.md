@@ -49,6 +49,8 @@
   copying a repeat's results. A run that ends by itself in that time is judged by how it ended.
 - Mending the command doesn't retry a published file's failures. An edit reruns every product, and I
   choose when that happens.
+- If OUT's disk ignores case, two names that differ only in case end the watcher with 1, and the
+  earlier results stay. That includes the product `manifest` with `--ending ''`.
 
 ## Other rules
 - A file is final once it's renamed to the final name. A write under that name holds it.
