@@ -55,8 +55,6 @@ data Options {
   program: cli.Setting,     // reads one product's rows on standard input, and prints a result
   arguments: cli.Rest,
 }
-  where names.is_ending(ending.text()),
-    "--ending is up to 20 ASCII letters, digits, dots, dashes and underscores"
 
 Options is cli.Cli {
   file as "--file FILE"
@@ -88,6 +86,11 @@ fn run(options: Options) -> u8 {
   file = options.file.path()
   out = options.out.path()
   program = options.program.setting()
+  ending = names.Ending.of(options.ending.text()) else return io.report(
+    2,
+    "headstart: --ending takes up to 20 ASCII letters, digits, dots, dashes and underscores",
+  )
+
   if io.is_within(file, out) {
     return io.report(2, "headstart: --file can't be inside --out")
   }
@@ -119,7 +122,7 @@ fn run(options: Options) -> u8 {
   time_limit = options.time_limit.map(seconds => Duration.from_seconds(seconds)) else forever
   commands = Pool.new(results, command, options.jobs else cores.count(), time_limit)
   tolerance = final.Tolerance { tries: options.tries, failures: options.allow_failures }
-  var watching = Watcher.new(arrivals, commands, options.format(), tolerance, options.ending.text())
+  var watching = Watcher.new(arrivals, commands, options.format(), tolerance, ending)
   Log.line("watching for {options.file}")
   exit_code = watch(edit watching, options.once) catch e {
     watching.shut_down()

@@ -10,7 +10,7 @@ const max_ending_bytes = 20
 // What the operator has each result's name end with.
 pub type Ending = Text where is_ending(it)
 
-pub fn is_ending(text: Str) -> Bool {
+fn is_ending(text: Str) -> Bool {
   text.size <= max_ending_bytes
     and text.bytes.all(byte => byte is 'a'..='z' | 'A'..='Z' | '0'..='9' | '.' | '-' | '_')
 }
