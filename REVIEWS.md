@@ -80,3 +80,68 @@ README.md or NOTES.md names each of these gaps. I tried each, and each could hur
 4. **A cut-off file replaces good results** if its uploader renames it, or if a watcher is started
    after the folder's link was repointed. Both are recorded as limits. Each time, sofa's result
    became 2 and desk's was removed, and nothing in that publication's log showed it.
+
+## 2027-01-09, second review, of 4817125
+The code is as it was, so bugs 1 to 3 above are still open. I looked elsewhere, and tried:
+- Every Unicode character but NUL in product names (25,275 products), a 4.5 GB section and result,
+  and a folder with 100,000 other files.
+- Scripts named through links, `..` and odd bytes, a working folder that's replaced, and what a
+  command inherits. Starts under `nohup`, with closed streams and with SIGCHLD ignored.
+- A copy that goes on writing after an upload is renamed over it, a pipe or a folder under the
+  watched names, folders that are moved, and the same name in a subfolder.
+- 257 runs that each had a system call fail, or were killed at one, by `strace`. Disk errors and
+  kills left all the old results or all the new. A forced error in reading a command's output pipe
+  did publish an empty result. I know of no way for that to happen unforced, so I don't count it.
+
+I didn't try a power cut, a shared disk, a real mount or a second user. OLD, NEW and the options are
+as above, and ./forecast prints the sum of the units.
+
+### Bug 4: an empty stand-in for the folder ends a hold, and the half-sent file is published
+**Input.** A watcher has published OLD. A copy of NEW straight to in/sales.csv dies after `sofa,2`
+of `sofa,200`, and the watcher says that the name is held. Stop it, and run
+`mv in week1; mkdir in`. Start a watcher and stop it again. Then run `rmdir in; mv week1 in`, and
+`--once ./forecast`. (A watcher that starts before the upload's disk is mounted would see such an
+empty folder too.)
+
+**Right answer.** The name is still held and OLD's results stay, by rules 2 and 7. Nobody renamed,
+removed or released the file, and none of the limits on those rules covers this. README.md does let
+a hold end when "nothing has that name", but the held file had its name in its own folder all along.
+
+**What it did.** The second watcher dropped the hold without a word. The last one published the
+cut-off file and exited with 0: sofa's result became 2, and desk's was removed. It's the same if the
+folder isn't moved back and the last watcher has `--file week1/sales.csv`, though that one obeys the
+hold if no watcher has run on the new folder.
+
+### Bug 5: renaming away and back does nothing if the final name is a link
+**Input.** OLD is in/week1.csv, and in/sales.csv is a symbolic link to it. A watcher with
+`--allow-failures 1` publishes it while sofa fails. sofa then stops failing. Run
+`mv in/sales.csv in/x; sleep 2; mv in/x in/sales.csv`.
+
+**Right answer.** sofa is run again, and sofa.out replaces sofa.err, as it does for a plain file.
+README.md and NOTES.md both give this as a way to try the failures again, and both allow a link.
+
+**What it did.** It ran nothing and logged nothing, and sofa.err stayed. README.md's way to get the
+mended results fails too: after an edit to the command's script, the old script's results stayed,
+even when the link was removed and made again. `touch in/sales.csv` works around it.
+
+### For the owner to decide
+These follow from README.md or NOTES.md, and go on from the four above. I tried each.
+
+5. **A stray quote swallows other products' rows if an inch mark comes later.** With the header
+   `product,units,note` and the rows `bed,1,"king`, `sofa,2,`, `desk,3,36" wide` and `sofa,4,`, the
+   first three rows all went to bed. sofa got only its last row, desk got no file, and the exit code
+   was 0, with no warning. Should text after the closing quote of a cell that spans lines have the
+   file refused?
+6. **A watcher that's held up makes good runs fail `--time-limit`.** With a limit of 3 s and the log
+   unread for 8 s, a run that takes 1 s and prints 590 KB was published as sofa.err, with `the
+   command ran over its time limit`. Suspending the watcher for 7 s had a whole file refused. A run
+   that printed only 30 KB got through that. NOTES.md says that the limit isn't enforced meanwhile,
+   but the time still counts against a run that's waiting for the watcher to take its output.
+7. **Each publication undoes a `chmod` of the results.** After `chmod 750 out/published` and
+   `chmod 640` on its files, the next ones were 755 and 644. The sections of a sales file with mode
+   600 were also copied to OUT/scratch with 644. README.md doesn't say how to keep either private.
+8. **Two live uploads starve early work.** With `--partial '.sales.csv.*'`, a 386 MB upload and a
+   tiny one grew by turns. The watcher began reading from the start 51 times in 20 s, and finished 6
+   of the 19 complete sections. With the large one alone, it finished all 19 within about 5 s.
+9. **A new folder can inherit a removed folder's hold.** I held w1/sales.csv, removed w1, and made
+   w2, which ext4 gave the same inode. `--once` called the complete w2/sales.csv held, and waited.
