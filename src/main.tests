@@ -627,6 +627,73 @@ test "results aren't reused once a program that's run through another changes" w
   })
 }
 
+// The files that a watcher has listed as the command's.
+fn followed(log: Str) -> List<Text> {
+  log.lines()
+    .filter_map(line => copy (try line.strip_prefix("following edits to ")).trim_chars("\""))
+}
+
+// The words that a watcher has said find no file.
+fn unfound(log: Str) -> List<Text> {
+  log.lines().filter_map(line => {
+    copy (try line.strip_suffix(" looks like a script, but finds no file")).trim_chars("\"")
+  })
+}
+
+test "a script that can't be found has to be given with --depends" with scenarios {
+  with_machine(() => {
+    deliver(old_file)
+    write_file("my model.sh", "1")
+    command = `forecast -c 'sh "my model.sh"'`
+    refused = run_command("{places} --once {command}")
+    expect refused.exit_code == 2 and runs() == [] and refused.stderr.contains("--depends")
+    expect unfound(refused.stderr) == ["model.sh"] and followed(refused.stderr) == ["/bin/forecast"]
+
+    for (version, run_count) in [("1", 3), ("1", 3), ("2", 6)] {
+      write_file("my model.sh", version)
+      ended = run_command("{places} --once --depends 'my model.sh' {command}")
+      expect ended.exit_code == 0 and runs().size == run_count
+      expect unfound(ended.stderr) == ["model.sh"]
+      expect followed(ended.stderr) == ["/bin/forecast", "my model.sh"]
+    }
+  })
+}
+
+test "no command is run with a script that's somewhere else, or isn't there yet" with scenarios {
+  with_machine(() => {
+    deliver(old_file)
+    for path in ["models/other.sh", "model.jar", "lib.jar"] { write_file(path, "") }
+    (arguments, word) = each(
+      ("-c 'sh ~/other.sh'", "~/other.sh"),
+      ("-c 'cd models && sh other.sh'", "other.sh"),
+      ("-cp model.jar:lib.jar", "model.jar:lib.jar"),
+      ("-c 'tee -a audit.sql'", "audit.sql"),
+    )
+
+    refused = run_command("{places} {each("--once", "")} forecast {arguments}")
+    expect refused.exit_code == 2 and runs() == [] and unfound(refused.stderr) == [word]
+  })
+}
+
+test "a script that's found is listed, and needs no --depends" with scenarios {
+  with_machine(() => {
+    deliver(old_file)
+    for path in ["my model.sh", "plain.sh"] { write_file(path, "") }
+    (arguments, script) = each(
+      ("'my model.sh'", "my model.sh"),
+      ("'--file=my model.sh'", "my model.sh"),
+      ("-fplain.sh", "plain.sh"),
+      ("plain.sh ./plain.sh", "plain.sh"),
+      ("-c 'sh plain.sh 2>> log.sql'", "plain.sh"),
+    )
+
+    ended = run_command("{places} --once forecast {arguments}")
+    expect ended.exit_code == 0 and unfound(ended.stderr) == []
+    expect followed(ended.stderr) == ["/bin/forecast", script]
+    expect ended.stderr.contains("anything else needs --depends")
+  })
+}
+
 test "a change to a log that's among the arguments doesn't throw work away" with scenarios {
   with_machine(() => {
     deliver("{header}bed,1\n")
