@@ -694,6 +694,63 @@ test "a script that's found is listed, and needs no --depends" with scenarios {
   })
 }
 
+// Ways to tell a command of a script in some folder, whether or not a watcher can follow them.
+table Wording  | before: Str        | after: Str | folder: Str {
+  alone        | ""                 | ""         | ""
+  long_option  | "--file="          | ""         | ""
+  short_option | "-f"               | ""         | ""
+  shell_line   | "sh "              | " -x"      | ""
+  quoted       | "sh \""            | "\""       | ""
+  from_home    | "sh ~/"            | ""         | "home/"
+  by_variable  | "sh $MODELS/"      | ""         | "models/"
+  after_cd     | "cd models && sh " | ""         | "models/"
+  class_path   | "lib.jar:"         | ""         | ""
+}
+
+table Prefix | text: Str {
+  plain      | ""
+  with_space | "my "
+  with_sign  | "weeks=4-"
+  with_amp   | "R&D-"
+}
+
+data Use { wording: Wording, prefix: Prefix, starts_argument: Bool }
+type Uses = List<Use> where 1 <= it.size <= 3
+
+test "however scripts are named, each is listed or warned of, and the list is true" (uses: Uses)
+    with scenarios {
+  set_time_limit(120s)
+  with_machine(() => {
+    var arguments = List<Text>(), scripts = List<Text>()
+    for at, one in uses {
+      name = "{one.prefix.text}model{at}.sh"
+      scripts.push("{one.wording.folder}{name}")
+      write_file(scripts[at], "1")
+      earlier = if not one.starts_argument and arguments.pop() is some(line) {
+        "{line}; "
+      } else {
+        ""
+      }
+
+      arguments.push("{earlier}{one.wording.before}{name}{one.wording.after}")
+    }
+
+    deliver("{header}bed,1\n")
+    command = "forecast --quick '{arguments.join("' '")}'"
+    first = run_command("{places} --once {command}")
+    (listed, named) = (followed(first.stderr), unfound(first.stderr))
+    expect (first.exit_code, runs().size) == if named.is_empty() { (0, 1) } else { (2, 0) }
+
+    with_depends = "{places} --once --depends /bin/forecast {command}"
+    expect run_command(with_depends).exit_code == 0
+    for at, script in scripts {
+      expect listed.has(script) != named.any(word => word.ends_with("model{at}.sh"))
+      write_file(script, "2")
+      expect run_command(with_depends).stderr.contains("0 reused, 1 run") == listed.has(script)
+    }
+  })
+}
+
 test "a change to a log that's among the arguments doesn't throw work away" with scenarios {
   with_machine(() => {
     deliver("{header}bed,1\n")
