@@ -1,13 +1,7 @@
 # Notes
 
 ## Open questions about the spec
-- **Are these the names that you want when an `--ending` makes two files share one?** Rules 5 and 12
-  outrank the usual names there, and the file is still published.
-  - A result that would be called MANIFEST is `%4DANIFEST`, as for the product MANIFEST with
-    `--ending ''`.
-  - A failure is PRODUCT~failed if PRODUCT.err is the name for a result of any of the file's
-    products, whether or not that one failed too. That's every failure with `--ending .err`, and
-    sofa's with `--ending ''` if there's also a product called sofa.err.
+None.
 
 ## Rules that must always hold
 1. The published results are what I'd get by processing the finished file from scratch.
@@ -20,7 +14,7 @@
    release it, however often the watcher is restarted.
 8. A complete upload is published if the watcher sees it renamed into place, whatever was held
    before.
-9. After I edit a program or script that my command line names, its old results are never published
+9. After I edit a program or script that the watcher follows, its old results are never published
    as new.
 10. A file with no sales never takes my forecasts away.
 11. Publishing the same results again costs the next upload none of its work.
@@ -30,6 +24,7 @@
 14. A failure never costs another product its finished result, or keeps the failed product from
     being tried again.
 15. Changing `--ending` never reruns a finished result.
+16. I can see from the start which files' edits the watcher will notice.
 
 ## Limits on those rules
 - The rename is the only sign of a finished upload, so a cut-off file that its uploader renames is
@@ -39,7 +34,8 @@
   overflows. Renaming away and back releases the name.
 - After lost reports, a new file under a name that isn't held is trusted, with a warning. So a copy
   that died just then is published.
-- Rule 9 covers the scripts and programs that README.md describes. Anything else needs `--depends`.
+- The watcher follows the scripts and programs that README.md describes. Anything else needs
+  `--depends`. Only a word with a script's ending is warned of, and any `--depends` lets it through.
 - A watcher that's started after its folder was switched trusts the file there, as it would any copy
   that no watcher saw. So an automatic restart may publish a copy that died in the new folder.
 - A command that writes to its own file for only some products may never be paused, since each
@@ -123,6 +119,9 @@
 - A link that has an upload's name and leads out of the folder prevents all early work.
 - A word follows `>` if only `|` or `&`, then blanks, then opening quotes come between. So the words
   in `>| log.sql` and `> "log.sql"` don't count, and those in `>(./model)` and `'>' model.sql` do.
+- A word finds a file if it or its option's value leads to a regular file, or to a program on PATH.
+  So does a word that's part of such a name, if that's a whole argument or its option's value. A
+  folder isn't a file. The list and the warnings come only at the start.
 - A change to the command's files while no command runs doesn't count toward a pause, or lengthen
   one. A file that needs no command is published or refused during a pause. A new watcher counts
   from nothing.

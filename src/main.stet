@@ -103,6 +103,15 @@ fn run(options: Options) -> u8 {
     if versions.at(path) is none { return io.report(2, "headstart: {path} isn't a file") }
   }
 
+  definition = recipe.Definition { program, arguments: options.arguments.settings(), dependencies }
+  for name in definition.found_files() { Log.line("following edits to {name}") }
+  Log.line("anything else needs --depends, or an edit to it leaves the old results in use")
+  unfound = definition.unfound_scripts()
+  for word in unfound { Log.line("{word} looks like a script, but finds no file") }
+  if not unfound.is_empty() and dependencies.is_empty() {
+    return io.report(2, "headstart: give each script that the command uses with --depends FILE")
+  }
+
   (results, _lock) = store.open(out) catch io.Error(e) {
     match e.reason {
       :busy => return io.report(2, "headstart: another headstart is using {options.out}")
@@ -113,11 +122,7 @@ fn run(options: Options) -> u8 {
 
   // This comes before the slow work, so that a writer is found while it still has the file open.
   arrivals = Inbox.watch(options.file.setting(), options.partial, results)
-  command = Recipe.read(recipe.Definition {
-    program,
-    arguments: options.arguments.settings(),
-    dependencies,
-  })
+  command = Recipe.read(definition)
 
   time_limit = options.time_limit.map(seconds => Duration.from_seconds(seconds)) else forever
   commands = Pool.new(results, command, options.jobs else cores.count(), time_limit)

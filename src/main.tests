@@ -775,6 +775,7 @@ const suspicion = "the command may be writing to"
 test "--once gives up on a command that writes to one of its own files" with scenarios {
   with_machine(() => {
     deliver(old_file)
+    write_file("audit.sql", "")
     process = start_command("{places} --once --jobs 1 forecast -a audit.sql")
     expect process.wait_for_exit(30s) == 1 and runs().size == 3 and published() == []
     expect process.stderr().contains("{suspicion} audit.sql,")
@@ -873,7 +874,8 @@ test "a result is reused with the same arguments, and not with others" with scen
     deliver("{header}bed,1\n")
     long = "x".repeat(5000)
     for arguments in ["-n 1", "-n 2", "-n 2", "{long}.sh", "{long}/y.sh"] {
-      expect run_command("{places} --once forecast {arguments}").exit_code == 0
+      ended = run_command("{places} --once --depends /bin/forecast forecast {arguments}")
+      expect ended.exit_code == 0
     }
 
     expect runs().size == 4

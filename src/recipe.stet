@@ -51,17 +51,39 @@ fn short_option_value(word: Str) -> Str? {
   if word.starts_with("-") and word.size > 1 and word[1].is_letter() { word[2..] } else { none }
 }
 
+// The text itself, and its value if it's an option. Each of them ends where the text does.
+fn readings_of(text: Str) -> List<Text> {
+  readings = [text, text.cut('=').1 else "", short_option_value(text) else ""]
+  readings.filter(name => not name.is_empty()).map(name => copy name)
+}
+
 // A file's name may be the whole argument, a word in a shell line or an option's value. Only the
 // command knows which, so each reading counts. One that names no file does no harm.
 fn names_in(argument: Str) -> List<Text> {
-  var names = Set<Text>()
-  for word in [argument] + words_in(argument) {
-    for name in [word, word.cut('=').1 else "", short_option_value(word) else ""] {
-      if not name.is_empty() { names.add(name) }
-    }
+  Set.of(([argument] + words_in(argument)).flat_map(word => readings_of(word))).keys()
+}
+
+fn finds_file(name: Str) -> Bool {
+  here = versions.at(system.any_path(name)) catch io.Error { reason: :invalid | :denied, .. } {
+    none
   }
 
-  names.keys()
+  here is not none or exec.which(system.any_setting(name)) is not none
+}
+
+// The words that have a script's ending, but find no file, alone or as part of the argument.
+fn unfound_scripts_in(argument: Str) -> List<Text> {
+  if not words_in(argument).any(word => is_script(word)) { return [] }
+
+  // This leaves out a name that has several words, as in `--file=my model.sh`.
+  name_size = readings_of(argument).filter(name => finds_file(name)).map(name => name.size).max()
+  words_in(argument[..argument.size - (name_size else 0)])
+    .filter(word => is_script(word) and not readings_of(word).any(name => finds_file(name)))
+    .map(word => copy word)
+}
+
+pub fn Definition.unfound_scripts(self) -> List<Text> {
+  Set.of(@arguments.flat_map(argument => unfound_scripts_in(argument))).keys()
 }
 
 // A name with no slash may be on PATH, as in `nice model`, or here, as in `sh model`.
@@ -105,6 +127,12 @@ fn File.look(self) -> Sighting? {
   // An argument may be any text, such as a shell line that's too long for a name.
   version = versions.at(path) catch io.Error { reason: :invalid, .. } { none }
   Sighting { file: path.display(), version }
+}
+
+// The names of the command's files, apart from those that aren't there.
+pub fn Definition.found_files(self) -> List<Text> {
+  found = @files().filter(file => file.look()?.version is not none)
+  Set.of(found.filter_map(file => plain_name(try file.path))).keys()
 }
 
 pub type Recipe { pub readonly definition: Definition, seen: List<Sighting>, hash: Sha256 }

@@ -64,9 +64,25 @@ test "$(wc -l < audit.sql)" = 3
 
 # A command that writes to a file that does count is given up on, and the file is named.
 start_afresh
+: > audit.sql
 status=0
 once --jobs 1 sh -c 'echo >> started; tee -a audit.sql' || status=$?
 test $status = 1
 test "$(run_count)" = 3
 test ! -e out/published
 grep -q 'may be writing to .*audit.sql' log
+
+# A script that can't be found stops the watcher, until it's given with --depends.
+start_afresh
+echo 'exec ./forecast' > 'my model.sh'
+status=0
+once sh -c 'sh "my model.sh"' || status=$?
+test $status = 2
+test "$(run_count)" = 0
+grep -q '^"model.sh" looks like a script' log
+
+once --depends 'my model.sh' sh -c 'sh "my model.sh"'
+grep -qx 'following edits to "my model.sh"' log
+echo 'echo v2' > 'my model.sh'
+once --depends 'my model.sh' sh -c 'sh "my model.sh"'
+test "$(results)" = 'bed.out:v2 desk.out:v2 sofa.out:v2 '
