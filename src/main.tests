@@ -2517,3 +2517,56 @@ test "whatever fails, the names are all old or all new, and nothing is run again
     expect_files(old_sums_with(".csv"))
   })
 }
+
+const lost_output = "out no longer leads to the output folder"
+
+test "an idle watcher exits when its output folder is removed or moved" with scenarios {
+  with_machine(() => {
+    deliver(old_file)
+    process = start_summing("")
+    wait(1m)
+    is_moved = each(false, true)
+    on_machine(() => if is_moved { io.rename("out", "out.old") } else { io.remove_tree("out") })
+    expect process.wait_for_exit(3s) == 1 and process.stderr().contains(lost_output)
+    expect not main_host().edit_disk(disk => disk.is_folder("out"))
+    if is_moved { expect files_in("out.old/published") == old_sums }
+  })
+}
+
+test "the output folder's link may be replaced by another to the same folder" with scenarios {
+  with_machine(() => {
+    on_machine(() => io.make_folders("results"))
+    point("out", "results")
+    process = start_summing("")
+    deliver(old_file)
+    wait(each(1s, 1m))
+    point("out", "./runs/../results")
+    wait(1m)
+    expect files_in("results/published") == old_sums and process.exit_code() is none
+  })
+}
+
+test "a second watcher's results are its own, when the folder is removed under the first's runs"
+    with scenarios {
+  with_machine(() => {
+    deliver(new_file)
+    first = start_summing("--jobs 4")
+    on_machine(() => io.remove_tree("out"))
+    second = start_summing("--jobs 4")
+    expect first.wait_for_exit(2s) == 1 and first.stderr().contains(lost_output)
+    wait(1m)
+    expect published() == new_sums and second.exit_code() is none
+
+    stop(second)
+    expect sum_once().stderr.contains("3 reused, 0 run") and published() == new_sums
+  })
+}
+
+test "a second watcher can't use a folder that was emptied under the first" with scenarios {
+  with_machine(() => {
+    _ = start_watching()
+    on_machine(() => for name in io.list_names("out") { io.remove_tree("out/{name}") })
+    second = start_watching()
+    expect second.exit_code() == 2 and second.stderr().contains("another headstart")
+  })
+}
