@@ -29,6 +29,14 @@ claim never uses store.Store.save_hold except [hold.Hold.save]
 claim never uses exec.start except [pool.Pool.start_if_needed]
 claim never uses Pool.stop_except except [final.run_missing]
 
+// A path may come to lead to another watcher's folder, so once the output folder has been taken,
+// files are changed only through what's open.
+claim never uses files except [
+  files.read, store.open, exec.start, io.File.add, io.File.close, io.Folder.create_new,
+  io.Folder.make_folders, io.Folder.open_to_write, io.Folder.remove, io.Folder.remove_tree,
+  io.Folder.rename, io.Folder.save, io.Folder.swap, io.Folder.sync, io.Folder.sync_tree,
+]
+
 // A hold starts or ends only at the start, on a report, or on a look at what has the name.
 claim never uses hold.Hold.load except [Inbox.watch]
 claim never uses hold.Hold.set except [Inbox.watch, Inbox.handle_change, Inbox.update_hold]

@@ -2570,3 +2570,52 @@ test "a second watcher can't use a folder that was emptied under the first" with
     expect second.exit_code() == 2 and second.stderr().contains("another headstart")
   })
 }
+
+// Makes the folder "other" as a second watcher has it partway through writing its commands' inputs.
+fn make_other_output_folder() {
+  deliver(new_file)
+  process = start_command("--file in/sales.csv --out other --jobs 3 forecast --sum")
+  wait(1s)
+  stop(process, :kill)
+  for (name, _) in files_in("other/scratch") { write_file("other/scratch/{name}", half_file) }
+  remove_file("in/sales.csv")
+}
+
+type Removal = moved | removed
+
+test "whenever another folder takes the output folder's place, neither is spoiled" with scenarios {
+  set_time_limit(120s)
+  with_machine(() => {
+    make_other_output_folder()
+    others = files_in("other")
+    process = start_summing("--jobs 1 --allow-failures 1")
+    plan("desk", [:break_down])
+
+    // A hold is saved and ended, and then come an early run, final runs and a publication.
+    removal = each(Removal.all)
+    last_operation = 900
+    operation = each(1..=last_operation)
+    (_, switch) = sim.pause_at_file_operation(
+      operation,
+      1m,
+      () => {
+        write_in_place(half_file)
+        wait(500ms)
+        upload_more("{header}bed,10\ndesk,30\n")
+        wait(500ms)
+        finish_upload()
+        wait(20s)
+      },
+      _ => on_machine(() => {
+        if removal is :moved { io.rename("out", "out.old") } else { io.remove_tree("out") }
+        io.rename("other", "out")
+      }),
+    )
+
+    if operation == last_operation { expect switch is none }  // So no operation was left out.
+    if switch is none { return }
+    expect files_in("out") == others and read_file("out/published/MANIFEST") is none
+    expect process.wait_for_exit(3s) == 1 and process.stderr().contains(lost_output)
+    expect files_in("out.old/finished").all(((_, result)) => result == "10")
+  })
+}
