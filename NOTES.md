@@ -25,6 +25,7 @@ None.
     being tried again.
 15. Changing `--ending` never reruns a finished result.
 16. I can see from the start which files' edits the watcher will notice.
+17. No watcher spoils another's results, whatever I do to the output folder's path.
 
 ## Limits on those rules
 - The rename is the only sign of a finished upload, so a cut-off file that its uploader renames is
@@ -137,5 +138,10 @@ None.
 - An error on OUT's disk while keeping or publishing results ends the watcher with 1, and so does a
   final file that can't be read, or the loss of its folder. So does a path that comes to lead to a
   different folder.
-- A folder is the same if it has the same device and inode. While its path leads nowhere, as when a
-  link is removed and made again, the watcher waits.
+- A folder is the same if it has the same device and inode. While the path of the final file's
+  folder leads nowhere, as when a link is removed and made again, the watcher waits. If OUT's does,
+  it exits.
+- A watcher looks at OUT's path about once a second, and just before it publishes. Until it notices,
+  it works in the folder that it took, wherever that is. A folder that's emptied is still its own,
+  so a second watcher on this machine is refused.
+- No symbolic link inside OUT is followed.

@@ -141,6 +141,7 @@ pub fn publish(
   pool.store.write_draft(entries)
   if not inbox.confirm(final) { fail FileChanged {} }
   pool.recipe.check()
+  pool.store.check_path()
   pool.store.publish_draft()
   log_publication(
     entries.size - failure_count,

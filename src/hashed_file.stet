@@ -1,23 +1,20 @@
 // A new file that keeps a hash of all that's written to it.
-import file_changes
 import io
 import ./digests { Digest, Hasher }
 
-pub type HashedFile { file: io.File, hasher: Hasher, pub readonly path: ProofOnly<Path> }
+pub type HashedFile { file: io.File, hasher: Hasher }
 
+pub spec fn HashedFile.name(self) -> Str { @file.name }
 pub spec fn HashedFile.written(self) -> [u8] { @hasher.text }
 
-pub fn HashedFile.create(path: Path) -> HashedFile {
+pub fn HashedFile.create(folder: io.Folder, path: Str) -> HashedFile {
   claim if succeeds {
-    result.path == path
+    result.name() == folder.name_of(path)
       and result.written() == []
-      and any file_changes.create(created, _) returned file {
-        created == path and file.name == result.file.name
-      }
+      and io.Folder.create_new(_, path) returned _
   }
 
-  file = file_changes.create(path, durable: false)
-  HashedFile { file, hasher: Hasher.new(), path: proof_only(path) }
+  HashedFile { file: folder.create_new(path, replacing: none), hasher: Hasher.new() }
 }
 
 pub fn HashedFile.add(edit self, bytes: [u8]) {
@@ -27,7 +24,7 @@ pub fn HashedFile.add(edit self, bytes: [u8]) {
     io.File.add returned _ and @written() == old @written() + bytes
   }
 
-  claim @path == old @path
+  claim @name() == (old self).name()
 
   @file.add(bytes)
   @hasher.add(bytes)

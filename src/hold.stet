@@ -5,13 +5,13 @@ import file_details
 import io
 import sha256
 import tasks
-import ./store { HoldId, Store }
+import ./store { HoldId, Holds, Store }
 
 // How the saved hold compares with `is_held`.
 type Saving = done | due | failing
 
 pub type Hold {
-  store: Store,
+  saved: Holds,
   folder: Path,
   final_path: Path,
   ids: List<HoldId>,
@@ -41,24 +41,18 @@ fn ids_of_target(link: Path) -> List<HoldId> {
 
 pub fn Hold.load(results: Store, folder: Path, final_name: Str, final_path: Path) -> Hold {
   claim if succeeds {
-    last Store.has_hold(_, sought) returned found
+    last Holds.has(_, sought) returned found
       and result.ids.is_prefix_of(sought)
       and result.is_held == found
       and result.is_due() == found
   }
 
   ids = ids_of_name(folder, final_name)
-  is_held = results.has_hold(ids + ids_of_target(final_path))
+  saved = results.open_holds()
+  is_held = saved.has(ids + ids_of_target(final_path))
 
   // It's saved again, since the watcher that made it may have been killed before the sync.
-  Hold {
-    store: results,
-    folder,
-    final_path,
-    ids,
-    is_held,
-    saving: if is_held { :due } else { :done },
-  }
+  Hold { saved, folder, final_path, ids, is_held, saving: if is_held { :due } else { :done } }
 }
 
 // Starts or ends the hold. Call `save` next.
@@ -75,22 +69,22 @@ pub fn Hold.set(edit self, is_held: Bool) {
 // watcher mustn't exit over it, since the next one wouldn't know of the hold.
 pub fn Hold.save(edit self) {
   claim identical(self, Hold { ..old self, saving: @saving })
-  claim before Hold.announce(_) { Store.save_hold returned _ }
-  claim before Store.remove_hold(_, _) { io.Folder.sync returned _ }
-  claim if old @is_held { Store.remove_hold never called }
-  claim if not old @is_held { Store.save_hold never called }
-  claim before Store.save_hold(_, ids) { ids == old @ids }
-  claim before Store.remove_hold(_, ids) { ids == old @ids }
+  claim before Hold.announce(_) { Holds.add returned _ }
+  claim before Holds.release(_, _) { io.Folder.sync returned _ }
+  claim if old @is_held { Holds.release never called }
+  claim if not old @is_held { Holds.add never called }
+  claim before Holds.add(_, ids) { ids == old @ids }
+  claim before Holds.release(_, ids) { ids == old @ids }
 
   // A change counts as saved only once it is, and it's put off only if the disk refused it.
   claim not @is_due()
   claim (@saving is :done)
-    == (old @saving is :done or Store.save_hold returned _ or Store.remove_hold returned _)
-  claim if @saving is :failing { Store.save_hold failed _ or Hold.remove_saved failed _ }
+    == (old @saving is :done or Holds.add returned _ or Holds.release returned _)
+  claim if @saving is :failing { Holds.add failed _ or Hold.remove_saved failed _ }
 
   if @saving is :done { return }
   tasks.uncanceled(forever, () => {
-    if @is_held { @store.save_hold(@ids) } else { @remove_saved() }
+    if @is_held { @saved.add(@ids) } else { @remove_saved() }
   }) catch e {
     if replace(edit @saving, :failing) is :due {
       Log.line("can't update the hold on {@final_path} yet, so keep this watcher running: {e}")
@@ -107,7 +101,7 @@ pub fn Hold.save(edit self) {
 // could bring the half-sent file back, with no hold.
 fn Hold.remove_saved(self) {
   io.Folder.open_to_read(@folder).sync()
-  @store.remove_hold(@ids)
+  @saved.release(@ids)
 }
 
 fn Hold.announce(self) {

@@ -7,7 +7,7 @@ import system
 import tasks
 import unix
 import ./hold as holds { Hold }
-import ./store { Store }
+import ./store { Holds, Store }
 import ./versions { Version }
 
 // The system doesn't report what another machine writes to a shared disk, so no wait is longer.
@@ -47,14 +47,14 @@ pub fn Inbox.watch(file: Setting, upload_pattern: Text?, results: Store) -> Inbo
   claim if succeeds {
     result.hold.is_held
       or result.was_found_empty()
-      or (Store.has_hold returned false
+      or (Holds.has returned false
         and last io.is_open_for_writing(result.final_path) returned is_open
         and is_open != true)
   }
 
   // It's held for no other reason, and a hold that's found here is saved at once.
   claim if succeeds and result.hold.is_held {
-    Store.has_hold returned true or io.is_open_for_writing returned some(true)
+    Holds.has returned true or io.is_open_for_writing returned some(true)
   }
 
   claim if succeeds { not result.hold.is_due() }

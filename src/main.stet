@@ -23,18 +23,30 @@ claim never uses store.Store.publish_draft except [final.publish]
 claim never uses store.Store.remove_results_except except [final.publish]
 claim never uses store.Store.keep_result except [pool.Pool.collect]
 claim never uses store.Store.save_failure except [final.run_missing]
-claim never uses store.Store.remove_hold except [hold.Hold.save]
+claim never uses store.Holds.release except [hold.Hold.save]
 claim never uses hold.Hold.announce except [hold.Hold.save]
-claim never uses store.Store.save_hold except [hold.Hold.save]
+claim never uses store.Holds.add except [hold.Hold.save]
 claim never uses exec.start except [pool.Pool.start_if_needed]
 claim never uses Pool.stop_except except [final.run_missing]
 
 // A path may come to lead to another watcher's folder, so once the output folder has been taken,
 // files are changed only through what's open.
 claim never uses files except [
-  files.read, store.open, exec.start, io.File.add, io.File.close, io.Folder.create_new,
-  io.Folder.make_folders, io.Folder.open_to_write, io.Folder.remove, io.Folder.remove_tree,
-  io.Folder.rename, io.Folder.save, io.Folder.swap, io.Folder.sync, io.Folder.sync_tree,
+  files.read,
+  store.open,
+  exec.start,
+  io.File.add,
+  io.File.close,
+  io.Folder.create_new,
+  io.Folder.make_folders,
+  io.Folder.open_to_write,
+  io.Folder.remove,
+  io.Folder.remove_tree,
+  io.Folder.rename,
+  io.Folder.save,
+  io.Folder.swap,
+  io.Folder.sync,
+  io.Folder.sync_tree,
 ]
 
 // A hold starts or ends only at the start, on a report, or on a look at what has the name.
@@ -120,7 +132,7 @@ fn run(options: Options) -> u8 {
     return io.report(2, "headstart: give each script that the command uses with --depends FILE")
   }
 
-  (results, _lock) = store.open(out) catch io.Error(e) {
+  (results, _locks) = store.open(out) catch io.Error(e) {
     match e.reason {
       :busy => return io.report(2, "headstart: another headstart is using {options.out}")
       :not_empty => return io.report(2, "headstart: {options.out} has other files in it")

@@ -2518,7 +2518,7 @@ test "whatever fails, the names are all old or all new, and nothing is run again
   })
 }
 
-const lost_output = "out no longer leads to the output folder"
+const lost_output = `"out" no longer leads to the output folder`
 
 test "an idle watcher exits when its output folder is removed or moved" with scenarios {
   with_machine(() => {

@@ -2,7 +2,6 @@
 // succeed.
 import children { Children }
 import exec
-import file_changes
 import io
 import system
 import tasks
@@ -61,7 +60,7 @@ pub type Pool {
   claim @jobs.size <= @max_running
 
 pub fn Pool.new(
-  results: Store,
+  take results: Store,
   take command: Recipe,
   max_running: JobLimit,
   time_limit: Duration,
@@ -98,7 +97,8 @@ pub fn Pool.start_if_needed(edit self, file: io.File, section: Section) -> Bool 
   claim before exec.start(command, options) {
     command == old @recipe.command()
       and last HashedFile.close(input) returned _
-      and options.input == :file(input.path, :read)
+      and input.name() == (old @store).folder.name_of((old @store).input_path(old @key(section)))
+      and options.input == :file((old @store).full_input_path(old @key(section)), :read)
       and old @recipe.key_for(input.written()) == old @key(section)
   }
 
@@ -130,7 +130,7 @@ pub fn Pool.start_if_needed(edit self, file: io.File, section: Section) -> Bool 
   }
 
   options = exec.Start {
-    input: :file(@store.input_path(key), :read),
+    input: :file(@store.full_input_path(key), :read),
     output: :pipe,
     error: :pipe,
     // Whatever the command starts ends with it, after a little time to exit by itself.
@@ -152,18 +152,17 @@ pub fn Pool.start_if_needed(edit self, file: io.File, section: Section) -> Bool 
 // That's what makes it safe to reuse any result by its key.
 fn Pool.prepare_files(edit self, file: io.File, section: Section, key: Key) -> io.File {
   claim if succeeds {
-    any file_changes.create(path, _) returned output {
-      path == @store.output_path(key) and output.name == result.name
-    }
+    io.Folder.create_new(_, store.output_path(key)) returned _
+      and result.name == @store.folder.name_of(store.output_path(key))
   }
 
   claim if succeeds {
     last HashedFile.close(input) returned _
-      and input.path == @store.input_path(key)
+      and input.name() == @store.folder.name_of(@store.input_path(key))
       and digests.digest_of(input.written()) == section.digest()
   }
 
-  var input = HashedFile.create(@store.input_path(key)), buffer = List<u8>()
+  var input = HashedFile.create(@store.folder, @store.input_path(key)), buffer = List<u8>()
   for span in section.spans {
     for at in span.start..span.end by chunk_bytes {
       bytes = file.read_exact(at, min(span.end - at, chunk_bytes)) else fail FileChanged {}
@@ -178,7 +177,7 @@ fn Pool.prepare_files(edit self, file: io.File, section: Section, key: Key) -> i
 
   input.add(buffer)
   if input.close() != section.digest() { fail FileChanged {} }
-  file_changes.create(@store.output_path(key), durable: false)
+  @store.folder.create_new(store.output_path(key), replacing: none)
 }
 
 // Saves what the commands print, until one ends or `other` returns. Call `collect` next.
@@ -195,11 +194,13 @@ fn Pool.wait(edit self) {
   }
 }
 
-// Call this during long work, so that no command stalls on a full pipe and a signal is noticed.
+// Call this during long work, so that no command stalls on a full pipe, and a signal or the loss of
+// the output folder is noticed.
 pub fn Pool.poll(edit self) {
   tasks.limit_waits(0s, () => @commands.wait())
   @handle_events()
   if not tasks.yield_now() { fail NoAnswer {} }
+  @store.check_path()
 }
 
 fn Pool.handle_events(edit self) {
@@ -280,6 +281,7 @@ pub fn Pool.collect(edit self) -> List<Failure> {
     }
   }
 
+  @store.check_path()
   @recipe.check()
   if @paused_until is some(time) and Clock.monotonic() >= time { @paused_until = none }
 
@@ -360,4 +362,8 @@ fn Pool.stop_all(edit self) {
   })
 }
 
-pub fn Pool.shut_down(take self) { @stop_all() }
+// Fails if the output folder has been lost, since any other error may be just a sign of that.
+pub fn Pool.shut_down(take self) {
+  @stop_all()
+  @store.check_path()
+}

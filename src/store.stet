@@ -5,6 +5,7 @@
 //   holds/      an empty file for each hold, named by its ids with dots between them
 //   scratch/    work in progress, which the next run throws away
 import file_changes
+import file_details
 import io
 import system
 import ./names { Kind, manifest_name }
@@ -19,97 +20,129 @@ pub data Entry { name: Text, key: Key, kind: Kind = :forecast }
 // One way to recognize a final name. A hold is saved under several, and any of them finds it.
 pub type HoldId = Text
 
-pub type Store { top: Path }
+// All work goes through the open folder, since its path may come to lead to another watcher's.
+pub type Store { pub readonly folder: io.Folder, path: Path, watcher_id: Int }
 
-// Takes the folder for this process, until the lock is dropped. Fails with `not_empty` for a folder
-// that has someone else's files, and with `busy` if another watcher has it.
-pub fn open(top: Path) -> (Store, io.Lock) {
-  file_changes.claim_folder(top, ".headstart", "This folder is managed by headstart.")
-  lock = io.lock("{top}/.headstart", 0s)
-  store = Store { top }
-  store.undo_half_publication()
-  io.remove_tree(store.scratch())
-  io.make_folders(store.scratch())
-  io.make_folders(store.finished())
-  io.make_folders(store.holds())
-  (store, lock)
-}
+pub data FolderLost { path: Path }
 
-fn Store.published(self) -> Path { "{@top}/published" }
-fn Store.finished(self) -> Path { "{@top}/finished" }
-fn Store.holds(self) -> Path { "{@top}/holds" }
-fn Store.scratch(self) -> Path { "{@top}/scratch" }
-fn Store.draft(self) -> Path { "{@scratch()}/draft" }
-fn Store.replaced(self) -> Path { "{@scratch()}/replaced" }
-fn Store.failures(self) -> Path { "{@scratch()}/failures" }
-fn Store.result_path(self, key: Key) -> Path { "{@finished()}/{key}" }
-fn Store.failure_path(self, key: Key) -> Path { "{@failures()}/{key}" }
-
-fn Store.source_path(self, entry: Entry) -> Path {
-  claim result
-    == if entry.kind is :failure { @failure_path(entry.key) } else { @result_path(entry.key) }
-
-  match entry.kind {
-    :forecast => @result_path(entry.key)
-    :failure => @failure_path(entry.key)
+pub FolderLost is Shown {
+  fn text(self) -> LogLine {
+    "{@path} no longer leads to the output folder that this watcher took"
   }
 }
 
-// A Path reads some characters as escapes, and the name has to reach the disk byte for byte.
-fn Store.draft_path(self, entry: Entry) -> Path {
-  "{@draft()}/{system.decode_file_name(entry.name)}"
+// The lock on the marker reaches other machines, and the one on the folder outlasts its emptying.
+pub type Locks { marker: io.File, folder: io.Lock }
+
+const published = "published"
+const finished = "finished"
+const holds = "holds"
+const scratch = "scratch"
+const draft = "scratch/draft"
+const replaced = "scratch/replaced"
+const failures = "scratch/failures"
+
+// Takes the folder for this process, until the locks are dropped. Fails with `not_empty` for a
+// folder that has someone else's files, and with `busy` if another watcher has it.
+pub fn open(path: Path) -> (Store, Locks) {
+  file_changes.claim_folder(path, ".headstart", "This folder is managed by headstart.")
+  folder = io.Folder.open_to_edit(path)
+  marker = folder.open_to_write(".headstart", create: false)
+  marker.lock(0s)
+  locks = Locks { marker, folder: folder.lock(0s) }
+  store = Store { folder, path, watcher_id: Random.below(1 << 60) }
+  store.undo_half_publication()
+  store.folder.remove_tree(scratch)
+  for name in [scratch, finished, holds] { store.folder.make_folders(name) }
+  (store, locks)
 }
 
-pub fn Store.input_path(self, key: Key) -> Path { "{@scratch()}/{key}.in" }
-pub fn Store.output_path(self, key: Key) -> Path { "{@scratch()}/{key}.out" }
+// No other folder can get this one's inode number while it's open, even if it's removed.
+pub fn Store.check_path(self) {
+  claim if succeeds {
+    last file_details.metadata(@path, true) returned some(now)
+      and last file_details.metadata_of returned taken
+      and now.device == taken.device
+      and now.inode == taken.inode
+  }
+
+  now = file_details.metadata(@path, follow: true) else fail FolderLost { path: @path }
+  if not now.is_same_file(file_details.metadata_of(@folder)) { fail FolderLost { path: @path } }
+}
+
+// A command's input is opened by its full path, so it has a name that's in no other watcher's
+// folder.
+fn Store.input_name(self, key: Key) -> Text { "{key}.{@watcher_id}.in" }
+
+pub fn Store.full_input_path(self, key: Key) -> Path { "{@path}/{scratch}/{@input_name(key)}" }
+
+// The other paths are all relative to the folder.
+pub fn Store.input_path(self, key: Key) -> Text { "{scratch}/{@input_name(key)}" }
+pub fn output_path(key: Key) -> Text { "{scratch}/{key}.out" }
+fn result_path(key: Key) -> Text { "{finished}/{key}" }
+fn failure_path(key: Key) -> Text { "{failures}/{key}" }
+
+fn source_path(entry: Entry) -> Text {
+  claim result
+    == if entry.kind is :failure { failure_path(entry.key) } else { result_path(entry.key) }
+
+  match entry.kind {
+    :forecast => result_path(entry.key)
+    :failure => failure_path(entry.key)
+  }
+}
+
+// A path reads some characters as escapes, and the name has to reach the disk byte for byte.
+fn draft_path(entry: Entry) -> Text { "{draft}/{system.decode_file_name(entry.name)}" }
 
 pub fn Store.remove_scratch_files(self, key: Key) {
-  io.remove(@input_path(key), durable: false)
-  io.remove(@output_path(key), durable: false)
+  @folder.remove(@input_path(key), durable: false)
+  @folder.remove(output_path(key), durable: false)
 }
 
 pub fn Store.has_result(self, key: Key) -> Bool {
   claim if succeeds {
-    last io.exists(@result_path(key)) returned found and result == found
+    last io.Folder.exists(_, result_path(key)) returned found and result == found
   }
 
-  io.exists(@result_path(key))
+  @folder.exists(result_path(key))
 }
 
 // Makes the file at `output_path` a finished result. The rename syncs its contents first.
 pub fn Store.keep_result(self, key: Key) {
-  claim before io.rename(from, to, durable) {
-    from == @output_path(key) and to == @result_path(key) and durable
+  claim before io.Folder.rename(_, from, to, durable, into) {
+    from == output_path(key) and to == result_path(key) and durable and into is none
   }
 
-  claim if succeeds { io.rename returned _ }
+  claim if succeeds { io.Folder.rename returned _ }
 
-  io.rename(@output_path(key), @result_path(key))
+  @folder.rename(output_path(key), result_path(key))
 }
 
 // A failure's report waits on disk for the draft, since there may be too many to hold in memory.
 pub fn Store.save_failure(self, key: Key, report: [u8]) {
-  io.make_folders(@failures(), durable: false)
-  io.save(@failure_path(key), report, durable: false)
+  @folder.make_folders(failures, durable: false)
+  @folder.save(failure_path(key), report, durable: false)
 }
 
-pub fn Store.remove_failures(self) { io.remove_tree(@failures(), durable: false) }
+pub fn Store.remove_failures(self) { @folder.remove_tree(failures, durable: false) }
 
-fn Store.find_holds(self, ids: [HoldId]) -> List<Text> {
-  io.list_names(@holds()).filter(name => ids.any(id => name.split('.').has(id)))
+pub type Holds { folder: io.Folder }
+
+pub fn Store.open_holds(self) -> Holds { Holds { folder: @folder.subfolder(holds) } }
+
+fn Holds.find(self, ids: [HoldId]) -> List<Text> {
+  @folder.list_names().filter(name => ids.any(id => name.split('.').has(id)))
 }
 
-pub fn Store.has_hold(self, ids: [HoldId]) -> Bool { not @find_holds(ids).is_empty() }
+pub fn Holds.has(self, ids: [HoldId]) -> Bool { not @find(ids).is_empty() }
 
 // The file is empty, so it's made in one step and seldom needs space. Opening it syncs its name.
-pub fn Store.save_hold(self, ids: [HoldId]) {
-  name = ids.join(".")
-  io.open_to_write("{@holds()}/{name}").close()
-}
+pub fn Holds.add(self, ids: [HoldId]) { @folder.open_to_write(ids.join(".")).close() }
 
-pub fn Store.remove_hold(self, ids: [HoldId]) {
-  for name in @find_holds(ids) { io.remove("{@holds()}/{name}", durable: false) }
-  io.sync(@holds())
+pub fn Holds.release(self, ids: [HoldId]) {
+  for name in @find(ids) { @folder.remove(name, durable: false) }
+  @folder.sync()
 }
 
 fn manifest(entries: [Entry]) -> Text {
@@ -121,43 +154,44 @@ fn manifest(entries: [Entry]) -> Text {
 pub fn Store.write_draft(self, entries: [Entry]) {
   // Each entry's new file is filled from the result or failure that has its key, and none is left
   // out.
-  claim before io.open(source) {
-    last io.create_new(path) returned _
-      and any entry in entries { path == @draft_path(entry) and source == @source_path(entry) }
+  claim before io.Folder.open(_, source) {
+    last io.Folder.create_new(_, path) returned _
+      and any entry in entries { path == draft_path(entry) and source == source_path(entry) }
   }
 
   claim if succeeds {
     every entry in entries {
-      io.create_new(@draft_path(entry)) returned _ and io.open(@source_path(entry)) returned _
+      io.Folder.create_new(_, draft_path(entry)) returned _
+        and io.Folder.open(_, source_path(entry)) returned _
     }
   }
 
   // The draft starts empty, and is synced after its last file is made.
-  claim before io.create_new(_, _) {
-    io.remove_tree(@draft()) returned _ and io.sync_tree never called
+  claim before io.Folder.create_new(_, _, _, _, _) {
+    io.Folder.remove_tree(_, draft) returned _ and io.Folder.sync_tree never called
   }
 
-  claim if succeeds { io.sync_tree(@draft()) returned _ }
+  claim if succeeds { io.Folder.sync_tree(_, draft) returned _ }
 
-  io.remove_tree(@draft(), durable: false)
-  io.make_folders(@draft())
-  io.save("{@draft()}/{manifest_name}", manifest(entries), durable: false)
+  @folder.remove_tree(draft, durable: false)
+  @folder.make_folders(draft)
+  @folder.save("{draft}/{manifest_name}", manifest(entries), durable: false)
   for entry in entries {
     // The name has to be new, since a disk that ignores case has one name for two products, or for
     // a product and the manifest.
-    path = @draft_path(entry)
-    draft = io.create_new(path, replacing: path)
-    io.open(@source_path(entry)).read_with(chunk => draft.add(chunk))
-    draft.close()
+    path = draft_path(entry)
+    file = @folder.create_new(path, replacing: none)
+    @folder.open(source_path(entry)).read_with(chunk => file.add(chunk))
+    file.close()
   }
 
-  io.sync_tree(@draft())
+  @folder.sync_tree(draft)
 }
 
 // Whether these are the keys of just the sections that are published, in any order, whichever of
 // them failed and whatever their files are called.
 pub fn Store.is_published(self, keys: [Key]) -> Bool {
-  saved = io.read("{@published()}/{manifest_name}") catch io.Error { reason: :missing, .. } {
+  saved = @folder.read("{published}/{manifest_name}") catch io.Error { reason: :missing, .. } {
     return false
   }
 
@@ -166,42 +200,44 @@ pub fn Store.is_published(self, keys: [Key]) -> Bool {
 
 // Puts the draft in place of the published results, in one step.
 pub fn Store.publish_draft(self) {
-  if not io.exists(@published()) {
-    io.rename(@draft(), @published())
-  } else if io.swap(@draft(), @published()) {
-    io.remove_tree(@draft(), durable: false)
+  if not @folder.exists(published) {
+    @folder.rename(draft, published)
+  } else if @folder.swap(draft, published) {
+    @folder.remove_tree(draft, durable: false)
   } else {
     // This disk can't swap, as NFS can't. For a moment nothing is published, but never a mix.
-    io.rename(@published(), @replaced())
-    io.rename(@draft(), @published())
-    io.remove_tree(@replaced(), durable: false)
+    @folder.rename(published, replaced)
+    @folder.rename(draft, published)
+    @folder.remove_tree(replaced, durable: false)
   }
 }
 
 // Puts the old results back if the last watcher ended between those two renames. Once the draft has
 // gone, they may have been partly removed.
 fn Store.undo_half_publication(self) {
-  if io.exists(@replaced()) and io.exists(@draft()) and not io.exists(@published()) {
-    io.rename(@replaced(), @published())
+  if @folder.exists(replaced) and @folder.exists(draft) and not @folder.exists(published) {
+    @folder.rename(replaced, published)
   }
 }
 
 // It also spares the results that were written at the time `since` or later.
 pub fn Store.remove_results_except(self, entries: [Entry], since: system.FileTime) {
-  claim before io.remove(path, _) {
+  claim before io.Folder.remove(_, path, _) {
     any key: Key {
-      path == @result_path(key) and every entry in entries { entry.key != key }
+      path == result_path(key) and every entry in entries { entry.key != key }
     }
   }
 
-  claim before io.remove(path, _) {
-    last io.stat(path) returned some(found) and found.modified < since
+  claim before io.Folder.remove(_, path, _) {
+    last io.Folder.stat(_, path) returned some(found) and found.modified < since
   }
 
   confirmed = Set.of(entries.map(entry => copy entry.key))
-  for key in io.list_names(@finished()) {
+  for key in @folder.list_names(finished) {
     if confirmed.has(key) { continue }
-    path = @result_path(key)
-    if io.stat(path) is some(found) and found.modified < since { io.remove(path, durable: false) }
+    path = result_path(key)
+    if @folder.stat(path) is some(found) and found.modified < since {
+      @folder.remove(path, durable: false)
+    }
   }
 }

@@ -5,7 +5,7 @@ with Fs, Disk, FileInfo, FileControl = FakeDisk.new()
 // Publishes a file for each key, whose result is the key itself.
 fn Store.publish(self, keys: [Text]) -> List<Entry> {
   for key in keys {
-    io.save(@output_path(key), key, durable: false)
+    @folder.save(output_path(key), key, durable: false)
     @keep_result(key)
   }
 
@@ -120,4 +120,14 @@ test "the manifest never replaces a result, even on a disk that ignores case" {
     reason: :exists,
     ..,
   }
+}
+
+test "an input's path never finds another watcher's, even if the folders are swapped" {
+  (first, _first_locks) = open("out")
+  (second, _second_locks) = open("other")
+  first.folder.save(first.input_path("a"), "")
+  second.folder.save(second.input_path("a"), "")
+  expect io.exists(first.full_input_path("a"))
+  expect io.swap("out", "other") and not io.exists(first.full_input_path("a"))
+  expect first.check_path() fails FolderLost { .. }
 }

@@ -8,6 +8,7 @@ import ./names { Ending }
 import ./pool as pools { FileChanged, Pool }
 import ./recipe { RecipeChanged }
 import ./sections { BadRow, Format }
+import ./store
 import ./upload { Upload }
 import ./versions { Version }
 
@@ -94,10 +95,11 @@ fn Watcher.work_ahead(edit self) -> Bool {
     match e {
       FileChanged(_) => Log.line("the upload has restarted or been rewritten")
       io.Error(reason) => {
+        @pool.store.check_path()
         Log.line("can't work ahead for now: {reason}")
         @paused_until = Clock.monotonic() + pause_after_error
       }
-      NoAnswer(_) => fail e
+      NoAnswer(_) | store.FolderLost(_) => fail e
     }
 
     false

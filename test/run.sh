@@ -92,3 +92,36 @@ wait_for test -s helper
 kill -KILL $watcher
 wait_for is_gone "$(cat helper)"
 test "$(ls out/finished | wc -l)" = 1
+
+# A watcher whose output folder is removed exits, and leaves the next one's alone.
+cat > forecast <<'END'
+#!/bin/sh
+echo $$ >> pids
+sleep 3
+awk -F, 'NR > 1 { total += $2 } END { print total }'
+END
+rm in/sales.csv.part
+printf 'product,units\nbed,10\nsofa,200\n' > in/sales.csv
+: > pids
+start
+has_two_runs() { test "$(wc -l < pids)" = 2; }
+wait_for has_two_runs
+first=$watcher
+first_runs=$(cat pids)
+rm -rf out
+start
+status=0
+wait $first || status=$?
+test $status = 1
+for pid in $first_runs; do is_gone "$pid"; done
+wait_for logged 1 'published 2 results'
+test "$(results)" = 'bed.out:10 sofa.out:200 '
+
+# So does an idle one whose folder is moved.
+mv out out.old
+wait_for logged 1 'no longer leads to the output folder'
+status=0
+wait $watcher || status=$?
+test $status = 1
+test ! -e out
+test "$(cat out.old/published/bed.out)" = 10
