@@ -129,6 +129,34 @@ test "a file with a bad row is refused" with scenarios {
   })
 }
 
+test "a stray quote that swallows other rows has the file refused" with scenarios {
+  with_machine(() => {
+    deliver(old_file)
+    expect run_once().exit_code == 0
+    rest = each("sofa,2,\ndesk,3,36\" wide\nsofa,4,\n", "sofa,2,\"queen\n")
+    deliver("product,units,note\nbed,1,\"king\n{rest}")
+    refused = run_once()
+    expect published() == from_scratch(old_file)
+    expect refused.exit_code == 1 and refused.stderr.contains("not published: row 2: ")
+  })
+}
+
+test "a cell may span lines, or have text after its quotes" with scenarios {
+  with_machine(() => {
+    ending = each("\n", "\r\n")
+    top = "product,units,note{ending}"
+    bed = `bed,1,"king` + ending + `size, 60"" wide"`
+    (sofa, desk) = (`sofa,2,"L" shape` + ending, `desk,3,36" wide` + ending)
+    is_bed_last = each(false, true)
+    bed_rows = if is_bed_last { copy bed } else { bed + ending }
+    deliver(top + if is_bed_last { sofa + desk + bed_rows } else { bed_rows + sofa + desk })
+    expect run_once().exit_code == 0
+    expect published() == [("bed.out", bed_rows), ("desk.out", desk), ("sofa.out", sofa)].map(
+      ((name, rows)) => (copy name, (top + rows).upper_ascii())
+    )
+  })
+}
+
 test "a file whose rows end in CR alone is refused, and the earlier results stay" with scenarios {
   with_machine(() => {
     deliver("{header}bed,1\n")
