@@ -176,6 +176,19 @@ pub spec fn column_of(line: [u8], name: [u8], separator: Separator) -> Int? {
   if text == name { 0 } else { 1 + try column_of(try rest, name, separator) }
 }
 
+// Whether a quoted cell has a line feed in it, and text after its closing quote. Its opening quote
+// was probably a stray one, and has swallowed other rows.
+pub spec fn has_stray_quote(line: [u8], separator: Separator) -> Bool {
+  decreases line.size
+
+  if line.first() == '"' {
+    (text, after) = unquoted(line[1..])
+    if text.has('\n') and after.size > 0 and after[0] != separator { return true }
+  }
+
+  first_cell(line, separator).1 is some(rest) and has_stray_quote(rest, separator)
+}
+
 pub spec fn without_mark(header: [u8]) -> [u8] {
   if byte_order_mark.is_prefix_of(header) { header[byte_order_mark.size..] } else { header }
 }

@@ -1,5 +1,7 @@
 // What processing a whole file from scratch means, stated slowly and plainly for claims to use.
-import ./rows { Separator, cell_of, column_of, is_bare_row, is_whole_row, line_of, without_mark }
+import ./rows {
+  Separator, cell_of, column_of, has_stray_quote, is_bare_row, is_whole_row, line_of, without_mark,
+}
 import ./sections { Format }
 
 pub spec data Split { whole_rows: [[u8]], rest: [u8] }
@@ -49,12 +51,15 @@ pub spec fn section_in(all: [[u8]], product: [u8], format: Format) -> [u8] {
   if product_of(row, all[0], format) == product { earlier + row } else { earlier }
 }
 
-// Whether a row is too long, the header lacks the column, or a row that isn't blank has no product.
+// Whether a row is too long or has a stray quote, the header lacks the column, or a row that isn't
+// blank has no product.
 pub spec fn has_bad_row(all: [[u8]], format: Format) -> Bool {
   row = all.last() else return false
   if row.size > format.max_row_bytes or has_bad_row(all[..all.size - 1], format) { return true }
+  line = line_of(if all.size == 1 { without_mark(row) } else { row })
+  if has_stray_quote(line, format.separator) { return true }
   if all.size == 1 { return product_column(row, format) is none }
-  line_of(row).size > 0 and product_of(row, all[0], format).size == 0
+  line.size > 0 and product_of(row, all[0], format).size == 0
 }
 
 pub spec fn is_acceptable(file: [u8], format: Format) -> Bool {

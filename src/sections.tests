@@ -133,3 +133,36 @@ test "a bad row doesn't hold up the sections after it" {
   var index = new_index()
   expect index.completed_after("product,units\n,1\nbed,2\nsofa,3\n") == ["bed"]
 }
+
+// What a careless writer may put in a row's last cell. None ends in a quote, as those can pair with
+// a stray one to make valid CSV.
+table Note   | text: Str         | opens_quote: Bool {
+  empty      | ""                | false
+  inch_mark  | "36\" wide"       | false
+  half_quote | "\"L\" shape"     | false
+  two_cells  | "\"L\" x,\"a\" b" | false
+  stray      | "\"king"          | true
+  late_stray | "\"L\" x,\"king"  | true
+}
+
+test "whatever quotes its notes have, each line goes to its own product or the file is refused" (
+  first: Note,
+  others: List<Note>,
+  is_cr_lf: Bool,
+  piece_size: PieceSize,
+) {
+  ending = if is_cr_lf { "\r\n" } else { "\n" }
+  notes = [first] + others
+  lines = List.filled_by(notes.size, at => "item{at},{notes[at].text}{ending}")
+  header = "product,note{ending}"
+  var index = Index.new(Format { column: "product".bytes, separator: ',', max_row_bytes: 1 << 20 })
+  for piece in (header + lines.join("")).bytes.chunks(piece_size) { index.add(piece) }
+
+  found = index.finish() catch BadRow(bad) {
+    expect notes.find_where(note => note.opens_quote) == bad.number - 2
+    return
+  }
+
+  expect found.map(section => section.digest())
+    == lines.map(line => codec.hex(sha256.sha256(header + line)))
+}
