@@ -37,6 +37,7 @@ None.
   that died just then is published.
 - The watcher follows the scripts and programs that README.md describes. Anything else needs
   `--depends`. Only a word with a script's ending is warned of, and any `--depends` lets it through.
+- Two stray quotes that make valid CSV can't be noticed, and the rows between them become one cell.
 - A watcher that's started after its folder was switched trusts the file there, as it would any copy
   that no watcher saw. So an automatic restart may publish a copy that died in the new folder.
 - A command that writes to its own file for only some products may never be paused, since each
@@ -84,6 +85,8 @@ None.
   is refused.
 - An empty file, a row with no product, an unclosed quote or a row over `--max-row-bytes` has the
   file refused. That option keeps a stray quote from pulling the rest of the file into memory.
+- A stray quote has the file refused in the header too. A CR that's the file's last byte counts as
+  the row's end there.
 - Products are compared byte for byte, without their quotes. If two columns have the name, the first
   counts. A quote in the middle of a cell is ordinary text.
 - A byte-order mark at the file's start is passed on with the header, but isn't part of its first

@@ -49,6 +49,8 @@ pub type RowFinder {
   place: Place = :cell_start,
   // How many more bytes would make a byte-order mark of those so far, or 0 if none can.
   mark_bytes_left: Size = byte_order_mark.size,
+  // Whether the latest bytes ended a row at their first line feed.
+  pub readonly ended_at_first_line: Bool = false,
   // What it has read of the current row.
   pub readonly row: ProofOnly<List<u8>> = proof_only([]),
   pub readonly is_header: ProofOnly<Bool> = proof_only(true),
@@ -71,6 +73,7 @@ pub fn RowFinder.is_inside_quotes(self) -> Bool {
 // Returns how many of these bytes finish the current row, or none if it goes on after them.
 pub fn RowFinder.find_end(edit self, bytes: [u8]) -> Size? {
   claim if result is some(size) { 0 < size <= bytes.size and bytes[size - 1] == '\n' }
+  claim if result is some(size) and @ended_at_first_line { not bytes[..size - 1].has('\n') }
   claim @separator == old @separator
   claim if result is some(size) {
     is_whole_row(old @row + bytes[..size], old @is_header, @separator)
@@ -84,9 +87,10 @@ pub fn RowFinder.find_end(edit self, bytes: [u8]) -> Size? {
   if start < bytes.size { @mark_bytes_left = 0 }
 
   // Most lines have no quotes, and these searches are much faster than the loop below.
-  if @place is not :quoted and bytes.find('\n') is some(end) and bytes[..end].find('"') is none {
+  line_end = bytes.find('\n')
+  if @place is not :quoted and line_end is some(end) and bytes[..end].find('"') is none {
     proof plain_bytes_stay_unquoted(@row, bytes[start..end], @is_header, @separator)
-    self = RowFinder.after_row(@separator)
+    self = RowFinder.after_row(@separator, true)
     return end + 1
   }
 
@@ -94,7 +98,7 @@ pub fn RowFinder.find_end(edit self, bytes: [u8]) -> Size? {
     invariant place_in(old @row + bytes[..start + at], @is_header, @separator) == @place
 
     if byte == '\n' and @place is not :quoted {
-      self = RowFinder.after_row(@separator)
+      self = RowFinder.after_row(@separator, line_end == start + at)
       return start + at + 1
     }
 
@@ -105,8 +109,8 @@ pub fn RowFinder.find_end(edit self, bytes: [u8]) -> Size? {
   none
 }
 
-fn RowFinder.after_row(separator: Separator) -> RowFinder {
-  RowFinder { separator, mark_bytes_left: 0, is_header: proof_only(false) }
+fn RowFinder.after_row(separator: Separator, ended_at_first_line: Bool) -> RowFinder {
+  RowFinder { separator, ended_at_first_line, mark_bytes_left: 0, is_header: proof_only(false) }
 }
 
 // Reads the bytes that may be part of a byte-order mark, and returns how many there are.
@@ -193,6 +197,8 @@ pub spec fn without_mark(header: [u8]) -> [u8] {
   if byte_order_mark.is_prefix_of(header) { header[byte_order_mark.size..] } else { header }
 }
 
+fn strip_mark(header: [u8]) -> [u8] { header.strip_prefix(byte_order_mark) else header }
+
 // Adds the text that the line's first quote opens, and returns the position after its closing one.
 fn read_quoted(line: [u8], edit text: List<u8>) -> Size {
   require not line.is_empty()
@@ -251,11 +257,31 @@ pub fn read_cell(row: [u8], column: Size, separator: Separator, edit text: List<
   true
 }
 
+pub fn is_misquoted(row: [u8], is_header: Bool, separator: Separator) -> Bool {
+  spec line = line_of(if is_header { without_mark(row) } else { row })
+  claim result == has_stray_quote(line, separator)
+
+  var rest = without_line_ending(if is_header { strip_mark(row) } else { row })
+  var text = List<u8>()
+  loop {
+    invariant has_stray_quote(rest, separator) == has_stray_quote(line, separator)
+
+    if rest.starts_with("\"") {
+      text.clear()
+      end = read_quoted(rest, edit text)
+      if text.has('\n') and end < rest.size and rest[end] != separator { return true }
+    }
+
+    next = read_first_cell(rest, separator, edit text) else return false
+    rest = rest[next..]
+  }
+}
+
 // Returns the position of the header's first column with this name.
 pub fn find_column(header: [u8], name: [u8], separator: Separator) -> Size? {
   claim result == column_of(line_of(without_mark(header)), name, separator)
 
-  var rest = without_line_ending(header.strip_prefix(byte_order_mark) else header)
+  var rest = without_line_ending(strip_mark(header))
   var text = List<u8>(), column: Size = 0
   loop {
     invariant column_of(line_of(without_mark(header)), name, separator)

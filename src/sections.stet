@@ -62,6 +62,7 @@ pub table Flaw   | message: LogLine {
   cr_endings     | "its rows end in CR alone, and have to end in LF or CR LF"
   no_product     | "it names no product"
   unclosed_quote | "the file ends inside quotes"
+  stray_quote    | "a quoted cell spans lines and has text after it, so a quote may be a stray one"
   too_long       | "it's longer than --max-row-bytes, perhaps because a quote isn't closed"
 }
 
@@ -134,7 +135,7 @@ pub fn Index.add(edit self, bytes: [u8]) {
     if @unfinished_row.size + piece.size > @format.max_row_bytes {
       @give_up(:too_long)
     } else if end is not none and @unfinished_row.is_empty() {
-      @add_row(piece)
+      @add_row(piece, is_one_line: @finder.ended_at_first_line)
     } else {
       @unfinished_row.extend(piece)
       if end is not none { @add_row(replace(edit @unfinished_row, [])) }
@@ -184,7 +185,10 @@ pub fn Index.finish(take self) -> List<Section> {
   take @sections
 }
 
-fn Index.add_row(edit self, row: [u8]) {
+// Looking for a stray quote is slow, so it's left out for a row that's known to be one line.
+fn Index.add_row(edit self, row: [u8], is_one_line: Bool = false) {
+  proved require if is_one_line { row.last() == '\n' and not row[..row.size - 1].has('\n') }
+
   claim @rows == old @rows + [row] and @file == old @file and @format == old @format
   claim identical(@finder, old @finder)
   claim if old @first_bad_row is not none { @first_bad_row is not none }
@@ -194,6 +198,15 @@ fn Index.add_row(edit self, row: [u8]) {
     } else {
       @is_in_order() and @unfinished_row == old @unfinished_row
     }
+  }
+
+  if is_one_line {
+    proof rows.one_line_has_no_stray_quote(
+      rows.line_of(if @header is none { rows.without_mark(row) } else { row }),
+      @format.separator,
+    )
+  } else if rows.is_misquoted(row, @header is none, @format.separator) {
+    @note(:stray_quote)
   }
 
   if @header is some(header) {

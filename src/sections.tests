@@ -46,6 +46,20 @@ expect split("week,product\n1,bed\n2\n3,\n") fails BadRow { number: 3, flaw: :no
 expect split("week,product\n1,\n") fails BadRow { number: 2, flaw: :no_product }
 expect split("product\nbed\n\"so\nfa\n") fails BadRow { number: 3, flaw: :unclosed_quote }
 
+test "only a separator or the row's end may follow a quoted cell that spans lines" {
+  (cell, piece_size) = (each("\"a\nb\"", "\"\n\"\"\""), each(1, 7, 100))
+  expect split("product,n\nbed,{cell}{each("", "\n", "\r\n", ",\"c\"d\n")}", piece_size).size == 1
+
+  after = each(" ", "x\n", "\rx\n", "\r\r\n", " ,c\n")
+  expect split("product,n\nbed,1\nbed,\"c\",{cell}{after}", piece_size) fails BadRow {
+    number: 3,
+    flaw: :stray_quote,
+  }
+
+  header = "{each("", "\u{feff}")}{cell}x,product\n"
+  expect split("{header}1,bed\n", piece_size) fails BadRow { number: 1, flaw: :stray_quote }
+}
+
 test "the limit on a row doesn't depend on how it arrives" {
   piece_size = each(1..50)
   expect split("product\n{"x".repeat(29)}\n", piece_size).size == 1

@@ -34,9 +34,11 @@ pub proof fn written_rows_read_back(cells: [WrittenCell], ending: [u8], separato
   claim is_whole_row(row, false, separator)
   claim every column, cell in cells { cell_of(line_of(row), column, separator) == cell.text }
   claim cell_of(line_of(row), cells.size, separator) is none
+  claim not has_stray_quote(line_of(row), separator)
 
   line_is_bare([], cells, separator)
   line_has_no_ending(cells, separator)
+  written_quotes_are_not_stray(cells, separator)
   prove every column in 0..=cells.size {
     cell_of(written_line(cells, separator), column, separator)
       == if column < cells.size { some(cells[column].text) } else { none }
@@ -146,4 +148,34 @@ proof fn cell_reads_back(cells: [WrittenCell], column: Int, separator: Separator
 
   first_cell_reads_back(cells[0], written_line(cells[1..], separator), separator)
   if column > 0 and cells.size > 1 { cell_reads_back(cells[1..], column - 1, separator) }
+}
+
+proof fn written_quotes_are_not_stray(cells: [WrittenCell], separator: Separator) {
+  require cells.size > 0, every cell in cells { is_well_written(cell, separator) }
+
+  claim not has_stray_quote(written_line(cells, separator), separator)
+
+  spec rest = written_line(cells[1..], separator)
+  first_cell_reads_back(cells[0], rest, separator)
+  quoted_text_reads_back(cells[0].text, if cells.size > 1 { [separator] + rest } else { [] })
+  if cells.size > 1 { written_quotes_are_not_stray(cells[1..], separator) }
+}
+
+proof fn unquoting_adds_no_line_feed(bytes: [u8]) {
+  require not bytes.has('\n')
+
+  claim not unquoted(bytes).0.has('\n') and not unquoted(bytes).1.has('\n')
+
+  if bytes.size > 0 { unquoting_adds_no_line_feed(bytes[1..]) }
+  if bytes.size > 1 { unquoting_adds_no_line_feed(bytes[2..]) }
+}
+
+pub proof fn one_line_has_no_stray_quote(line: [u8], separator: Separator) {
+  require not line.has('\n')
+
+  claim not has_stray_quote(line, separator)
+  decreases line.size
+
+  if line.size > 0 { unquoting_adds_no_line_feed(line[1..]) }
+  if first_cell(line, separator).1 is some(rest) { one_line_has_no_stray_quote(rest, separator) }
 }
