@@ -1770,6 +1770,55 @@ test "a hold outlasts a new name for its folder, or a new folder under the old n
   })
 }
 
+// Has a name held, and then puts an empty folder in its folder's place.
+fn set_up_stand_in() {
+  stop(watch_a_copy_die())
+  on_machine(() => io.rename("in", "week1"))
+  on_machine(() => io.make_folders("in"))
+}
+
+fn bring_back_real_folder() {
+  on_machine(() => io.remove_tree("in"))
+  on_machine(() => io.rename("week1", "in"))
+}
+
+test "an empty stand-in for the folder doesn't end the real one's hold" with scenarios {
+  with_machine(() => {
+    set_up_stand_in()
+    stop(start_watching())
+    file = each("in/sales.csv", "week1/sales.csv", "latest.csv")
+    if file == "in/sales.csv" { bring_back_real_folder() }
+    point("latest.csv", "week1/sales.csv")
+
+    process = start_command("--file {file} --out out --once forecast")
+    expect process.wait_for_exit(5m) is none and hold_count(process) == 1
+    expect published() == from_scratch(old_file)
+  })
+}
+
+test "an upload to a stand-in is published, and the real folder's name stays held" with scenarios {
+  with_machine(() => {
+    set_up_stand_in()
+    process = start_watching()
+    deliver(new_file)
+    wait(3m)
+    expect published() == from_scratch(new_file)
+    stop(process)
+    point("latest.csv", "in/sales.csv")
+    for file in ["in/sales.csv", "latest.csv"] {
+      expect start_command("--file {file} --out out --once forecast").wait_for_exit(1m) == 0
+    }
+
+    bring_back_real_folder()
+    last = start_watching("--once")
+    expect last.wait_for_exit(5m) is none and hold_count(last) == 1
+    expect published() == from_scratch(new_file)
+    deliver(old_file)
+    expect last.wait_for_exit(5m) == 0 and published() == from_scratch(old_file)
+    expect files_in("out/holds") == []
+  })
+}
+
 test "a link to a held name is held, and replacing the link doesn't release that name"
     with scenarios {
   with_machine(() => {

@@ -127,6 +127,27 @@ wait_for "weren't reported"
 wait_for 'published 3 results'
 stop TERM
 
+# An empty stand-in doesn't end a hold. The real folder goes away as it would to another disk, so the
+# stand-in may get its inode number, and the real one may then get the stand-in's.
+start in/sales.csv
+wait_for '3 reused'
+printf "$half" > in/sales.csv
+wait_for 'is held'
+stop TERM
+cp -a in week1
+rm -r in
+mkdir in
+start in/sales.csv
+stop TERM
+rmdir in
+cp -a week1 in
+start in/sales.csv
+stays_held 'bed.out:1 desk.out:3 sofa.out:2 '
+printf "$old" > in/new
+mv in/new in/sales.csv
+wait_for '3 reused'
+stop TERM
+
 # The folder's link may be replaced by one to the same folder, but one to another ends the watcher.
 mkdir elsewhere
 start link/sales.csv
