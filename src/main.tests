@@ -1819,6 +1819,77 @@ test "an upload to a stand-in is published, and the real folder's name stays hel
   })
 }
 
+type Seen = deliver | write_in_place | remove | rename_away_and_back
+type FolderNumber = Int where 0 <= it < 3
+
+// One of three folders takes the path in/, and has a watcher for a while.
+data Visit { folder: FolderNumber, gets_unseen_file: Bool, seen: List<Seen>, ending: Ending }
+
+type Visits = List<Visit> where it.size <= 6 and it.all(visit => visit.seen.size <= 2)
+
+// What the owner knows of one folder. It's clear if no hold has begun since it was last released.
+data FolderState { file: Text? = none, is_held: Bool = false, is_clear: Bool = true }
+
+fn set_hold(edit folders: [FolderState], at: FolderNumber, is_held: Bool) {
+  if is_held and not folders[at].is_held {
+    for edit folder in folders { folder.is_clear = false }
+  }
+
+  (folders[at].is_held, folders[at].is_clear) = (is_held, not is_held)
+}
+
+test "whichever folders take the path in turn, each one's hold ends only there" (visits: Visits)
+    with scenarios {
+  set_time_limit(120s)
+  with_machine(() => {
+    var folders = List.filled(3, FolderState {}), expected = List<(Text, Text)>()
+    on_machine(() => io.remove_tree("in"))
+    for number, visit in visits {
+      at = visit.folder
+      on_machine(() => io.make_folders("./folder{at}"))
+      on_machine(() => io.rename("./folder{at}", "in"))
+      if visit.gets_unseen_file {
+        folders[at].file = "{header}unseen{number},1\n"
+        deliver("{header}unseen{number},1\n")
+      }
+
+      process = start_command("{places} forecast --quick")
+      wait(3s)
+      is_held = hold_count(process) > 0
+      if folders[at].file is none or folders[at].is_clear { expect not is_held }
+      if folders[at].file is not none and folders[at].is_held { expect is_held }
+      set_hold(edit folders, at, is_held)
+
+      for turn in 0..=visit.seen.size {
+        if folders[at].file is some(text) and not folders[at].is_held {
+          expected = from_scratch(text)
+        }
+
+        expect published() == expected
+
+        action = visit.seen.get(turn) else break
+        text = "{header}item{number}-{turn},1\n"
+        match action {
+          :deliver => deliver(text)
+          :write_in_place => write_in_place(text)
+          :remove => on_machine(() => io.remove("in/sales.csv"))
+          :rename_away_and_back => if folders[at].file is not none { rename_away_and_back() }
+        }
+
+        if action is :deliver | :write_in_place { folders[at].file = text }
+        if action is :remove { folders[at].file = none }
+        set_hold(edit folders, at, action is :write_in_place)
+        wait(3s)
+      }
+
+      on_machine(() => io.sync_tree("in"))
+      stop(process, if visit.ending is :stop { :term } else { :kill })
+      if visit.ending is :power_cut { power_loss() }
+      on_machine(() => io.rename("in", "./folder{at}"))
+    }
+  })
+}
+
 test "a link to a held name is held, and replacing the link doesn't release that name"
     with scenarios {
   with_machine(() => {
