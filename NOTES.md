@@ -26,6 +26,7 @@ None.
 15. Changing `--ending` never reruns a finished result.
 16. I can see from the start which files' edits the watcher will notice.
 17. No watcher spoils another's results, whatever I do to the output folder's path.
+18. Only what happens in a held file's own folder releases it.
 
 ## Limits on those rules
 - The rename is the only sign of a finished upload, so a cut-off file that its uploader renames is
@@ -38,6 +39,10 @@ None.
 - The watcher follows the scripts and programs that README.md describes. Anything else needs
   `--depends`. Only a word with a script's ending is warned of, and any `--depends` lets it through.
 - Two stray quotes that make valid CSV can't be noticed, and the rows between them become one cell.
+- A new folder may inherit a removed one's hold, by its path or its inode number. So may each later
+  one, since nothing shows that the held folder won't come back.
+- On a disk that keeps no times of creation, a stand-in that has the held folder's inode number is
+  taken for it.
 - A watcher that's started after its folder was switched trusts the file there, as it would any copy
   that no watcher saw. So an automatic restart may publish a copy that died in the new folder.
 - A command that writes to its own file for only some products may never be paused, since each
@@ -76,6 +81,8 @@ None.
 - Each final name has its own hold, so a watcher of another file with the same OUT neither obeys it
   nor ends it. A name is the same if its folder has the same real path, or is the same folder under
   a new one. A link to a held name is held too, but releasing the link doesn't release that name.
+- A release in a folder that has only the held one's path or inode number frees that folder alone.
+  A hold is forgotten only by a release in the folder with its device, inode and time of creation.
 - If a hold or its end can't be saved, the watcher says so, acts on it all the same and keeps
   trying. It says that the name is held only once that's saved.
 - A final file that's removed, replaced or changed before its results are out isn't published.

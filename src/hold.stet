@@ -5,7 +5,7 @@ import file_details
 import io
 import sha256
 import tasks
-import ./store { HoldId, Holds, Store }
+import ./store { HoldIds, Holds, Store }
 
 // How the saved hold compares with `is_held`.
 type Saving = done | due | failing
@@ -14,7 +14,7 @@ pub type Hold {
   saved: Holds,
   folder: Path,
   final_path: Path,
-  ids: List<HoldId>,
+  ids: HoldIds,
   pub readonly is_held: Bool,
   saving: Saving,
 }
@@ -22,34 +22,47 @@ pub type Hold {
 // Whether there's a change that nobody has tried to save.
 pub spec fn Hold.is_due(self) -> Bool { @saving is :due }
 
-fn id_of(text: Str) -> HoldId { codec.hex(sha256.sha256(text)) }
+fn id_of(text: Str) -> Text { codec.hex(sha256.sha256(text)) }
 
-// The folder's real path still fits if it's made again, or its disk gets a new number at a reboot.
-// Its inode still fits if it's renamed, or mounted in a second place.
-fn ids_of_name(folder: Path, name: Str) -> List<HoldId> {
+// Returns none if the disk doesn't keep that time, or the folder can only be searched.
+fn creation_time(folder: Path) -> Int? {
+  opened = io.Folder.open_to_read(folder) catch io.Error { reason: :denied, .. } { return none }
+  match FileInfo.id_of(opened.handle) {
+    :ok(identity) => identity.created
+    :unsupported => none
+    :failed(reason) => fail io.error(folder, reason)
+  }
+}
+
+fn ids_of_name(folder: Path, name: Str) -> HoldIds {
   found = file_details.metadata(folder, follow: true) else fail io.error(folder, :missing)
-  path = io.real_path(folder)
-  [id_of("{path.trim_suffix("/")}/{name}"), id_of("{found.device}:{found.inode}/{name}")]
+  inode = "{found.device}:{found.inode}"
+  HoldIds {
+    path: id_of("{io.real_path(folder).trim_suffix("/")}/{name}"),
+    inode: id_of("{inode}/{name}"),
+    exact: id_of("{inode}:{creation_time(folder).map(time => "{time}") else ""}/{name}"),
+  }
 }
 
 // A link obeys a hold on the name that it leads to. It never ends that hold, since the link can be
 // removed or replaced and leave the half-sent file where it is.
-fn ids_of_target(link: Path) -> List<HoldId> {
-  path = io.real_path(link) catch io.Error { reason: :missing | :not_folder, .. } { return [] }
-  [id_of(path)]
+fn ids_of_target(link: Path) -> HoldIds? {
+  path = io.real_path(link) catch io.Error { reason: :missing | :not_folder, .. } { return none }
+  (folder, name) = path.cut_last('/')
+  root: Path = "/"
+  ids_of_name(root.inside(folder.trim_prefix("/")) else root, try name)
 }
 
 pub fn Hold.load(results: Store, folder: Path, final_name: Str, final_path: Path) -> Hold {
   claim if succeeds {
-    last Holds.has(_, sought) returned found
-      and result.ids.is_prefix_of(sought)
-      and result.is_held == found
-      and result.is_due() == found
+    Holds.has(_, result.ids) returned _
+      and result.is_held == (Holds.has returned true)
+      and result.is_due() == result.is_held
   }
 
   ids = ids_of_name(folder, final_name)
   saved = results.open_holds()
-  is_held = saved.has(ids + ids_of_target(final_path))
+  is_held = saved.has(ids) or (ids_of_target(final_path) is some(target) and saved.has(target))
 
   // It's saved again, since the watcher that made it may have been killed before the sync.
   Hold { saved, folder, final_path, ids, is_held, saving: if is_held { :due } else { :done } }

@@ -48,6 +48,7 @@ pub fn Inbox.watch(file: Setting, upload_pattern: Text?, results: Store) -> Inbo
     result.hold.is_held
       or result.was_found_empty()
       or (Holds.has returned false
+        and not (Holds.has returned true)
         and last io.is_open_for_writing(result.final_path) returned is_open
         and is_open != true)
   }

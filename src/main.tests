@@ -1689,6 +1689,21 @@ test "once a watcher has said that the name is held, a power cut at any moment l
   })
 }
 
+test "a hold that an older watcher saved still binds, and ends only in its own folder"
+    with scenarios {
+  with_machine(() => {
+    set_up_stand_in()
+    name = files_in("out/holds")[0].0
+    on_machine(() => io.rename("out/holds/{name}", "out/holds/{name.cut_last('.').0}"))
+    stop(start_watching())
+    bring_back_real_folder()
+    _ = start_on_held_name()
+    deliver(old_file)
+    wait(5s)
+    expect files_in("out/holds") == []
+  })
+}
+
 test "an output folder from before there were holds still works" with scenarios {
   with_machine(() => {
     deliver(old_file)

@@ -2,7 +2,8 @@
 //
 //   published/  the latest final file's results and failures. It's only ever replaced whole
 //   finished/   each finished result, under its key. A file gets here only once it's complete
-//   holds/      an empty file for each hold, named by its ids with dots between them
+//   holds/      a file for each hold, named by its ids with dots between them. It lists the other
+//               folders that were mistaken for the hold's own, and have been released from it
 //   scratch/    work in progress, which the next run throws away
 import file_changes
 import file_details
@@ -17,8 +18,16 @@ pub type Key = Text
 // One file of a publication.
 pub data Entry { name: Text, key: Key, kind: Kind = :forecast }
 
-// One way to recognize a final name. A hold is saved under several, and any of them finds it.
-pub type HoldId = Text
+// Three ways to recognize a final name. A hold is saved under them all, and any of them finds it.
+pub data HoldIds {
+  // The folder's real path still fits if it's made again, or its disk gets a new number at a
+  // reboot.
+  path: Text,
+  // Its inode still fits if it's renamed, or mounted in a second place.
+  inode: Text,
+  // With its time of creation as well, this fits no other folder. Older watchers didn't save it.
+  exact: Text,
+}
 
 // All work goes through the open folder, since its path may come to lead to another watcher's.
 pub type Store { pub readonly folder: io.Folder, path: Path, watcher_id: Int }
@@ -131,17 +140,33 @@ pub type Holds { folder: io.Folder }
 
 pub fn Store.open_holds(self) -> Holds { Holds { folder: @folder.subfolder(holds) } }
 
-fn Holds.find(self, ids: [HoldId]) -> List<Text> {
-  @folder.list_names().filter(name => ids.any(id => name.split('.').has(id)))
+fn Holds.find(self, ids: HoldIds) -> List<Text> {
+  @folder.list_names().filter(name => {
+    name.split('.').any(id => id == ids.path or id == ids.inode)
+      and not @folder.read(name).contains(ids.exact)
+  })
 }
 
-pub fn Holds.has(self, ids: [HoldId]) -> Bool { not @find(ids).is_empty() }
+pub fn Holds.has(self, ids: HoldIds) -> Bool { not @find(ids).is_empty() }
 
-// The file is empty, so it's made in one step and seldom needs space. Opening it syncs its name.
-pub fn Holds.add(self, ids: [HoldId]) { @folder.open_to_write(ids.join(".")).close() }
+// The file starts empty, so it's made in one step and seldom needs space. Opening it syncs its
+// name.
+pub fn Holds.add(self, ids: HoldIds) {
+  @folder.open_to_write("{ids.path}.{ids.inode}.{ids.exact}").close()
+}
 
-pub fn Holds.release(self, ids: [HoldId]) {
-  for name in @find(ids) { @folder.remove(name, durable: false) }
+// Another folder's hold has to stay, since its file may come back. It even keeps its path, which
+// may be all that finds it then.
+pub fn Holds.release(self, ids: HoldIds) {
+  for name in @find(ids) {
+    if name.ends_with(ids.exact) or name.ends_with(ids.inode) {
+      @folder.remove(name, durable: false)
+    } else {
+      @folder.open_to_write(name, create: false).add("{ids.exact}\n")
+      @folder.sync(name)
+    }
+  }
+
   @folder.sync()
 }
 
