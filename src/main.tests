@@ -2283,6 +2283,31 @@ test "a mended command waits for a restart or a rename, and then runs every prod
   })
 }
 
+test "a final name that's a link has its failures retried, and gets mended results" with scenarios {
+  with_machine(() => {
+    plan("sofa", [:break_down, :succeed])
+    write_file("in/week1.csv", old_file)
+    point("in/sales.csv", "week1.csv")
+    process = start_summing("--jobs 1 --allow-failures 1")
+    wait(1m)
+    expect published() == old_sums[..2] + [breakdown("sofa", 1)]
+
+    on_machine(() => io.rename("in/sales.csv", "in/x"))
+    wait(each(0s, 2s))
+    on_machine(() => io.rename("in/x", "in/sales.csv"))
+    wait(1m)
+    expect published() == old_sums and started() == "bed sofa desk sofa"
+
+    write_file("/bin/forecast", "version 2")
+    wait(1m)
+    remove_file("in/sales.csv")
+    on_machine(() => file_details.make_symlink("week1.csv", "in/sales.csv"))
+    wait(1m)
+    expect started() == "bed sofa desk sofa bed sofa desk"
+    expect process.stderr().count("published 3 results") == 2
+  })
+}
+
 test "trying the published file's failures again stops no early run" with scenarios {
   with_machine(() => {
     plan("sofa", [:break_down, :succeed])
