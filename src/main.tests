@@ -2308,6 +2308,65 @@ test "a final name that's a link has its failures retried, and gets mended resul
   })
 }
 
+type Nudge = rename_away_and_back | make_again | replace | chmod | edit_command | leave_alone
+
+// The next one comes either while the commands run, or once they've all ended.
+type Nudges = List<(Nudge, Bool)> where it.size <= 5
+
+fn make_final(path: Path, is_link: Bool) {
+  on_machine(() => if is_link {
+    file_details.make_symlink("week1.csv", path)
+  } else {
+    io.save(path, old_file)
+  })
+}
+
+// Returns the runs and the published files after each nudge, when sofa fails three times.
+fn effects_of(nudges: Nudges, is_link: Bool) -> List<(Text, List<(Text, Text)>)> {
+  on_machine(() => {
+    io.remove_tree("out")
+    io.remove("started")
+    io.remove("in/sales.csv")
+  })
+
+  make_final("in/sales.csv", is_link)
+  process = start_summing("--jobs 1 --allow-failures 1")
+  var effects = List<(Text, List<(Text, Text)>)>()
+  for at, (nudge, is_hasty) in nudges {
+    match nudge {
+      :rename_away_and_back => rename_away_and_back()
+      :make_again => {
+        remove_file("in/sales.csv")
+        make_final("in/sales.csv", is_link)
+      }
+      :replace => {
+        make_final("in/new", is_link)
+        on_machine(() => io.rename("in/new", "in/sales.csv"))
+      }
+      :chmod => chmod_final()
+      :edit_command => write_file("/bin/forecast", "version {at} for {is_link}")
+      :leave_alone => {}
+    }
+
+    wait(if is_hasty { 2.2s } else { 20s })
+    if not is_hasty { effects.push((started(), published())) }
+  }
+
+  stop(process)
+  effects
+}
+
+test "whatever is done to the final name, a link has the same effects as a plain file" (
+  nudges: Nudges,
+) with scenarios {
+  set_time_limit(120s)
+  with_machine(() => {
+    plan("sofa", [:break_down, :break_down, :break_down, :succeed])
+    write_file("in/week1.csv", old_file)
+    expect effects_of(nudges, true) == effects_of(nudges, false)
+  })
+}
+
 test "trying the published file's failures again stops no early run" with scenarios {
   with_machine(() => {
     plan("sofa", [:break_down, :succeed])
