@@ -92,6 +92,7 @@ wait_for test -s helper
 kill -KILL $watcher
 wait_for is_gone "$(cat helper)"
 test "$(ls out/finished | wc -l)" = 1
+wait $watcher || true  # It keeps its lock until it has finished exiting.
 
 # A watcher whose output folder is removed exits, and leaves the next one's alone.
 cat > forecast <<'END'
