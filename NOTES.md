@@ -68,6 +68,8 @@ None.
   reasons for earlier tries don't matter.
 - A failure is never reused. The published file's failures are tried again at a restart, or when the
   file is renamed away and back, touched or sent again. No upload is followed meanwhile.
+- If the final name is a symbolic link, renaming it or making it again counts as a change to the
+  final file. The file is still dated by the link's target.
 - A change to the final file or the command's files, even a `touch`, gives each product that has no
   result yet all its tries again.
 - After an edit to the command and a restart, the last final file is forecast in full before the

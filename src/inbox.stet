@@ -16,8 +16,13 @@ const poll_interval = 1s
 // An upload may make thousands of writes a second, and this gathers them into a few looks.
 const settle_time = 100ms
 
-// An open file that had the final name, and its version at that time.
-pub type Final { pub readonly file: io.File, pub readonly version: Version }
+// What has the final name. Renaming a link or making it again doesn't change its target's version.
+pub data Occupant { version: Version, link: Version? }
+
+// An open file that had the final name, and its version and any link's at that time.
+pub type Final { pub readonly file: io.File, pub readonly version: Version, link: Version? }
+
+pub fn Final.occupant(self) -> Occupant { Occupant { version: @version, link: @link } }
 
 // Reports still come from the old folder, so nothing in the new one can be trusted.
 pub data FolderChanged { folder: Path }
@@ -238,12 +243,14 @@ fn Inbox.update_hold(edit self) {
   @hold.save()
 }
 
-fn Inbox.final_version(self) -> Version? {
-  if @hold.is_held { none } else { versions.at(@final_path) }
+fn Inbox.occupant(self) -> Occupant? {
+  if @hold.is_held { return none }
+  link = versions.of_link(@final_path)
+  Occupant { version: try versions.at(@final_path), link }
 }
 
-// Opens the final file, if there's one that isn't the `known` version and that nobody is writing.
-pub fn Inbox.open_final(edit self, known: Version?) -> Final? {
+// Opens the final file, if there's one that isn't the `known` one and that nobody is writing.
+pub fn Inbox.open_final(edit self, known: Occupant?) -> Final? {
   // The version that's confirmed later is that of the file which is read.
   claim if succeeds and result is some(final) {
     last versions.of_file(file) returned opened
@@ -251,19 +258,19 @@ pub fn Inbox.open_final(edit self, known: Version?) -> Final? {
       and opened == final.version
   }
 
-  version = try @final_version()
-  if version == known or io.is_open_for_writing(@final_path) == true { return none }
+  found = try @occupant()
+  if found == known or io.is_open_for_writing(@final_path) == true { return none }
   file = file_details.open_regular_file(@final_path) catch io.Error { reason: :missing, .. } {
     return none
   }
 
-  if versions.of_file(file) != version { return none }
-  final = Final { file, version }
+  if versions.of_file(file) != found.version { return none }
+  final = Final { file, version: found.version, link: found.link }
   if @confirm(final) { final } else { none }
 }
 
 // A quick test, by what has been reported so far.
-pub fn Inbox.seems_unchanged(self, final: Final) -> Bool { @final_version() == final.version }
+pub fn Inbox.seems_unchanged(self, final: Final) -> Bool { @occupant() == final.occupant() }
 
 // A slower test, which first reads the reports that are still queued.
 pub fn Inbox.confirm(edit self, final: Final) -> Bool {
@@ -271,11 +278,17 @@ pub fn Inbox.confirm(edit self, final: Final) -> Bool {
     not @hold.is_held and last versions.at(@final_path) returned some(now) and now == final.version
   }
 
+  claim if succeeds and result {
+    last versions.of_link(@final_path) returned link and link == final.link
+  }
+
   // The reports are read first, and a file that's unchanged and not held does pass.
   claim before Inbox.seems_unchanged(_, _) { Inbox.catch_up returned _ }
   claim before Inbox.seems_unchanged(_, _) { Inbox.check_folder returned _ }
   claim if succeeds and not result {
-    @hold.is_held or (last versions.at(@final_path) returned now and now != final.version)
+    @hold.is_held
+      or (last versions.at(@final_path) returned now and now != final.version)
+      or (last versions.of_link(@final_path) returned link and link != final.link)
   }
 
   @catch_up(settle_time)

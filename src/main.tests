@@ -2300,7 +2300,7 @@ test "a final name that's a link has its failures retried, and gets mended resul
 
     write_file("/bin/forecast", "version 2")
     wait(1m)
-    remove_file("in/sales.csv")
+    on_machine(() => io.remove("in/sales.csv"))
     on_machine(() => file_details.make_symlink("week1.csv", "in/sales.csv"))
     wait(1m)
     expect started() == "bed sofa desk sofa bed sofa desk"
@@ -2336,7 +2336,7 @@ fn effects_of(nudges: Nudges, is_link: Bool) -> List<(Text, List<(Text, Text)>)>
     match nudge {
       :rename_away_and_back => rename_away_and_back()
       :make_again => {
-        remove_file("in/sales.csv")
+        on_machine(() => io.remove("in/sales.csv"))
         make_final("in/sales.csv", is_link)
       }
       :replace => {

@@ -35,3 +35,9 @@ pub fn at(path: Path) -> Version? {
   found = try file_details.metadata(path, follow: true)
   if found.kind is :file { Version.of(found) } else { none }
 }
+
+// Returns the version of a symbolic link itself, and none for anything else.
+pub fn of_link(path: Path) -> Version? {
+  found = try file_details.metadata(path, follow: false)
+  if found.kind is :link { Version.of(found) } else { none }
+}

@@ -3,14 +3,13 @@ import io
 import system
 import tasks
 import ./final
-import ./inbox as inboxes { Final, Inbox }
+import ./inbox as inboxes { Final, Inbox, Occupant }
 import ./names { Ending }
 import ./pool as pools { FileChanged, Pool }
 import ./recipe { RecipeChanged }
 import ./sections { BadRow, Format }
 import ./store
 import ./upload { Upload }
-import ./versions { Version }
 
 const pause_after_error = 1m
 
@@ -27,7 +26,7 @@ pub type Watcher {
   tolerance: final.Tolerance,
   ending: Ending,
   // The latest final file that has had its outcome.
-  handled: Version? = none,
+  handled: Occupant? = none,
   was_refused: Bool = false,
   // When the latest final file arrived, apart from repeats. An upload that hasn't changed since is
   // left over from an earlier try.
@@ -71,7 +70,7 @@ fn Watcher.watch_with_recipe(edit self) -> Outcome {
       processed = @process(arrival)
       @pool.store.remove_failures()
       if processed is some(outcome) {
-        @handled = arrival.version
+        @handled = arrival.occupant()
         @was_refused = outcome is :refused
         return outcome
       }

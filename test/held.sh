@@ -148,6 +148,21 @@ mv in/new in/sales.csv
 wait_for '3 reused'
 stop TERM
 
+# A final name that's a link is taken up again when it's renamed away and back, or made again.
+mv in/sales.csv in/week1.csv
+ln -s week1.csv in/sales.csv
+start in/sales.csv
+wait_for '3 reused'
+: > log
+mv in/sales.csv in/aside
+mv in/aside in/sales.csv
+wait_for '3 reused'
+: > log
+rm in/sales.csv
+ln -s week1.csv in/sales.csv
+wait_for '3 reused'
+stop TERM
+
 # The folder's link may be replaced by one to the same folder, but one to another ends the watcher.
 mkdir elsewhere
 start link/sales.csv
