@@ -49,7 +49,14 @@ None.
   result that's kept starts the count again. It's then restarted without end, and each message names
   the file.
 - A time limit isn't enforced while the watcher is held up, as when nobody reads its log or it's
-  copying a repeat's results. A run that ends by itself in that time is judged by how it ended.
+  copying a repeat's results. A run that ends by itself in that time is judged by how it ended. One
+  with much output has to wait for the watcher, and so may miss its limit.
+- Setting only the modification time, as `touch -m` does, is reported as a write, so it holds the
+  name.
+- Renaming away and back after an edit may cost the next upload its finished results. A restart
+  keeps them.
+- A publication resets the results' permissions. Those of the output folder last.
+- Two live uploads slow early work, since each is read from its start whenever it's the latest.
 - Mending the command doesn't retry a published file's failures. An edit reruns every product, and I
   choose when that happens.
 - If OUT's disk ignores case, two names that differ only in case end the watcher with 1, and the
@@ -94,8 +101,8 @@ None.
   is refused.
 - An empty file, a row with no product, an unclosed quote or a row over `--max-row-bytes` has the
   file refused. That option keeps a stray quote from pulling the rest of the file into memory.
-- A stray quote has the file refused in the header too. A CR that's the file's last byte counts as
-  the row's end there.
+- A stray quote in the header has the file refused too. A closing quote isn't a stray one if all
+  that follows it is a CR and the file's end.
 - Products are compared byte for byte, without their quotes. If two columns have the name, the first
   counts. A quote in the middle of a cell is ordinary text.
 - A byte-order mark at the file's start is passed on with the header, but isn't part of its first

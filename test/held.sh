@@ -127,8 +127,8 @@ wait_for "weren't reported"
 wait_for 'published 3 results'
 stop TERM
 
-# An empty stand-in doesn't end a hold. The real folder goes away as it would to another disk, so the
-# stand-in may get its inode number, and the real one may then get the stand-in's.
+# An empty stand-in doesn't end a hold. The real folder goes away as it would to another disk, so
+# the stand-in may get its inode number, and the real one may then get the stand-in's.
 start in/sales.csv
 wait_for '3 reused'
 printf "$half" > in/sales.csv
