@@ -156,7 +156,6 @@ proof fn written_quotes_are_not_stray(cells: [WrittenCell], separator: Separator
   claim not has_stray_quote(written_line(cells, separator), separator)
 
   spec rest = written_line(cells[1..], separator)
-  first_cell_reads_back(cells[0], rest, separator)
   quoted_text_reads_back(cells[0].text, if cells.size > 1 { [separator] + rest } else { [] })
   if cells.size > 1 { written_quotes_are_not_stray(cells[1..], separator) }
 }
