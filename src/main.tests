@@ -2321,6 +2321,17 @@ fn make_final(path: Path, is_link: Bool) {
   })
 }
 
+// A nudge just as a run ends may be noticed before or after the next one starts. So this returns
+// early in a run, or else when none has started for a while.
+fn await_next_start() {
+  earlier = started()
+  for _ in 0..50 {
+    if started() == earlier { wait(100ms) }
+  }
+
+  wait(200ms)
+}
+
 // Returns the runs and the published files after each nudge, when sofa fails three times.
 fn effects_of(nudges: Nudges, is_link: Bool) -> List<(Text, List<(Text, Text)>)> {
   on_machine(() => {
@@ -2330,7 +2341,8 @@ fn effects_of(nudges: Nudges, is_link: Bool) -> List<(Text, List<(Text, Text)>)>
   })
 
   make_final("in/sales.csv", is_link)
-  process = start_summing("--jobs 1 --allow-failures 1")
+  process = start_command("{places} --jobs 1 --allow-failures 1 forecast --sum")
+  await_next_start()
   var effects = List<(Text, List<(Text, Text)>)>()
   for at, (nudge, is_hasty) in nudges {
     match nudge {
@@ -2343,13 +2355,20 @@ fn effects_of(nudges: Nudges, is_link: Bool) -> List<(Text, List<(Text, Text)>)>
         make_final("in/new", is_link)
         on_machine(() => io.rename("in/new", "in/sales.csv"))
       }
-      :chmod => chmod_final()
+      :chmod => {
+        target: Path = if is_link { "in/week1.csv" } else { "in/sales.csv" }
+        on_machine(() => file_details.chmod(target, 0o644))
+      }
       :edit_command => write_file("/bin/forecast", "version {at} for {is_link}")
       :leave_alone => {}
     }
 
-    wait(if is_hasty { 2.2s } else { 20s })
-    if not is_hasty { effects.push((started(), published())) }
+    if is_hasty {
+      await_next_start()
+    } else {
+      wait(90s)
+      effects.push((started(), published()))
+    }
   }
 
   stop(process)
