@@ -83,8 +83,13 @@ fn from_scratch(file: Str) -> List<(Text, Text)> {
 
 const places = "--file in/sales.csv --out out"
 
-fn run_once(options: Str = "") -> CommandResult {
-  run_command("{places} --once {options} forecast")
+// The commands that choose each stand-in. Plain "forecast" takes a minute.
+const quick = "forecast --quick"
+const summing = "forecast --sum"
+const recording = "forecast --record script.R"
+
+fn run_once(options: Str = "", command: Str = "forecast") -> CommandResult {
+  run_command("{places} --once {options} {command}")
 }
 
 test "a finished file is processed product by product" with scenarios {
@@ -230,8 +235,8 @@ test "a mistake in the command line exits with 2" with scenarios {
 }
 
 // Starts a watcher, and gives it time to look around.
-fn start_watching(options: Str = "--jobs 2") -> HostProcess {
-  process = start_command("{places} {options} forecast")
+fn start_watching(options: Str = "--jobs 2", command: Str = "forecast") -> HostProcess {
+  process = start_command("{places} {options} {command}")
   wait(1s)
   process
 }
@@ -626,7 +631,7 @@ test "results aren't reused once a script that's named inside an argument change
     arguments = each("--file=script.R", "-c 'Rscript script.R'")
     for version in ["1", "1", "2"] {
       write_file("script.R", version)
-      expect run_command("{places} --once forecast {arguments}").exit_code == 0
+      expect run_once(command: "forecast {arguments}").exit_code == 0
     }
 
     expect runs().size == 2
@@ -650,7 +655,7 @@ test "results aren't reused once a program that's run through another changes" w
 
     for (version, run_count) in [("1", 3), ("1", 3), ("2", 6)] {
       install(program, version)
-      expect run_command("{places} --once {command}").exit_code == 0 and runs().size == run_count
+      expect run_once(command: command).exit_code == 0 and runs().size == run_count
     }
   })
 }
@@ -673,13 +678,13 @@ test "a script that can't be found has to be given with --depends" with scenario
     deliver(old_file)
     write_file("my model.sh", "1")
     command = `forecast -c 'sh "my model.sh"'`
-    refused = run_command("{places} --once {command}")
+    refused = run_once(command: command)
     expect refused.exit_code == 2 and runs() == [] and refused.stderr.contains("--depends")
     expect unfound(refused.stderr) == ["model.sh"] and followed(refused.stderr) == ["/bin/forecast"]
 
     for (version, run_count) in [("1", 3), ("1", 3), ("2", 6)] {
       write_file("my model.sh", version)
-      ended = run_command("{places} --once --depends 'my model.sh' {command}")
+      ended = run_once("--depends 'my model.sh'", command)
       expect ended.exit_code == 0 and runs().size == run_count
       expect unfound(ended.stderr) == ["model.sh"]
       expect followed(ended.stderr) == ["/bin/forecast", "my model.sh"]
@@ -715,7 +720,7 @@ test "a script that's found is listed, and needs no --depends" with scenarios {
       ("-c 'sh plain.sh 2>> log.sql'", "plain.sh"),
     )
 
-    ended = run_command("{places} --once forecast {arguments}")
+    ended = run_once(command: "forecast {arguments}")
     expect ended.exit_code == 0 and unfound(ended.stderr) == []
     expect followed(ended.stderr) == ["/bin/forecast", script]
     expect ended.stderr.contains("anything else needs --depends")
@@ -764,17 +769,18 @@ test "however scripts are named, each is listed or warned of, and the list is tr
     }
 
     deliver("{header}bed,1\n")
-    command = "forecast --quick '{arguments.join("' '")}'"
-    first = run_command("{places} --once {command}")
+    command = "{quick} '{arguments.join("' '")}'"
+    first = run_once(command: command)
     (listed, named) = (followed(first.stderr), unfound(first.stderr))
     expect (first.exit_code, runs().size) == if named.is_empty() { (0, 1) } else { (2, 0) }
 
-    with_depends = "{places} --once --depends /bin/forecast {command}"
-    expect run_command(with_depends).exit_code == 0
+    with_depends = "--depends /bin/forecast"
+    expect run_once(with_depends, command).exit_code == 0
     for at, script in scripts {
       expect listed.has(script) != named.any(word => word.ends_with("model{at}.sh"))
       write_file(script, "2")
-      expect run_command(with_depends).stderr.contains("0 reused, 1 run") == listed.has(script)
+      expect run_once(with_depends, command).stderr.contains("0 reused, 1 run")
+        == listed.has(script)
     }
   })
 }
@@ -902,7 +908,7 @@ test "a result is reused with the same arguments, and not with others" with scen
     deliver("{header}bed,1\n")
     long = "x".repeat(5000)
     for arguments in ["-n 1", "-n 2", "-n 2", "{long}.sh", "{long}/y.sh"] {
-      ended = run_command("{places} --once --depends /bin/forecast forecast {arguments}")
+      ended = run_once("--depends /bin/forecast", "forecast {arguments}")
       expect ended.exit_code == 0
     }
 
@@ -1017,6 +1023,7 @@ const time_to_notice_edit = 1.5s
 // An uploader and an operator, and what they can expect, worked out without the program's code.
 type World {
   watcher: HostProcess,
+  options: Text,
   allows_failure: Bool,
   rows: List<Row> = [],
   command_files: List<Text> = List.filled(CommandFile.all.size, "version 1"),
@@ -1033,17 +1040,12 @@ type World {
   edits: List<Moment> = [],
 }
 
-fn start_with_script(allows_failure: Bool) -> HostProcess {
-  options = if allows_failure { "--tries 2 --allow-failures 1" } else { "" }
-  process = start_command("{places} {options} --jobs 2 --depends model forecast --record script.R")
-  wait(1s)
-  process
-}
-
 fn World.new(allows_failure: Bool) -> World {
   for file in CommandFile.all { write_file(file.path, "version 1") }
   upload_more(header)
-  World { watcher: start_with_script(allows_failure), allows_failure }
+  tolerance = if allows_failure { "--tries 2 --allow-failures 1" } else { "" }
+  options = "{tolerance} --jobs 2 --depends model"
+  World { watcher: start_watching(options, recording), options, allows_failure }
 }
 
 // What the command, as it is now, makes of the final file.
@@ -1088,7 +1090,7 @@ fn World.restart_watcher(edit self, ending: Ending) {
   @may_interrupt(200ms)
   stop(@watcher, if ending is :stop { :term } else { :kill })
   if ending is :power_cut { power_loss() }
-  @watcher = start_with_script(@allows_failure)
+  @watcher = start_watching(@options, recording)
 }
 
 fn World.act(edit self, step: Step) {
@@ -1307,8 +1309,7 @@ test "whatever fails, the results are all old or all new, and the next run finis
 test "a final file that's overwritten at any moment gives its own results or none" with scenarios {
   set_time_limit(120s)
   with_machine(() => {
-    process = start_command("{places} --once forecast --quick")
-    wait(1s)
+    process = start_watching("--once", quick)
     file = "{header}bed,1\nsofa,2\n"
     deliver(file)
 
@@ -1335,7 +1336,7 @@ test "an edit to the command at any moment never has a result reused for the wro
     with scenarios {
   set_time_limit(120s)
   with_machine(() => {
-    command = "{places} --once --depends model forecast --record script.R"
+    command = "{places} --once --depends model {recording}"
     for file in CommandFile.all { write_file(file.path, "1") }
     deliver("{header}bed,1\n")
     process = start_command(command)
@@ -1587,8 +1588,7 @@ test "however watchers end, a file is published just when its name isn't held" (
   with_machine(() => {
     on_machine(() => file_details.make_symlink("in", "link"))
     on_machine(() => io.sync("."))
-    var model = HoldModel {}, process = start_command("{places} forecast --quick")
-    wait(1s)
+    var model = HoldModel {}, process = start_watching("", quick)
     for event in events + [:act(:deliver)] {
       match event {
         :act(action) => {
@@ -1607,7 +1607,7 @@ test "however watchers end, a file is published just when its name isn't held" (
           }
 
           for action in meanwhile { model.act(action) }
-          process = start_command("--file {spelling.path} --out out forecast --quick")
+          process = start_command("--file {spelling.path} --out out {quick}")
           model.start()
         }
       }
@@ -1868,7 +1868,7 @@ test "whichever folders take the path in turn, each one's hold ends only there" 
         deliver("{header}unseen{number},1\n")
       }
 
-      process = start_command("{places} forecast --quick")
+      process = start_command("{places} {quick}")
       wait(3s)
       is_held = hold_count(process) > 0
       if folders[at].file is none or folders[at].is_clear { expect not is_held }
@@ -1946,7 +1946,7 @@ test "a copy that dies after the folder's link is repointed isn't published" wit
     write_file("b/.keep", "")
     point("link", "in")
     deliver(old_file)
-    process = start_command("--file link/sales.csv --out out forecast --quick")
+    process = start_command("--file link/sales.csv --out out {quick}")
     wait(5s)
     point("link", "b")
     write_file("b/sales.csv", half_file)
@@ -1987,7 +1987,7 @@ test "however the folder is switched, the watcher exits, and the old folder's ho
   with_machine(() => {
     set_up_site()
     if each(false, true) { write_file("b/in/sales.csv", half_file) }
-    process = start_command("{site} forecast --quick")
+    process = start_command("{site} {quick}")
     wait(5s)
     is_held = each(false, true)
     if is_held { write_file("a/in/sales.csv", half_file) }
@@ -1999,7 +1999,7 @@ test "however the folder is switched, the watcher exits, and the old folder's ho
     expect published() == from_scratch(old_file)
 
     old_folder = if switch is :folder_above_replaced { "away" } else { "a" }
-    next = start_command("--file {old_folder}/in/sales.csv --out out forecast --quick")
+    next = start_command("--file {old_folder}/in/sales.csv --out out {quick}")
     wait(5s)
     expect published() == from_scratch(old_file) and (hold_count(next) == 1) == is_held
   })
@@ -2012,7 +2012,7 @@ test "a link that's repointed at any moment has nothing published from the new f
     set_up_site()
     remove_file("a/in/sales.csv")
     write_file("b/in/sales.csv", half_file)
-    process = start_command("{site} forecast --quick")
+    process = start_command("{site} {quick}")
     wait(1s)
     file = "{header}bed,1\n"
     write_file("a/in/new", file)
@@ -2030,7 +2030,7 @@ test "a link that's repointed at any moment has nothing published from the new f
 test "a link that's replaced by another to the same folder changes nothing" with scenarios {
   with_machine(() => {
     set_up_site()
-    process = start_command("{site} forecast --quick")
+    process = start_command("{site} {quick}")
     wait(5s)
     write_file("a/in/sales.csv", half_file)
     if each(false, true) {
@@ -2087,16 +2087,6 @@ fn forecast_by_plan() -> u8 {
 // The product of each run of `forecast --sum` so far, in order.
 fn started() -> Text { (read_file("started") else "").lines().join(" ") }
 
-fn sum_once(options: Str = "") -> CommandResult {
-  run_command("{places} --once {options} forecast --sum")
-}
-
-fn start_summing(options: Str) -> HostProcess {
-  process = start_command("{places} {options} forecast --sum")
-  wait(1s)
-  process
-}
-
 const old_sums: List<(Text, Text)> = [("bed.out", "1"), ("desk.out", "3"), ("sofa.out", "2")]
 
 test "a run that's over its time limit has failed, even if it then exits with 0" with scenarios {
@@ -2104,11 +2094,11 @@ test "a run that's over its time limit has failed, even if it then exits with 0"
     plan("sofa", [:hang, :succeed])
     deliver(old_file)
     start = Clock.now()
-    refused = sum_once("--jobs 1 --time-limit 3")
+    refused = run_once("--jobs 1 --time-limit 3", summing)
     expect refused.exit_code == 1 and 7s <= Clock.now() - start < 8s and published() == []
     expect refused.stderr.contains(`"sofa": the command ran over its time limit`)
 
-    expect sum_once("--time-limit {each(60, Int.max_value())}").exit_code == 0
+    expect run_once("--time-limit {each(60, Int.max_value())}", summing).exit_code == 0
     expect published() == old_sums and started() == "bed sofa desk sofa"
   })
 }
@@ -2117,7 +2107,7 @@ test "an early run's time limit counts from its own start" with scenarios {
   with_machine(() => {
     plan("bed", [:hang, :succeed])
     upload_more(old_file)
-    process = start_summing("--once --time-limit 10 --jobs 3")
+    process = start_watching("--once --time-limit 10 --jobs 3", summing)
     wait(5s)
     if each(false, true) { finish_upload() }
     wait(3s)
@@ -2133,12 +2123,12 @@ test "a product that fails is tried again, after the others have had their first
     plan("bed", [:break_down, :break_down, :succeed])
     deliver(old_file)
     if each(false, true) {
-      ended = sum_once("--jobs 1 --tries 3")
+      ended = run_once("--jobs 1 --tries 3", summing)
       expect ended.exit_code == 0
         and ended.stderr.contains("published 3 results: 0 reused, 3 run\n")
       expect started() == "bed sofa desk bed bed" and published() == old_sums
     } else {
-      expect sum_once("--jobs 1 --tries 2").exit_code == 1
+      expect run_once("--jobs 1 --tries 2", summing).exit_code == 1
       expect started() == "bed sofa desk bed" and published() == []
     }
   })
@@ -2151,7 +2141,7 @@ test "a product whose early run fails has all its tries, and its first before an
     plan("sofa", [:break_down, :succeed])
     plan("desk", [:hang])
     upload_more("{header}bed,1\nsofa,2\n")
-    process = start_summing("--once --jobs 2 --tries 2 --time-limit 10")
+    process = start_watching("--once --jobs 2 --tries 2 --time-limit 10", summing)
     upload_more("desk,3")
     finish_upload()
     expect process.wait_for_exit(1m) == 1
@@ -2165,7 +2155,7 @@ test "a run that's cut off by an edit doesn't use up a try" with scenarios {
   with_machine(() => {
     plan("bed", [:hang, :succeed])
     deliver("{header}bed,1\n")
-    process = start_summing("--once")
+    process = start_watching("--once", summing)
     write_file("/bin/forecast", "version 2")
     expect process.wait_for_exit(1m) == 0 and started() == "bed bed"
   })
@@ -2184,7 +2174,7 @@ fn manifest_names() -> List<Text> {
 
 fn publish_old_sums() {
   deliver(old_file)
-  expect sum_once("--jobs 1").exit_code == 0
+  expect run_once("--jobs 1", summing).exit_code == 0
 }
 
 test "an allowed failure is published in its result's place, and is never reused" with scenarios {
@@ -2192,11 +2182,11 @@ test "an allowed failure is published in its result's place, and is never reused
     publish_old_sums()
     plan("sofa", [:break_down])
     deliver(new_file)
-    refused = sum_once("--jobs 1")
+    refused = run_once("--jobs 1", summing)
     expect refused.exit_code == 1 and refused.stderr.contains("\n\"sofa\": run 2\n")
     expect published() == old_sums
 
-    partly = sum_once("--allow-failures 1")
+    partly = run_once("--allow-failures 1", summing)
     expect partly.exit_code == 3 and started() == "bed sofa desk bed sofa desk sofa"
     expect partly.stderr.contains("published 2 results: 2 reused, 0 run, 1 failed\n")
     expect published() == new_sums[..2] + [breakdown("sofa", 3)]
@@ -2204,7 +2194,7 @@ test "an allowed failure is published in its result's place, and is never reused
     expect files_in("out/scratch") == []
 
     plan("sofa", [:succeed])
-    wholly = sum_once("--allow-failures 1")
+    wholly = run_once("--allow-failures 1", summing)
     expect wholly.exit_code == 0 and started() == "bed sofa desk bed sofa desk sofa sofa"
     expect wholly.stderr.contains("published 3 results: 2 reused, 1 run\n")
       and published() == new_sums
@@ -2216,13 +2206,14 @@ test "a file with too many failures, or with no result, is refused" with scenari
     publish_old_sums()
     for product in ["bed", "sofa", "desk"] { plan(product, [:break_down]) }
     deliver(new_file)
-    expect sum_once("--allow-failures 5").exit_code == 1 and published() == old_sums
+    expect run_once("--allow-failures 5", summing).exit_code == 1 and published() == old_sums
     plan("bed", [:succeed])
-    expect sum_once("--allow-failures 1").exit_code == 1 and published() == old_sums
+    expect run_once("--allow-failures 1", summing).exit_code == 1 and published() == old_sums
     expect files_in("out/scratch") == []
 
     remove_file("started")
-    expect sum_once("--jobs 1 --allow-failures 2").exit_code == 3 and started() == "sofa desk"
+    expect run_once("--jobs 1 --allow-failures 2", summing).exit_code == 3
+      and started() == "sofa desk"
     expect published() == [("bed.out", "10"), breakdown("desk", 1), breakdown("sofa", 1)]
   })
 }
@@ -2232,7 +2223,7 @@ test "a product that hangs doesn't keep the others back" with scenarios {
     plan("sofa", [:hang])
     deliver(old_file)
     start = Clock.now()
-    ended = sum_once("--jobs 1 --time-limit 3 --allow-failures 1")
+    ended = run_once("--jobs 1 --time-limit 3 --allow-failures 1", summing)
     expect ended.exit_code == 3 and 7s <= Clock.now() - start < 8s
     expect ended.stderr.contains("published 2 results: 0 reused, 2 run, 1 failed\n")
     expect published()
@@ -2244,7 +2235,7 @@ test "a failure is that of the last try, and isn't retried while its file sits t
     with scenarios {
   with_machine(() => {
     plan("sofa", [:break_down])
-    _ = start_summing("--jobs 1 --tries 2 --allow-failures 1")
+    _ = start_watching("--jobs 1 --tries 2 --allow-failures 1", summing)
     upload_more(new_file)
     wait(1m)
     expect started() == "bed sofa"
@@ -2265,7 +2256,7 @@ test "a mended command waits for a restart or a rename, and then runs every prod
     plan("sofa", [:break_down, :succeed])
     deliver(old_file)
     options = "--jobs 1 --allow-failures 1"
-    process = start_summing(options)
+    process = start_watching(options, summing)
     wait(1m)
     write_file("/bin/forecast", "version 2")
     wait(10m)
@@ -2275,7 +2266,7 @@ test "a mended command waits for a restart or a rename, and then runs every prod
       rename_away_and_back()
     } else {
       stop(process)
-      _ = start_summing(options)
+      _ = start_watching(options, summing)
     }
 
     wait(1m)
@@ -2288,7 +2279,7 @@ test "a final name that's a link has its failures retried, and gets mended resul
     plan("sofa", [:break_down, :succeed])
     write_file("in/week1.csv", old_file)
     point("in/sales.csv", "week1.csv")
-    process = start_summing("--jobs 1 --allow-failures 1")
+    process = start_watching("--jobs 1 --allow-failures 1", summing)
     wait(1m)
     expect published() == old_sums[..2] + [breakdown("sofa", 1)]
 
@@ -2341,7 +2332,7 @@ fn effects_of(nudges: Nudges, is_link: Bool) -> List<(Text, List<(Text, Text)>)>
   })
 
   make_final("in/sales.csv", is_link)
-  process = start_command("{places} --jobs 1 --allow-failures 1 forecast --sum")
+  process = start_command("{places} --jobs 1 --allow-failures 1 {summing}")
   await_next_start()
   var effects = List<(Text, List<(Text, Text)>)>()
   for at, (nudge, is_hasty) in nudges {
@@ -2390,7 +2381,7 @@ test "trying the published file's failures again stops no early run" with scenar
   with_machine(() => {
     plan("sofa", [:break_down, :succeed])
     deliver(old_file)
-    process = start_summing("--jobs 4 --allow-failures 1")
+    process = start_watching("--jobs 4 --allow-failures 1", summing)
     wait(5s)
     expect published() == old_sums[..2] + [breakdown("sofa", 1)]
 
@@ -2410,7 +2401,7 @@ test "a repeat costs the next upload nothing, even if it fails again or is refus
   with_machine(() => {
     plan("sofa", [:break_down, :succeed])
     deliver(old_file)
-    expect sum_once("--allow-failures 1").exit_code == 3
+    expect run_once("--allow-failures 1", summing).exit_code == 3
     remove_file("in/sales.csv")
     remove_file("started")
 
@@ -2418,7 +2409,7 @@ test "a repeat costs the next upload nothing, even if it fails again or is refus
     conduct = each(Conduct.succeed, Conduct.break_down)
     allowed = each(0, 1)
     plan("sofa", [conduct])
-    process = start_summing("--jobs 2 --allow-failures {allowed}")
+    process = start_watching("--jobs 2 --allow-failures {allowed}", summing)
     upload_more("{header}bed,10\nlamp,4\nrug,5\nstool,6\ncot,7\ndesk,30\n")
     wait(each(500ms, 2.5s, 10s))
     each(Repeat.sent_again, Repeat.reordered).act()
@@ -2506,8 +2497,10 @@ test "whichever runs fail, the tries, the files, the counts and the exit code ar
       for at, product in products { plan(product, round.plans[at]) }
       deliver(if round.is_new { new_file } else { old_file })
       limits = "--time-limit 3 --tries {round.further_tries + 1} --allow-failures {round.allowed}"
-      ended =
-        sum_once("--jobs {if round.is_parallel { 3 } else { 1 }} {limits} {round.naming.option}")
+      ended = run_once(
+        "--jobs {if round.is_parallel { 3 } else { 1 }} {limits} {round.naming.option}",
+        summing,
+      )
 
       reused = products.count(product => model.finished.has((copy product, round.is_new)))
       (order, failures) = model.run(round)
@@ -2571,11 +2564,11 @@ fn old_sums_with(ending: Str) -> List<(Text, Text)> {
 test "another ending has the same results published under new names" with scenarios {
   with_machine(() => {
     deliver(old_file)
-    expect sum_once("--jobs 1 --ending .csv").exit_code == 0
+    expect run_once("--jobs 1 --ending .csv", summing).exit_code == 0
     expect_files([("bed.csv", "1"), ("sofa.csv", "2"), ("desk.csv", "3")])
 
     for (options, ending) in [("--ending _forecast.csv", "_forecast.csv"), ("", ".out")] {
-      again = sum_once(options)
+      again = run_once(options, summing)
       expect again.exit_code == 0 and started() == "bed sofa desk"
       expect again.stderr.contains("published 3 results: 3 reused, 0 run\n")
       expect_files(old_sums_with(ending))
@@ -2587,7 +2580,7 @@ test "an ending may be empty, or start with a dash" with scenarios {
   with_machine(() => {
     deliver(old_file)
     ending = each("", "-forecast.csv", "-", "--", "-h", "..")
-    expect sum_once(each("--ending '{ending}'", "--ending={ending}")).exit_code == 0
+    expect run_once(each("--ending '{ending}'", "--ending={ending}"), summing).exit_code == 0
     expect_files(old_sums_with(ending))
   })
 }
@@ -2595,7 +2588,7 @@ test "an ending may be empty, or start with a dash" with scenarios {
 test "a product is spelled as usual before the ending, and keeps its dots" with scenarios {
   with_machine(() => {
     deliver("{old_file}a/b,4\n702.611.50,5\n")
-    expect sum_once("--ending .csv").exit_code == 0
+    expect run_once("--ending .csv", summing).exit_code == 0
     expect_files(old_sums_with(".csv") + [("a%2Fb.csv", "4"), ("702.611.50.csv", "5")])
   })
 }
@@ -2605,10 +2598,10 @@ test "a failure has its usual name beside results with another ending" with scen
     plan("sofa", [:break_down, :succeed])
     deliver(new_file)
     options = "--jobs 1 --allow-failures 1 --ending _forecast.csv"
-    expect sum_once(options).exit_code == 3
+    expect run_once(options, summing).exit_code == 3
     expect_files([("bed_forecast.csv", "10"), breakdown("sofa", 1), ("desk_forecast.csv", "30")])
 
-    expect sum_once(options).exit_code == 0 and started() == "bed sofa desk sofa"
+    expect run_once(options, summing).exit_code == 0 and started() == "bed sofa desk sofa"
     expect_files([
       ("bed_forecast.csv", "10"),
       ("sofa_forecast.csv", "200"),
@@ -2619,13 +2612,13 @@ test "a failure has its usual name beside results with another ending" with scen
 
 test "early results are published under the ending of the watcher that publishes" with scenarios {
   with_machine(() => {
-    first = start_summing("--jobs 1")
+    first = start_watching("--jobs 1", summing)
     upload_more(new_file)
     wait(1m)
     stop(first)
     expect started() == "bed sofa"
 
-    second = start_summing("--ending .csv")
+    second = start_watching("--ending .csv", summing)
     finish_upload()
     wait(1m)
     expect_files([("bed.csv", "10"), ("sofa.csv", "200"), ("desk.csv", "30")])
@@ -2636,12 +2629,12 @@ test "early results are published under the ending of the watcher that publishes
 test "an ending that's too long or has other characters exits with 2" with scenarios {
   with_machine(() => {
     deliver(old_file)
-    expect sum_once("--jobs 1 --ending _weekly_forecast.csv").exit_code == 0
+    expect run_once("--jobs 1 --ending _weekly_forecast.csv", summing).exit_code == 0
     expect_files(old_sums_with("_weekly_forecast.csv"))
 
     if each(false, true) { deliver(new_file) }
     for ending in ["_monthly_forecast.csv", "/x", "'.c sv'", ".kök"] {
-      expect sum_once("--ending {ending}").exit_code == 2 and started() == "bed sofa desk"
+      expect run_once("--ending {ending}", summing).exit_code == 2 and started() == "bed sofa desk"
       expect_files(old_sums_with("_weekly_forecast.csv"))
     }
   })
@@ -2651,7 +2644,7 @@ test "an ending that's too long or has other characters exits with 2" with scena
 test "publishing under another ending costs the next upload nothing" with scenarios {
   with_machine(() => {
     deliver(old_file)
-    first = start_summing("--jobs 1 --ending '{each(".out", "", "_a.b.c")}'")
+    first = start_watching("--jobs 1 --ending '{each(".out", "", "_a.b.c")}'", summing)
     wait(1m)
     upload_more(new_file)
     wait(1m)
@@ -2659,7 +2652,7 @@ test "publishing under another ending costs the next upload nothing" with scenar
     chmod_final()
 
     ending = each(".csv", "", "_forecast.csv")
-    _ = start_summing("--jobs 1 --ending '{ending}'")
+    _ = start_watching("--jobs 1 --ending '{ending}'", summing)
     wait(1m)
     expect_files(old_sums_with(ending))
     finish_upload()
@@ -2673,10 +2666,10 @@ test "a result that would be called MANIFEST is published beside it" with scenar
   with_machine(() => {
     (product, ending) = each(("MANIFEST", ""), ("MANI", "FEST"))
     deliver("{old_file}{product},4\n")
-    expect sum_once("--ending '{ending}'").exit_code == 0
+    expect run_once("--ending '{ending}'", summing).exit_code == 0
     expect_files(old_sums_with(ending) + [("%4DANIFEST", "4")])
 
-    expect sum_once().stderr.contains("published 4 results: 4 reused, 0 run\n")
+    expect run_once(command: summing).stderr.contains("published 4 results: 4 reused, 0 run\n")
     expect_files(old_sums_with(".out") + [("{product}.out", "4")])
   })
 }
@@ -2693,7 +2686,7 @@ test "a failure never has the name of another product's result" with scenarios {
     if other_fails { plan(other, [:break_down]) }
     deliver("{header}bed,1\nsofa,2\n{other},3\n")
 
-    ended = sum_once("--allow-failures 2 --ending '{ending}'")
+    ended = run_once("--allow-failures 2 --ending '{ending}'", summing)
     expect ended.exit_code == if sofa_fails or other_fails { 3 } else { 0 }
     expect_files([
       ("bed{ending}", "1"),
@@ -2707,10 +2700,10 @@ test "a failure can't be taken for its own result when the ending is .err" with 
   with_machine(() => {
     plan("sofa", [:break_down, :succeed])
     deliver(old_file)
-    expect sum_once("--allow-failures 1 --ending .err").exit_code == 3
+    expect run_once("--allow-failures 1 --ending .err", summing).exit_code == 3
     expect_files([("bed.err", "1"), displaced_breakdown("sofa"), ("desk.err", "3")])
 
-    expect sum_once("--allow-failures 1 --ending .err").exit_code == 0
+    expect run_once("--allow-failures 1 --ending .err", summing).exit_code == 0
     expect_files(old_sums_with(".err"))
   })
 }
@@ -2773,11 +2766,11 @@ test "whatever fails, the names are all old or all new, and nothing is run again
     // the command, which does have everything run again.
     has_errors = each(false, true)
     left_out: List<sim.FaultKind> = if has_errors { [] } else { [:error] }
-    interrupted = simulate(except: left_out, () => sum_once("--ending .csv"))
+    interrupted = simulate(except: left_out, () => run_once("--ending .csv", summing))
     is_renamed = interrupted.exit_code == 0 or published() != old_sums
     expect_files(old_sums_with(if is_renamed { ".csv" } else { ".out" }))
 
-    expect sum_once("--ending .csv").exit_code == 0
+    expect run_once("--ending .csv", summing).exit_code == 0
     if not has_errors { expect started() == "bed sofa desk" }
     power_loss()
     expect_files(old_sums_with(".csv"))
@@ -2789,7 +2782,7 @@ const lost_output = `"out" no longer leads to the output folder`
 test "an idle watcher exits when its output folder is removed or moved" with scenarios {
   with_machine(() => {
     deliver(old_file)
-    process = start_summing("")
+    process = start_watching("", summing)
     wait(1m)
     is_moved = each(false, true)
     on_machine(() => if is_moved { io.rename("out", "out.old") } else { io.remove_tree("out") })
@@ -2803,7 +2796,7 @@ test "the output folder's link may be replaced by another to the same folder" wi
   with_machine(() => {
     on_machine(() => io.make_folders("results"))
     point("out", "results")
-    process = start_summing("")
+    process = start_watching("", summing)
     deliver(old_file)
     wait(each(1s, 1m))
     point("out", "./runs/../results")
@@ -2816,15 +2809,15 @@ test "a second watcher's results are its own, when the folder is removed under t
     with scenarios {
   with_machine(() => {
     deliver(new_file)
-    first = start_summing("--jobs 4")
+    first = start_watching("--jobs 4", summing)
     on_machine(() => io.remove_tree("out"))
-    second = start_summing("--jobs 4")
+    second = start_watching("--jobs 4", summing)
     expect first.wait_for_exit(2s) == 1 and first.stderr().contains(lost_output)
     wait(1m)
     expect published() == new_sums and second.exit_code() is none
 
     stop(second)
-    expect sum_once().stderr.contains("3 reused, 0 run") and published() == new_sums
+    expect run_once(command: summing).stderr.contains("3 reused, 0 run") and published() == new_sums
   })
 }
 
@@ -2840,7 +2833,7 @@ test "a second watcher can't use a folder that was emptied under the first" with
 // Makes the folder "other" as a second watcher has it partway through writing its commands' inputs.
 fn make_other_output_folder() {
   deliver(new_file)
-  process = start_command("--file in/sales.csv --out other --jobs 3 forecast --sum")
+  process = start_command("--file in/sales.csv --out other --jobs 3 {summing}")
   wait(1s)
   stop(process, :kill)
   for (name, _) in files_in("other/scratch") { write_file("other/scratch/{name}", half_file) }
@@ -2854,7 +2847,7 @@ test "whenever another folder takes the output folder's place, neither is spoile
   with_machine(() => {
     make_other_output_folder()
     others = files_in("other")
-    process = start_summing("--jobs 1 --allow-failures 1")
+    process = start_watching("--jobs 1 --allow-failures 1", summing)
     plan("desk", [:break_down])
 
     // A hold is saved and ended, and then come an early run, final runs and a publication.
