@@ -51,6 +51,22 @@ fn on_machine(action: fn() fails io.Error) {
   main_host().run_function(() => action() catch e { panic("{e}") })
 }
 
+// `is_last` marks the highest operation that's tried. The test has to see that this one came after
+// the work that it's about, or else some were left out.
+data Trial<T> { result: T, has_acted: Bool, is_last: Bool }
+
+// Runs the test once for each of the next `count` file operations, with `act` just before that one.
+// It doesn't act if `work` ends first.
+fn at_each_file_operation<T>(
+  count: Int,
+  work: concurrent fn() -> T,
+  act: concurrent fn(),
+) -> Trial<T> {
+  operation = each(1..=count)
+  (result, acted) = sim.pause_at_file_operation(operation, 1m, work, _ => act())
+  Trial { result, has_acted: acted is not none, is_last: operation == count }
+}
+
 // Returns the name and the text of each file in a folder.
 fn files_in(folder: Str) -> List<(Text, Text)> {
   found = main_host().edit_disk(disk => {
@@ -1313,18 +1329,15 @@ test "a final file that's overwritten at any moment gives its own results or non
     file = "{header}bed,1\nsofa,2\n"
     deliver(file)
 
-    last_operation = 400
-    operation = each(1..=last_operation)
-    (exit_code, rewrite) = sim.pause_at_file_operation(
-      operation,
-      1m,
+    trial = at_each_file_operation(
+      400,
       () => process.wait_for_exit(10s),
-      _ => write_file("in/sales.csv", "{header}bed,3\nsofa,4\n"),
+      () => write_file("in/sales.csv", "{header}bed,3\nsofa,4\n"),
     )
 
-    if operation == last_operation { expect rewrite is none }  // So no operation was left out.
-    if rewrite is none { expect exit_code == 0 }
-    expect published() == if exit_code == 0 { from_scratch(file) } else { [] }
+    if trial.is_last { expect not trial.has_acted }
+    if not trial.has_acted { expect trial.result == 0 }
+    expect published() == if trial.result == 0 { from_scratch(file) } else { [] }
   })
 }
 
@@ -1341,17 +1354,10 @@ test "an edit to the command at any moment never has a result reused for the wro
     deliver("{header}bed,1\n")
     process = start_command(command)
 
-    last_operation = 700
-    operation = each(1..=last_operation)
-    (exit_code, change) = sim.pause_at_file_operation(
-      operation,
-      1m,
-      () => process.wait_for_exit(5m),
-      _ => write_file("model", "2"),
-    )
-
-    if operation == last_operation { expect change is none }  // So no operation was left out.
-    expect exit_code == 0 and [bed_by_model("1"), bed_by_model("2")].has(published())
+    trial =
+      at_each_file_operation(700, () => process.wait_for_exit(5m), () => write_file("model", "2"))
+    if trial.is_last { expect not trial.has_acted }
+    expect trial.result == 0 and [bed_by_model("1"), bed_by_model("2")].has(published())
 
     version = each("1", "2")
     write_file("model", version)
@@ -1678,10 +1684,8 @@ test "once a watcher has said that the name is held, a power cut at any moment l
     writer.open()
     process = start_command("{places} forecast")
 
-    last_operation = 100
-    operation = each(1..=last_operation)
-    _ = sim.pause_at_file_operation(operation, 1m, () => wait(1m), _ => power_loss())
-    if operation == last_operation { expect hold_count(process) == 1 }  // So none was left out.
+    trial = at_each_file_operation(100, () => wait(1m), () => power_loss())
+    if trial.is_last { expect hold_count(process) == 1 }
     if hold_count(process) == 0 { return }
 
     expect start_command("{places} --once forecast").wait_for_exit(3m) is none
@@ -2018,12 +2022,10 @@ test "a link that's repointed at any moment has nothing published from the new f
     write_file("a/in/new", file)
     on_machine(() => io.rename("a/in/new", "a/in/sales.csv"))
 
-    last_operation = 300
-    operation = each(1..=last_operation)
-    _ = sim.pause_at_file_operation(operation, 1m, () => wait(1m), _ => point("site", "b"))
+    trial = at_each_file_operation(300, () => wait(1m), () => point("site", "b"))
     expect process.wait_for_exit(5s) == 1
     expect published() == [] or published() == from_scratch(file)
-    if operation == last_operation { expect published() != [] }  // So no operation was left out.
+    if trial.is_last { expect published() != [] }
   })
 }
 
@@ -2852,11 +2854,8 @@ test "whenever another folder takes the output folder's place, neither is spoile
 
     // A hold is saved and ended, and then come an early run, final runs and a publication.
     removal = each(Removal.all)
-    last_operation = 900
-    operation = each(1..=last_operation)
-    (_, switch) = sim.pause_at_file_operation(
-      operation,
-      1m,
+    trial = at_each_file_operation(
+      900,
       () => {
         write_in_place(half_file)
         wait(500ms)
@@ -2865,14 +2864,14 @@ test "whenever another folder takes the output folder's place, neither is spoile
         finish_upload()
         wait(20s)
       },
-      _ => on_machine(() => {
+      () => on_machine(() => {
         if removal is :moved { io.rename("out", "out.old") } else { io.remove_tree("out") }
         io.rename("other", "out")
       }),
     )
 
-    if operation == last_operation { expect switch is none }  // So no operation was left out.
-    if switch is none { return }
+    if trial.is_last { expect not trial.has_acted }
+    if not trial.has_acted { return }
     expect files_in("out") == others and read_file("out/published/MANIFEST") is none
     expect process.wait_for_exit(3s) == 1 and process.stderr().contains(lost_output)
     expect files_in("out.old/finished").all(((_, result)) => result == "10")
