@@ -5,7 +5,6 @@ import json { Json }
 import sim
 import sockets
 import system
-import unix
 import server/scenarios {
   CommandResult, HostProcess, main_host, power_loss, read_file, remove_file, run_command,
   start_command, wait, write_file,
@@ -957,8 +956,6 @@ table CommandFile | path: Str {
   model           | "model"
 }
 
-type Ending = stop | kill | power_cut
-
 type Step =
   | append(Row, Row)
   | append_in_halves(Row)
@@ -967,7 +964,7 @@ type Step =
   | start_again
   | pause(seconds: u8)
   | let_commands_end
-  | restart_watcher(Ending)
+  | restart_watcher(Shutdown)
   | edit_command(CommandFile, is_original: Bool)
   | outage(is_on: Bool)
   | copy_dies
@@ -1098,14 +1095,13 @@ fn World.finish_upload(edit self) {
   upload_more(header)
 }
 
-fn World.restart_watcher(edit self, ending: Ending) {
-  if ending is :power_cut {
+fn World.restart_watcher(edit self, shutdown: Shutdown) {
+  if shutdown is :power_cut {
     on_machine(() => io.sync_all(["in", partial, "in/sales.csv"]))
   }
 
   @may_interrupt(200ms)
-  stop(@watcher, if ending is :stop { :term } else { :kill })
-  if ending is :power_cut { power_loss() }
+  stop(@watcher, shutdown)
   @watcher = start_watching(@options, recording)
 }
 
@@ -1135,7 +1131,7 @@ fn World.act(edit self, step: Step) {
     }
     :pause(seconds) => wait(1s * Int(seconds % 30))
     :let_commands_end => wait(45s)
-    :restart_watcher(ending) => @restart_watcher(ending)
+    :restart_watcher(shutdown) => @restart_watcher(shutdown)
     :edit_command(file, is_original) => {
       @may_interrupt(time_to_notice_edit)
       @edits.push(Clock.now())
@@ -1299,7 +1295,7 @@ test "a late publication of the last file never has the next upload's work done 
   last_file: List<Step> = [:outage(was_refused), :append(:sofa, :bed), :finish, :outage(false)]
   edits: List<Step> = if was_refused { [] } else { [:edit_command(each(CommandFile.all), false)] }
   next_upload: List<Step> = [:append(:cot, :bed_two), :let_commands_end]
-  retry: List<Step> = [:restart_watcher(each(Ending.all)), :let_commands_end, :let_commands_end]
+  retry: List<Step> = [:restart_watcher(each(Shutdown.all)), :let_commands_end, :let_commands_end]
   play(last_file + edits + next_upload + retry + [:start_again])
 }
 
@@ -1389,9 +1385,13 @@ fn Writer.close(edit self) {
   on_machine(() => if @file.take() is some(file) { file.close() })
 }
 
-fn stop(process: HostProcess, signal: unix.SignalKind = :term) {
-  process.signal(signal)
+// The ways that a watcher is made to end.
+type Shutdown = stop | kill | power_cut
+
+fn stop(process: HostProcess, shutdown: Shutdown = :stop) {
+  process.signal(if shutdown is :stop { :term } else { :kill })
   expect process.wait_for_exit(10s) is not none
+  if shutdown is :power_cut { power_loss() }
 }
 
 // How often a watcher has said that the name is held.
@@ -1518,7 +1518,7 @@ type Action =
   | close
   | touch
 
-type Event = act(Action) | restart(Ending, meanwhile: List<Action>, Spelling)
+type Event = act(Action) | restart(Shutdown, meanwhile: List<Action>, Spelling)
 
 type Events = List<Event>
   where it.size <= 10 and it.all(event => not (event is :restart(_, unseen, _) and unseen.size > 3))
@@ -1601,17 +1601,9 @@ test "however watchers end, a file is published just when its name isn't held" (
           model.act(action)
           model.see(action)
         }
-        :restart(ending, meanwhile, spelling) => {
-          match ending {
-            :stop => stop(process)
-            :kill => stop(process, :kill)
-            :power_cut => {
-              stop(process, :kill)
-              model.writer.close()
-              power_loss()
-            }
-          }
-
+        :restart(shutdown, meanwhile, spelling) => {
+          stop(process, shutdown)
+          if shutdown is :power_cut { model.writer.close() }
           for action in meanwhile { model.act(action) }
           process = start_command("--file {spelling.path} --out out {quick}")
           model.start()
@@ -1842,7 +1834,7 @@ type Seen = deliver | write_in_place | remove | rename_away_and_back
 type FolderNumber = Int where 0 <= it < 3
 
 // One of three folders takes the path in/, and has a watcher for a while.
-data Visit { folder: FolderNumber, gets_unseen_file: Bool, seen: List<Seen>, ending: Ending }
+data Visit { folder: FolderNumber, gets_unseen_file: Bool, seen: List<Seen>, shutdown: Shutdown }
 
 type Visits = List<Visit> where it.size <= 6 and it.all(visit => visit.seen.size <= 2)
 
@@ -1902,8 +1894,7 @@ test "whichever folders take the path in turn, each one's hold ends only there" 
       }
 
       on_machine(() => io.sync_tree("in"))
-      stop(process, if visit.ending is :stop { :term } else { :kill })
-      if visit.ending is :power_cut { power_loss() }
+      stop(process, visit.shutdown)
       on_machine(() => io.rename("in", "./folder{at}"))
     }
   })
