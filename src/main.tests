@@ -409,7 +409,11 @@ test "publishing the last final file for an edited command keeps the next one's 
   })
 }
 
-fn chmod_final() { on_machine(() => file_details.chmod("in/sales.csv", 0o644)) }
+// Unlike the shell's chmod, the library's doesn't follow a link.
+fn chmod_final(is_link: Bool = false) {
+  target: Path = if is_link { "in/week1.csv" } else { "in/sales.csv" }
+  on_machine(() => file_details.chmod(target, 0o644))
+}
 
 test "a chmod of the last final file stops none of the next upload's commands" with scenarios {
   with_machine(() => {
@@ -1507,56 +1511,37 @@ table Spelling  | path: Str {
   linked_folder | "link/sales.csv"
 }
 
-// What may be done to the file that has the final name. Each new file has a new product.
+// What may be done to the final name, or in place of that. Each model draws the ones that it's
+// about.
 type Action =
   | deliver
   | write_in_place
   | write_unreported
   | remove
   | rename_away_and_back
+  | make_again
+  | replace
   | open
   | close
-  | touch
+  | chmod
+  | edit_command
+  | leave_alone
 
-type Event = act(Action) | restart(Shutdown, meanwhile: List<Action>, Spelling)
+// What the actions have left under the final name. If it's a link, that leads to in/week1.csv.
+data FinalName { file: Text? = none, is_link: Bool = false, writer: Writer = Writer {} }
 
-type Events = List<Event>
-  where it.size <= 10 and it.all(event => not (event is :restart(_, unseen, _) and unseen.size > 3))
-
-// The owner's rule for held names, worked out without any of the program's code.
-type HoldModel {
-  file: Text? = none,
-  file_count: Int = 0,
-  writer: Writer = Writer {},
-  is_held: Bool = false,
-  // How often the running watcher should have said that the name is held.
-  hold_count: Int = 0,
-  published: List<(Text, Text)> = [],
-}
-
-fn HoldModel.next_file(edit self) -> Text {
-  @file_count += 1
-  text = "{header}item{@file_count},1\n"
-  @file = copy text
-  text
-}
-
-// Adds a row or takes it off again, as another machine would on a shared disk.
-fn HoldModel.write_unreported(edit self) {
-  before = @file else return
-  text = if before.strip_suffix("cot,2\n") is some(rest) { copy rest } else { before + "cot,2\n" }
-  main_host().edit_disk(disk => { disk.files["in/sales.csv"] = copy text.bytes })
-  @file = text
-}
-
-// Does it to the real file too.
-fn HoldModel.act(edit self, action: Action) {
+// `text` is what's written, by an action that writes something new.
+fn FinalName.act(edit self, action: Action, text: Str) {
   match action {
     :deliver => {
-      deliver(@next_file())
+      deliver(text)
+      @file = text
       @writer.close()
     }
-    :write_in_place => write_in_place(@next_file())
+    :write_in_place => {
+      write_in_place(text)
+      @file = text
+    }
     :write_unreported => @write_unreported()
     :remove => {
       on_machine(() => io.remove("in/sales.csv"))
@@ -1564,27 +1549,73 @@ fn HoldModel.act(edit self, action: Action) {
       @writer.close()
     }
     :rename_away_and_back => if @file is not none { rename_away_and_back() }
+    :make_again => {
+      on_machine(() => io.remove("in/sales.csv"))
+      @make_at("in/sales.csv")
+    }
+    :replace => {
+      @make_at("in/new")
+      on_machine(() => io.rename("in/new", "in/sales.csv"))
+    }
     :open => if @file is not none and @writer.file is none { @writer.open() }
     :close => @writer.close()
-    :touch => if @file is not none { chmod_final() }
+    :chmod => if @file is not none { chmod_final(@is_link) }
+    :edit_command => write_file("/bin/forecast", text)
+    :leave_alone => {}
   }
+}
 
+// Adds a row or takes it off again, as another machine would on a shared disk.
+fn FinalName.write_unreported(edit self) {
+  before = @file else return
+  text = if before.strip_suffix("cot,2\n") is some(rest) { copy rest } else { before + "cot,2\n" }
+  main_host().edit_disk(disk => { disk.files["in/sales.csv"] = copy text.bytes })
+  @file = text
+}
+
+// Makes another link or file that's just like it.
+fn FinalName.make_at(self, path: Path) {
+  text = @file else panic("there's a file to copy")
+  on_machine(() => if @is_link {
+    file_details.make_symlink("week1.csv", path)
+  } else {
+    io.save(path, text)
+  })
+}
+
+type HoldAction = Action where it is not :make_again | :replace | :edit_command | :leave_alone
+type Event = act(HoldAction) | restart(Shutdown, meanwhile: List<HoldAction>, Spelling)
+
+type Events = List<Event>
+  where it.size <= 10 and it.all(event => not (event is :restart(_, unseen, _) and unseen.size > 3))
+
+// The owner's rule for held names, worked out without any of the program's code.
+type HoldModel {
+  final: FinalName = FinalName {},
+  action_count: Int = 0,
+  is_held: Bool = false,
+  // How often the running watcher should have said that the name is held.
+  hold_count: Int = 0,
+  published: List<(Text, Text)> = [],
+}
+
+// Does it to the real file too. Each new file has a new product.
+fn HoldModel.act(edit self, action: HoldAction) {
+  @action_count += 1
+  @final.act(action, "{header}item{@action_count},1\n")
   on_machine(() => io.sync("in/sales.csv"))
 }
 
-fn HoldModel.see(edit self, action: Action) {
-  match action {
-    :write_in_place | :write_unreported => if @file is not none {
-      if not @is_held { @hold_count += 1 }
-      @is_held = true
-    }
-    :deliver | :remove | :rename_away_and_back => @is_held = false
-    :open | :close | :touch => {}
+fn HoldModel.see(edit self, action: HoldAction) {
+  if action is :deliver | :remove | :rename_away_and_back { @is_held = false }
+  if action is :write_in_place | :write_unreported and @final.file is not none {
+    if not @is_held { @hold_count += 1 }
+    @is_held = true
   }
 }
 
 fn HoldModel.start(edit self) {
-  @is_held = @file is not none and (@is_held or @writer.file is not none)
+  @is_held = @final.file is not none and (@is_held or @final.writer.file is not none)
   @hold_count = if @is_held { 1 } else { 0 }
 }
 
@@ -1603,7 +1634,7 @@ test "however watchers end, a file is published just when its name isn't held" (
         }
         :restart(shutdown, meanwhile, spelling) => {
           stop(process, shutdown)
-          if shutdown is :power_cut { model.writer.close() }
+          if shutdown is :power_cut { model.final.writer.close() }
           for action in meanwhile { model.act(action) }
           process = start_command("--file {spelling.path} --out out {quick}")
           model.start()
@@ -1611,7 +1642,7 @@ test "however watchers end, a file is published just when its name isn't held" (
       }
 
       wait(3s)
-      if model.file is some(text) and not model.is_held and model.writer.file is none {
+      if model.final.file is some(text) and not model.is_held and model.final.writer.file is none {
         model.published = from_scratch(text)
       }
 
@@ -1830,16 +1861,21 @@ test "an upload to a stand-in is published, and the real folder's name stays hel
   })
 }
 
-type Seen = deliver | write_in_place | remove | rename_away_and_back
+type FolderAction = Action where it is :deliver | :write_in_place | :remove | :rename_away_and_back
 type FolderNumber = Int where 0 <= it < 3
 
 // One of three folders takes the path in/, and has a watcher for a while.
-data Visit { folder: FolderNumber, gets_unseen_file: Bool, seen: List<Seen>, shutdown: Shutdown }
+data Visit {
+  folder: FolderNumber,
+  gets_unseen_file: Bool,
+  seen: List<FolderAction>,
+  shutdown: Shutdown,
+}
 
 type Visits = List<Visit> where it.size <= 6 and it.all(visit => visit.seen.size <= 2)
 
 // What the owner knows of one folder. It's clear if no hold has begun since it was last released.
-data FolderState { file: Text? = none, is_held: Bool = false, is_clear: Bool = true }
+data FolderState { final: FinalName = FinalName {}, is_held: Bool = false, is_clear: Bool = true }
 
 fn set_hold(edit folders: [FolderState], at: FolderNumber, is_held: Bool) {
   if is_held and not folders[at].is_held {
@@ -1853,42 +1889,32 @@ test "whichever folders take the path in turn, each one's hold ends only there" 
     with scenarios {
   set_time_limit(120s)
   with_machine(() => {
-    var folders = List.filled(3, FolderState {}), expected = List<(Text, Text)>()
+    var folders = List.filled_by(3, _ => FolderState {}), expected = List<(Text, Text)>()
     on_machine(() => io.remove_tree("in"))
     for number, visit in visits {
       at = visit.folder
       on_machine(() => io.make_folders("./folder{at}"))
       on_machine(() => io.rename("./folder{at}", "in"))
       if visit.gets_unseen_file {
-        folders[at].file = "{header}unseen{number},1\n"
-        deliver("{header}unseen{number},1\n")
+        folders[at].final.act(:deliver, "{header}unseen{number},1\n")
       }
 
       process = start_command("{places} {quick}")
       wait(3s)
       is_held = hold_count(process) > 0
-      if folders[at].file is none or folders[at].is_clear { expect not is_held }
-      if folders[at].file is not none and folders[at].is_held { expect is_held }
+      if folders[at].final.file is none or folders[at].is_clear { expect not is_held }
+      if folders[at].final.file is not none and folders[at].is_held { expect is_held }
       set_hold(edit folders, at, is_held)
 
       for turn in 0..=visit.seen.size {
-        if folders[at].file is some(text) and not folders[at].is_held {
+        if folders[at].final.file is some(text) and not folders[at].is_held {
           expected = from_scratch(text)
         }
 
         expect published() == expected
 
         action = visit.seen.get(turn) else break
-        text = "{header}item{number}-{turn},1\n"
-        match action {
-          :deliver => deliver(text)
-          :write_in_place => write_in_place(text)
-          :remove => on_machine(() => io.remove("in/sales.csv"))
-          :rename_away_and_back => if folders[at].file is not none { rename_away_and_back() }
-        }
-
-        if action is :deliver | :write_in_place { folders[at].file = text }
-        if action is :remove { folders[at].file = none }
+        folders[at].final.act(action, "{header}item{number}-{turn},1\n")
         set_hold(edit folders, at, action is :write_in_place)
         wait(3s)
       }
@@ -2292,18 +2318,11 @@ test "a final name that's a link has its failures retried, and gets mended resul
   })
 }
 
-type Nudge = rename_away_and_back | make_again | replace | chmod | edit_command | leave_alone
+type Nudge = Action
+  where it is :rename_away_and_back | :make_again | :replace | :chmod | :edit_command | :leave_alone
 
 // The next one comes either while the commands run, or once they've all ended.
 type Nudges = List<(Nudge, Bool)> where it.size <= 5
-
-fn make_final(path: Path, is_link: Bool) {
-  on_machine(() => if is_link {
-    file_details.make_symlink("week1.csv", path)
-  } else {
-    io.save(path, old_file)
-  })
-}
 
 // A nudge just as a run ends may be noticed before or after the next one starts. So this returns
 // early in a run, or else when none has started for a while.
@@ -2324,29 +2343,13 @@ fn effects_of(nudges: Nudges, is_link: Bool) -> List<(Text, List<(Text, Text)>)>
     io.remove("in/sales.csv")
   })
 
-  make_final("in/sales.csv", is_link)
+  var final = FinalName { file: old_file, is_link }
+  final.make_at("in/sales.csv")
   process = start_command("{places} --jobs 1 --allow-failures 1 {summing}")
   await_next_start()
   var effects = List<(Text, List<(Text, Text)>)>()
   for at, (nudge, is_hasty) in nudges {
-    match nudge {
-      :rename_away_and_back => rename_away_and_back()
-      :make_again => {
-        on_machine(() => io.remove("in/sales.csv"))
-        make_final("in/sales.csv", is_link)
-      }
-      :replace => {
-        make_final("in/new", is_link)
-        on_machine(() => io.rename("in/new", "in/sales.csv"))
-      }
-      :chmod => {
-        target: Path = if is_link { "in/week1.csv" } else { "in/sales.csv" }
-        on_machine(() => file_details.chmod(target, 0o644))
-      }
-      :edit_command => write_file("/bin/forecast", "version {at} for {is_link}")
-      :leave_alone => {}
-    }
-
+    final.act(nudge, "version {at} for {is_link}")
     if is_hasty {
       await_next_start()
     } else {
