@@ -1,13 +1,16 @@
 // These tests run the real main on a simulated machine.
-import file_changes
 import file_details
 import json { Json }
 import sim
-import sockets
 import system
 import server/scenarios {
   CommandResult, HostProcess, main_host, power_loss, read_file, remove_file, run_command,
   start_command, wait, write_file,
+}
+import ./scenes/helpers/machine { at_each_file_operation, files_in, install, on_machine, point }
+import ./scenes/helpers/uploads {
+  chmod_final, deliver, finish_upload, half_file, header, new_file, old_file, partial,
+  rename_away_and_back, upload_more, write_in_place,
 }
 
 // A stand-in for the forecasting command. It takes a minute, and prints its input in capitals. It
@@ -46,45 +49,12 @@ fn with_machine(scene: fn()) {
   )
 }
 
-fn on_machine(action: fn() fails io.Error) {
-  main_host().run_function(() => action() catch e { panic("{e}") })
-}
-
-// `is_last` marks the highest operation that's tried. The test has to see that this one came after
-// the work that it's about, or else some were left out.
-data Trial<T> { result: T, has_acted: Bool, is_last: Bool }
-
-// Runs the test once for each of the next `count` file operations, with `act` just before that one.
-// It doesn't act if `work` ends first.
-fn at_each_file_operation<T>(
-  count: Int,
-  work: concurrent fn() -> T,
-  act: concurrent fn(),
-) -> Trial<T> {
-  operation = each(1..=count)
-  (result, acted) = sim.pause_at_file_operation(operation, 1m, work, _ => act())
-  Trial { result, has_acted: acted is not none, is_last: operation == count }
-}
-
-// Returns the name and the text of each file in a folder.
-fn files_in(folder: Str) -> List<(Text, Text)> {
-  found = main_host().edit_disk(disk => {
-    disk.files.filter_map((path, contents) => {
-      (copy try path.strip_prefix("{folder}/"), contents.utf8_lossy())
-    })
-  })
-
-  found.filter(((name, _)) => name is not ".keep" | "MANIFEST").sorted()
-}
-
 fn published() -> List<(Text, Text)> { files_in("out/published") }
 
 // Returns the rows that each run of the command was given, sorted.
 fn runs() -> List<Text> {
   files_in("runs").map(((_, section)) => copy section.trim_prefix(header)).sorted()
 }
-
-const header = "product,units\n"
 
 // What processing a file from scratch gives, worked out without any of the program's code.
 fn from_scratch(file: Str) -> List<(Text, Text)> {
@@ -256,15 +226,6 @@ fn start_watching(options: Str = "--jobs 2", command: Str = "forecast") -> HostP
   process
 }
 
-const partial = "in/sales.csv.part"
-
-fn finish_upload() { on_machine(() => io.rename(partial, "in/sales.csv")) }
-
-fn deliver(file: Str) {
-  write_file(partial, file)
-  finish_upload()
-}
-
 test "the watcher publishes each file that arrives, and outlasts a bad one" with scenarios {
   with_machine(() => {
     _ = start_watching()
@@ -325,10 +286,6 @@ test "SIGTERM ends the watcher, and an interrupted command's output isn't kept" 
     process.signal(:term)
     expect process.wait_for_exit(5s) == 143 and files_in("out/finished") == []
   })
-}
-
-fn upload_more(text: Str, path: Path = "in/sales.csv.part") {
-  on_machine(() => io.open_to_write(path).add(text))
 }
 
 test "sections are run while the upload grows, and published when it ends" with scenarios {
@@ -407,12 +364,6 @@ test "publishing the last final file for an edited command keeps the next one's 
     wait(2m)
     expect runs() == ["bed,1\n", "bed,1\n", "cot,2\n"]
   })
-}
-
-// Unlike the shell's chmod, the library's doesn't follow a link.
-fn chmod_final(is_link: Bool = false) {
-  target: Path = if is_link { "in/week1.csv" } else { "in/sales.csv" }
-  on_machine(() => file_details.chmod(target, 0o644))
 }
 
 test "a chmod of the last final file stops none of the next upload's commands" with scenarios {
@@ -655,11 +606,6 @@ test "results aren't reused once a script that's named inside an argument change
 
     expect runs().size == 2
   })
-}
-
-fn install(path: Str, contents: Str) {
-  write_file(path, contents)
-  on_machine(() => file_details.chmod(system.any_path(path), 0o755))
 }
 
 test "results aren't reused once a program that's run through another changes" with scenarios {
@@ -1365,19 +1311,6 @@ test "an edit to the command at any moment never has a result reused for the wro
   })
 }
 
-const old_file = "{header}bed,1\nsofa,2\ndesk,3\n"
-const new_file = "{header}bed,10\nsofa,200\ndesk,30\n"
-const half_file = "{header}bed,10\nsofa,2"
-
-fn write_in_place(text: Str) {
-  on_machine(() => file_changes.create("in/sales.csv").add(text))
-}
-
-fn rename_away_and_back() {
-  on_machine(() => io.rename("in/sales.csv", "in/aside"))
-  on_machine(() => io.rename("in/aside", "in/sales.csv"))
-}
-
 // Another program, which may have the final file open for writing.
 type Writer { file: io.File? = none }
 
@@ -1951,14 +1884,6 @@ test "a copy that dies on top of the file that a link leads to isn't published" 
     write_in_place(half_file)
     wait(3m)
     expect published() == from_scratch(old_file) and hold_count(process) == 1
-  })
-}
-
-// Makes the link, or replaces it in one step.
-fn point(link: Path, target: Path) {
-  on_machine(() => {
-    file_details.make_symlink(target, "new-link")
-    io.rename("new-link", link, durable: false)
   })
 }
 
