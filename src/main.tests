@@ -1,6 +1,5 @@
 // These tests run the real main on a simulated machine.
 import file_details
-import json { Json }
 import sim
 import system
 import server/scenarios {
@@ -8,30 +7,13 @@ import server/scenarios {
   start_command, wait, write_file,
 }
 import ./scenes/helpers/machine { at_each_file_operation, files_in, install, on_machine, point }
+import ./scenes/helpers/stand_ins {
+  CommandFile, Conduct, Run, Work, breakdown, forecast, from_scratch, new_sums, old_sums,
+  old_sums_with, plan, quick, recorded_runs, recording, runs, started, summing,
+}
 import ./scenes/helpers/uploads {
   chmod_final, deliver, finish_upload, half_file, header, new_file, old_file, partial,
   rename_away_and_back, upload_more, write_in_place,
-}
-
-// A stand-in for the forecasting command. It takes a minute, and prints its input in capitals. It
-// fails on a section that has "bad" in it. Each run leaves its input in runs/, and a line in
-// audit.sql if an argument mentions that.
-fn forecast() -> u8 {
-  {
-    if Env.args().first() is some(option) and option == "--record" { return forecast_by_script() }
-    if Env.args().first() is some(option) and option == "--sum" { return forecast_by_plan() }
-    section = io.read_stdin()
-    io.save("runs/{Random.below(1 << 60)}", section, durable: false)
-    if Env.args().any(argument => argument.contains("audit.sql")) {
-      io.append_lines("audit.sql", "-- ran\n")
-    }
-
-    io.write_stdout(section.upper_ascii())
-    if Env.args().is_empty() or Env.args()[0] != "--quick" { _ = tasks.sleep(1m) }
-    if section.contains("bad") { 3 } else { 0 }
-  } catch _ {
-    1
-  }
 }
 
 fn with_machine(scene: fn()) {
@@ -51,27 +33,7 @@ fn with_machine(scene: fn()) {
 
 fn published() -> List<(Text, Text)> { files_in("out/published") }
 
-// Returns the rows that each run of the command was given, sorted.
-fn runs() -> List<Text> {
-  files_in("runs").map(((_, section)) => copy section.trim_prefix(header)).sorted()
-}
-
-// What processing a file from scratch gives, worked out without any of the program's code.
-fn from_scratch(file: Str) -> List<(Text, Text)> {
-  var results = Map<Text, Text>()
-  for line in file.lines()[1..] {
-    results.get_or_insert("{line.cut(',').0}.out", header).add("{line}\n")
-  }
-
-  results.map((name, section) => (copy name, section.upper_ascii())).sorted()
-}
-
 const places = "--file in/sales.csv --out out"
-
-// The commands that choose each stand-in. Plain "forecast" takes a minute.
-const quick = "forecast --quick"
-const summing = "forecast --sum"
-const recording = "forecast --record script.R"
 
 fn run_once(options: Str = "", command: Str = "forecast") -> CommandResult {
   run_command("{places} --once {options} {command}")
@@ -900,12 +862,6 @@ table Row | text: Str {
   sofa    | "sofa,4\n"
 }
 
-table CommandFile | path: Str {
-  program         | "/bin/forecast"
-  script          | "script.R"
-  model           | "model"
-}
-
 type Step =
   | append(Row, Row)
   | append_in_halves(Row)
@@ -933,40 +889,6 @@ fn overwrite_upload(rows: [Row]) {
     file.write_at(0, text_of(rows))
     file.resize(text_of(rows).size)
   })
-}
-
-// What the command's files hold, and the section in capitals. It's also what a good run prints.
-type Work = Text
-
-// `ended` is none if the run is under way or was stopped.
-data Run { work: Work, started: Moment, ended: Moment? = none, has_failed: Bool = false }
-
-Run is Json
-
-fn read_command_files() -> Text {
-  CommandFile.all.map(file => io.read_text(system.any_path(file.path))).join(" ")
-}
-
-// A stand-in for a command whose result depends on its files, from its start to its end. During an
-// outage it prints a part of sofa's result, and fails. Each run leaves a `Run` in runs/.
-fn forecast_by_script() -> u8 {
-  record: Path = "runs/{Random.below(1 << 60)}"
-  files = read_command_files()
-  var run = Run {
-    work: "{files} {io.read_stdin().utf8_lossy().upper_ascii()}",
-    started: Clock.now(),
-  }
-
-  io.save(record, json.encode(run))
-  io.write_stdout(run.work[..5])
-  if tasks.sleep(20s) is not :woke { return 0 }
-
-  run.has_failed = io.exists("outage") and run.work.contains("SOFA")
-  if not run.has_failed { io.write_stdout(run.work[5..]) }
-  if read_command_files() != files { io.write_stdout("by a mix of two commands") }
-  run.ended = Clock.now()
-  io.save(record, json.encode(run))
-  if run.has_failed { 3 } else { 0 }
 }
 
 // A time in which the watcher may give up the work that's under way, apart from what's `spared`.
@@ -1107,13 +1029,6 @@ fn World.act(edit self, step: Step) {
     }
     :finish | :finish_and_go_on => @finish_upload()
   }
-}
-
-// A command that's killed as it saves its record leaves a hidden file, which isn't a record.
-fn recorded_runs() -> List<Run> {
-  records = files_in("runs").filter(((name, _)) => not name.starts_with("."))
-  found = records.map(((_, text)) => json.decode<Run>(text) catch e { panic("{e}") })
-  found.sorted_by(run => run.started)
 }
 
 // Only the final file is ever published, and only if it has a product and its name isn't held.
@@ -1993,46 +1908,6 @@ test "a link that's replaced by another to the same folder changes nothing" with
   })
 }
 
-// What one run of `forecast --sum` does. One that hangs exits with 0 on SIGTERM.
-type Conduct = succeed | break_down | hang
-
-// A product's runs follow these in turn, and then keep to the last.
-fn plan(product: Str, conducts: [Conduct]) {
-  write_file("plans/{product.percent_encode()}", conducts.map(conduct => conduct.name).join(" "))
-}
-
-// A stand-in that takes two seconds to add up the units, unless it has another plan. Each run adds
-// its product to the file "started", and says on standard error which of that product's it is.
-fn forecast_by_plan() -> u8 {
-  rows = io.read_stdin().utf8_lossy().lines()[1..].map(row => copy row)
-  product = rows[0].cut(',').0
-  io.append_lines("started", "{product}\n")
-  number = io.read_text("started").lines().count(line => line == product)
-  io.print_error("run {number}")
-
-  planned = io.read_text(
-    "plans/{product.percent_encode()}"
-  ) catch io.Error { reason: :missing, .. } {
-    "succeed"
-  }
-
-  name = planned.words().list().first_items(number).last() else panic("a plan isn't empty")
-  conduct = Conduct.from_name(name) else panic("a plan has only conducts")
-  total = rows.sum(row => row.cut(',').1?.to_int() else panic("a row has units"))
-  io.write_stdout(if conduct is :succeed { "{total}" } else { "99" })
-  _ = sockets.until_signal(
-    [:term],
-    1m,
-    () => tasks.sleep(if conduct is :hang { forever } else { 2s }),
-  )
-  if conduct is :break_down { 3 } else { 0 }
-}
-
-// The product of each run of `forecast --sum` so far, in order.
-fn started() -> Text { (read_file("started") else "").lines().join(" ") }
-
-const old_sums: List<(Text, Text)> = [("bed.out", "1"), ("desk.out", "3"), ("sofa.out", "2")]
-
 test "a run that's over its time limit has failed, even if it then exits with 0" with scenarios {
   with_machine(() => {
     plan("sofa", [:hang, :succeed])
@@ -2103,13 +1978,6 @@ test "a run that's cut off by an edit doesn't use up a try" with scenarios {
     write_file("/bin/forecast", "version 2")
     expect process.wait_for_exit(1m) == 0 and started() == "bed bed"
   })
-}
-
-const new_sums: List<(Text, Text)> = [("bed.out", "10"), ("desk.out", "30"), ("sofa.out", "200")]
-
-// The published file of a product that broke down in its run with this number.
-fn breakdown(product: Str, run: Int) -> (Text, Text) {
-  ("{product}.err", "the command exited with 3\nrun {run}\n")
 }
 
 fn manifest_names() -> List<Text> {
@@ -2476,10 +2344,6 @@ test "whatever fails, results and failures come and go in one step" with scenari
 // Expects just these files beside MANIFEST, which names them in this order.
 fn expect_files(files: [(Text, Text)]) {
   expect published() == files.sorted() and manifest_names() == files.map(((name, _)) => copy name)
-}
-
-fn old_sums_with(ending: Str) -> List<(Text, Text)> {
-  [("bed{ending}", "1"), ("sofa{ending}", "2"), ("desk{ending}", "3")]
 }
 
 test "another ending has the same results published under new names" with scenarios {
