@@ -3,9 +3,11 @@ import file_details
 import sim
 import system
 import server/scenarios {
-  CommandResult, HostProcess, main_host, power_loss, read_file, remove_file, run_command,
-  start_command, wait, write_file,
+  HostProcess, main_host, power_loss, read_file, remove_file, run_command, start_command, wait,
+  write_file,
 }
+import ./scenes/helpers/actions { Action, FinalName, Writer }
+import ./scenes/helpers/held_names { hold_count, start_on_held_name, watch_a_copy_die }
 import ./scenes/helpers/machine { at_each_file_operation, files_in, install, on_machine, point }
 import ./scenes/helpers/stand_ins {
   CommandFile, Conduct, Run, Work, breakdown, forecast, from_scratch, new_sums, old_sums,
@@ -14,6 +16,10 @@ import ./scenes/helpers/stand_ins {
 import ./scenes/helpers/uploads {
   chmod_final, deliver, finish_upload, half_file, header, new_file, old_file, partial,
   rename_away_and_back, upload_more, write_in_place,
+}
+import ./scenes/helpers/watchers {
+  Shutdown, expect_files, manifest_names, places, publish_old_sums, published, run_once,
+  start_watching, stop,
 }
 
 fn with_machine(scene: fn()) {
@@ -29,14 +35,6 @@ fn with_machine(scene: fn()) {
       scene()
     },
   )
-}
-
-fn published() -> List<(Text, Text)> { files_in("out/published") }
-
-const places = "--file in/sales.csv --out out"
-
-fn run_once(options: Str = "", command: Str = "forecast") -> CommandResult {
-  run_command("{places} --once {options} {command}")
 }
 
 test "a finished file is processed product by product" with scenarios {
@@ -179,13 +177,6 @@ test "a mistake in the command line exits with 2" with scenarios {
     )
     expect run_command(mistake).exit_code == 2
   })
-}
-
-// Starts a watcher, and gives it time to look around.
-fn start_watching(options: Str = "--jobs 2", command: Str = "forecast") -> HostProcess {
-  process = start_command("{places} {options} {command}")
-  wait(1s)
-  process
 }
 
 test "the watcher publishes each file that arrives, and outlasts a bad one" with scenarios {
@@ -1226,49 +1217,6 @@ test "an edit to the command at any moment never has a result reused for the wro
   })
 }
 
-// Another program, which may have the final file open for writing.
-type Writer { file: io.File? = none }
-
-fn Writer.open(edit self) {
-  on_machine(() => { @file = io.open_to_write("in/sales.csv") })
-}
-
-fn Writer.close(edit self) {
-  on_machine(() => if @file.take() is some(file) { file.close() })
-}
-
-// The ways that a watcher is made to end.
-type Shutdown = stop | kill | power_cut
-
-fn stop(process: HostProcess, shutdown: Shutdown = :stop) {
-  process.signal(if shutdown is :stop { :term } else { :kill })
-  expect process.wait_for_exit(10s) is not none
-  if shutdown is :power_cut { power_loss() }
-}
-
-// How often a watcher has said that the name is held.
-fn hold_count(process: HostProcess) -> Int { process.stderr().count("is held") }
-
-// Returns a watcher that has published a file, and then seen a copy over it die partway.
-fn watch_a_copy_die() -> HostProcess {
-  process = start_watching()
-  deliver(old_file)
-  wait(3m)
-  write_in_place(half_file)
-  wait(1s)
-  expect process.stderr().contains("written in place") and published() == from_scratch(old_file)
-  process
-}
-
-// Starts a watcher, which has to say that the name is held and leave the old results.
-fn start_on_held_name(options: Str = "--jobs 2") -> HostProcess {
-  process = start_watching(options)
-  wait(5m)
-  expect published() == from_scratch(old_file) and files_in("out/finished").size == 3
-  expect hold_count(process) == 1 and process.stderr().contains("rename it back")
-  process
-}
-
 test "a hold outlasts a stop, a kill and a power cut" with scenarios {
   with_machine(() => {
     stop(watch_a_copy_die())
@@ -1357,78 +1305,6 @@ table Spelling  | path: Str {
   absolute      | "/here/in/sales.csv"
   roundabout    | "./runs/../in//sales.csv"
   linked_folder | "link/sales.csv"
-}
-
-// What may be done to the final name, or in place of that. Each model draws the ones that it's
-// about.
-type Action =
-  | deliver
-  | write_in_place
-  | write_unreported
-  | remove
-  | rename_away_and_back
-  | make_again
-  | replace
-  | open
-  | close
-  | chmod
-  | edit_command
-  | leave_alone
-
-// What the actions have left under the final name. If it's a link, that leads to in/week1.csv.
-data FinalName { file: Text? = none, is_link: Bool = false, writer: Writer = Writer {} }
-
-// `text` is what's written, by an action that writes something new.
-fn FinalName.act(edit self, action: Action, text: Str) {
-  match action {
-    :deliver => {
-      deliver(text)
-      @file = text
-      @writer.close()
-    }
-    :write_in_place => {
-      write_in_place(text)
-      @file = text
-    }
-    :write_unreported => @write_unreported()
-    :remove => {
-      on_machine(() => io.remove("in/sales.csv"))
-      @file = none
-      @writer.close()
-    }
-    :rename_away_and_back => if @file is not none { rename_away_and_back() }
-    :make_again => {
-      on_machine(() => io.remove("in/sales.csv"))
-      @make_at("in/sales.csv")
-    }
-    :replace => {
-      @make_at("in/new")
-      on_machine(() => io.rename("in/new", "in/sales.csv"))
-    }
-    :open => if @file is not none and @writer.file is none { @writer.open() }
-    :close => @writer.close()
-    :chmod => if @file is not none { chmod_final(@is_link) }
-    :edit_command => write_file("/bin/forecast", text)
-    :leave_alone => {}
-  }
-}
-
-// Adds a row or takes it off again, as another machine would on a shared disk.
-fn FinalName.write_unreported(edit self) {
-  before = @file else return
-  text = if before.strip_suffix("cot,2\n") is some(rest) { copy rest } else { before + "cot,2\n" }
-  main_host().edit_disk(disk => { disk.files["in/sales.csv"] = copy text.bytes })
-  @file = text
-}
-
-// Makes another link or file that's just like it.
-fn FinalName.make_at(self, path: Path) {
-  text = @file else panic("there's a file to copy")
-  on_machine(() => if @is_link {
-    file_details.make_symlink("week1.csv", path)
-  } else {
-    io.save(path, text)
-  })
 }
 
 type HoldAction = Action where it is not :make_again | :replace | :edit_command | :leave_alone
@@ -1980,15 +1856,6 @@ test "a run that's cut off by an edit doesn't use up a try" with scenarios {
   })
 }
 
-fn manifest_names() -> List<Text> {
-  (read_file("out/published/MANIFEST") else "").lines().map(line => copy line[66..])
-}
-
-fn publish_old_sums() {
-  deliver(old_file)
-  expect run_once("--jobs 1", summing).exit_code == 0
-}
-
 test "an allowed failure is published in its result's place, and is never reused" with scenarios {
   with_machine(() => {
     publish_old_sums()
@@ -2339,11 +2206,6 @@ test "whatever fails, results and failures come and go in one step" with scenari
     power_loss()
     expect published() == second
   })
-}
-
-// Expects just these files beside MANIFEST, which names them in this order.
-fn expect_files(files: [(Text, Text)]) {
-  expect published() == files.sorted() and manifest_names() == files.map(((name, _)) => copy name)
 }
 
 test "another ending has the same results published under new names" with scenarios {
