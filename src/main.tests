@@ -1,7 +1,6 @@
 // These tests run the real main on a simulated machine.
 import file_details
 import sim
-import system
 import server/scenarios {
   HostProcess, main_host, power_loss, read_file, remove_file, run_command, start_command, wait,
   write_file,
@@ -22,7 +21,7 @@ import ./scenes/helpers/watchers {
   start_watching, stop,
 }
 
-fn with_machine(scene: fn()) {
+pub fn with_machine(scene: fn()) {
   scenarios.run(
     main,
     autostart: false,
@@ -35,126 +34,6 @@ fn with_machine(scene: fn()) {
       scene()
     },
   )
-}
-
-test "a finished file is processed product by product" with scenarios {
-  with_machine(() => {
-    write_file("in/sales.csv", "{header}bed,1\nsofa,2\nbed,3\n")
-    expect run_once().exit_code == 0
-    expect published()
-      == [("bed.out", "PRODUCT,UNITS\nBED,1\nBED,3\n"), ("sofa.out", "PRODUCT,UNITS\nSOFA,2\n")]
-  })
-}
-
-test "the next file reruns only what differs, and replaces all the results" with scenarios {
-  with_machine(() => {
-    write_file("in/sales.csv", "{header}bed,1\nsofa,2\ndesk,3\n")
-    expect run_once().exit_code == 0
-
-    second = "{header}sofa,20\nbed,1\n"
-    write_file("in/sales.csv", second)
-    expect run_once().stderr.contains("published 2 results: 1 reused, 1 run")
-    expect published() == from_scratch(second) and files_in("out/finished").size == 2
-  })
-}
-
-test "one failure publishes nothing, and the other results are kept for later" with scenarios {
-  with_machine(() => {
-    write_file("in/sales.csv", "{header}bed,bad\nsofa,2\n")
-    failed = run_once("--jobs 1")
-    expect failed.exit_code == 1 and failed.stderr.contains(`"bed": the command exited with 3`)
-    expect published() == []
-
-    write_file("in/sales.csv", "{header}bed,1\nsofa,2\n")
-    expect run_once().exit_code == 0 and runs() == ["bed,1\n", "bed,bad\n", "sofa,2\n"]
-  })
-}
-
-test "a file with a bad row is refused" with scenarios {
-  with_machine(() => {
-    write_file("in/sales.csv", "{header}bed,1\n,2\n")
-    refused = run_once()
-    expect refused.exit_code == 1 and refused.stderr.contains("row 3: it names no product")
-    expect runs() == [] and published() == []
-  })
-}
-
-test "a stray quote that swallows other rows has the file refused" with scenarios {
-  with_machine(() => {
-    deliver(old_file)
-    expect run_once().exit_code == 0
-    rest = each("sofa,2,\ndesk,3,36\" wide\nsofa,4,\n", "sofa,2,\"queen\n")
-    deliver("product,units,note\nbed,1,\"king\n{rest}")
-    refused = run_once()
-    expect published() == from_scratch(old_file)
-    expect refused.exit_code == 1 and refused.stderr.contains("not published: row 2: ")
-  })
-}
-
-test "a cell may span lines, or have text after its quotes" with scenarios {
-  with_machine(() => {
-    ending = each("\n", "\r\n")
-    top = "product,units,note{ending}"
-    bed = `bed,1,"king` + ending + `size, 60"" wide"`
-    (sofa, desk) = (`sofa,2,"L" shape` + ending, `desk,3,36" wide` + ending)
-    is_bed_last = each(false, true)
-    bed_rows = if is_bed_last { copy bed } else { bed + ending }
-    deliver(top + if is_bed_last { sofa + desk + bed_rows } else { bed_rows + sofa + desk })
-    expect run_once().exit_code == 0
-    expect published() == [("bed.out", bed_rows), ("desk.out", desk), ("sofa.out", sofa)].map(
-      ((name, rows)) => (copy name, (top + rows).upper_ascii())
-    )
-  })
-}
-
-test "a file whose rows end in CR alone is refused, and the earlier results stay" with scenarios {
-  with_machine(() => {
-    deliver("{header}bed,1\n")
-    expect run_once().exit_code == 0
-    deliver("product,units\rbed,10\rsofa,20\r")
-    refused = run_once()
-    expect published() == from_scratch("{header}bed,1\n")
-    expect refused.exit_code == 1 and refused.stderr.contains("CR")
-  })
-}
-
-test "a file with only a header is refused, and all the earlier results stay" with scenarios {
-  with_machine(() => {
-    process = start_watching()
-    deliver(old_file)
-    wait(3m)
-    for file in [header, "{header}\n\n"] {
-      deliver(file)
-      wait(5s)
-      expect published() == from_scratch(old_file)
-    }
-
-    expect process.stderr().count("no product rows") == 2
-    stop(process)
-    expect run_once().exit_code == 1 and published() == from_scratch(old_file)
-
-    deliver(old_file)
-    expect run_once().stderr.contains("published 3 results") and runs().size == 3
-  })
-}
-
-test "the column and the separator can be chosen" with scenarios {
-  with_machine(() => {
-    write_file("in/sales.csv", "units;sku\n1,5;a/b\n")
-    expect run_once("--column sku --separator ;").exit_code == 0
-    expect published() == [("a%2Fb.out", "UNITS;SKU\n1,5;A/B\n")]
-  })
-}
-
-// In a Path, these private-use characters stand for bytes that aren't UTF-8.
-test "a product's name is the same on disk, whatever characters it has" with scenarios {
-  with_machine(() => {
-    product = each("\u{10fec3}\u{10fea9}", "\u{10feff}", "\u{10feff}".repeat(45))
-    write_file("in/sales.csv", "{header}é,1\n{product},2\n")
-    expect run_once().exit_code == 0
-    expect published().map(((name, _)) => system.encode_file_name(name) else [])
-      == ["é.out", "{product}.out"].map(name => copy name.bytes)
-  })
 }
 
 test "a mistake in the command line exits with 2" with scenarios {
@@ -176,36 +55,6 @@ test "a mistake in the command line exits with 2" with scenarios {
       "--file in/sales.csv --out documents forecast",
     )
     expect run_command(mistake).exit_code == 2
-  })
-}
-
-test "the watcher publishes each file that arrives, and outlasts a bad one" with scenarios {
-  with_machine(() => {
-    _ = start_watching()
-    deliver("{header}bed,1\n")
-    wait(2m)
-    deliver("{header}bed,bad\n")
-    wait(5m)
-    expect published() == from_scratch("{header}bed,1\n") and runs().size == 2
-
-    deliver("{header}sofa,2\n")
-    wait(2m)
-    expect published() == from_scratch("{header}sofa,2\n")
-  })
-}
-
-test "a final file that's replaced or removed while it's worked on isn't published" with scenarios {
-  with_machine(() => {
-    process = start_watching()
-    deliver("{header}bed,1\nsofa,2\n")
-    wait(30s)
-    deliver("{header}bed,1\nsofa,3\n")
-    wait(45s)
-    remove_file("in/sales.csv")
-    wait(5m)
-    expect published() == []
-    expect process.stderr().contains(`"sofa": stopped`)
-    expect runs() == ["bed,1\n", "sofa,2\n", "sofa,3\n"]
   })
 }
 
@@ -1153,44 +1002,6 @@ test "a late publication of the last file never has the next upload's work done 
   next_upload: List<Step> = [:append(:cot, :bed_two), :let_commands_end]
   retry: List<Step> = [:restart_watcher(each(Shutdown.all)), :let_commands_end, :let_commands_end]
   play(last_file + edits + next_upload + retry + [:start_again])
-}
-
-test "whatever fails, the results are all old or all new, and the next run finishes"
-    with scenarios {
-  set_time_limit(120s)
-  with_machine(() => {
-    (first, second) = ("{header}bed,1\nsofa,2\n", "{header}bed,1\nsofa,3\ncot,4\n")
-    deliver(first)
-    expect run_once().exit_code == 0
-    deliver(second)
-
-    interrupted = simulate(() => run_once())
-    expect published() == from_scratch(second)
-      or (interrupted.exit_code != 0 and published() == from_scratch(first))
-
-    expect run_once().exit_code == 0
-    power_loss()
-    expect published() == from_scratch(second)
-  })
-}
-
-test "a final file that's overwritten at any moment gives its own results or none" with scenarios {
-  set_time_limit(120s)
-  with_machine(() => {
-    process = start_watching("--once", quick)
-    file = "{header}bed,1\nsofa,2\n"
-    deliver(file)
-
-    trial = at_each_file_operation(
-      400,
-      () => process.wait_for_exit(10s),
-      () => write_file("in/sales.csv", "{header}bed,3\nsofa,4\n"),
-    )
-
-    if trial.is_last { expect not trial.has_acted }
-    if not trial.has_acted { expect trial.result == 0 }
-    expect published() == if trial.result == 0 { from_scratch(file) } else { [] }
-  })
 }
 
 fn bed_by_model(version: Str) -> List<(Text, Text)> {
