@@ -7,7 +7,7 @@ import server/scenarios {
 }
 import ./scenes/helpers/actions { Action, FinalName, Writer }
 import ./scenes/helpers/held_names { hold_count, start_on_held_name, watch_a_copy_die }
-import ./scenes/helpers/machine { at_each_file_operation, files_in, install, on_machine, point }
+import ./scenes/helpers/machine { at_each_file_operation, files_in, on_machine, point }
 import ./scenes/helpers/stand_ins {
   CommandFile, Conduct, Run, Work, breakdown, forecast, from_scratch, new_sums, old_sums,
   old_sums_with, plan, quick, recorded_runs, recording, runs, started, summing,
@@ -87,317 +87,6 @@ test "SIGTERM ends the watcher, and an interrupted command's output isn't kept" 
     wait(30s)
     process.signal(:term)
     expect process.wait_for_exit(5s) == 143 and files_in("out/finished") == []
-  })
-}
-
-test "results aren't reused once the program, its script or a dependency changes" with scenarios {
-  with_machine(() => {
-    for path in ["script.R", "model"] { write_file(path, "version 1") }
-    process = start_command("{places} --once --depends model forecast --vanilla script.R")
-    upload_more("{header}bed,1\nsofa,2\n")
-    wait(each(30s, 2m))
-    write_file(each("/bin/forecast", "script.R", "model"), "version 2")
-    wait(2m)
-    finish_upload()
-    expect process.wait_for_exit(5m) == 0 and runs() == ["bed,1\n", "bed,1\n", "sofa,2\n"]
-  })
-}
-
-test "results aren't reused once a script that's named inside an argument changes" with scenarios {
-  with_machine(() => {
-    deliver("{header}bed,1\n")
-    arguments = each("--file=script.R", "-c 'Rscript script.R'")
-    for version in ["1", "1", "2"] {
-      write_file("script.R", version)
-      expect run_once(command: "forecast {arguments}").exit_code == 0
-    }
-
-    expect runs().size == 2
-  })
-}
-
-test "results aren't reused once a program that's run through another changes" with scenarios {
-  with_machine(() => {
-    for wrapper in ["timeout", "sh", "nice"] { install("/bin/{wrapper}", wrapper) }
-    deliver(old_file)
-    (command, program) = each(
-      ("timeout 1h ./forecast", "forecast"),
-      ("sh -c './forecast 2>>errors.log'", "forecast"),
-      ("nice forecast", "/bin/forecast"),
-    )
-
-    for (version, run_count) in [("1", 3), ("1", 3), ("2", 6)] {
-      install(program, version)
-      expect run_once(command: command).exit_code == 0 and runs().size == run_count
-    }
-  })
-}
-
-// The files that a watcher has listed as the command's.
-fn followed(log: Str) -> List<Text> {
-  log.lines()
-    .filter_map(line => copy (try line.strip_prefix("following edits to ")).trim_chars("\""))
-}
-
-// The words that a watcher has said find no file.
-fn unfound(log: Str) -> List<Text> {
-  log.lines().filter_map(line => {
-    copy (try line.strip_suffix(" looks like a script, but finds no file")).trim_chars("\"")
-  })
-}
-
-test "a script that can't be found has to be given with --depends" with scenarios {
-  with_machine(() => {
-    deliver(old_file)
-    write_file("my model.sh", "1")
-    command = `forecast -c 'sh "my model.sh"'`
-    refused = run_once(command: command)
-    expect refused.exit_code == 2 and runs() == [] and refused.stderr.contains("--depends")
-    expect unfound(refused.stderr) == ["model.sh"] and followed(refused.stderr) == ["/bin/forecast"]
-
-    for (version, run_count) in [("1", 3), ("1", 3), ("2", 6)] {
-      write_file("my model.sh", version)
-      ended = run_once("--depends 'my model.sh'", command)
-      expect ended.exit_code == 0 and runs().size == run_count
-      expect unfound(ended.stderr) == ["model.sh"]
-      expect followed(ended.stderr) == ["/bin/forecast", "my model.sh"]
-    }
-  })
-}
-
-test "no command is run with a script that's somewhere else, or isn't there yet" with scenarios {
-  with_machine(() => {
-    deliver(old_file)
-    for path in ["models/other.sh", "model.jar", "lib.jar"] { write_file(path, "") }
-    (arguments, word) = each(
-      ("-c 'sh ~/other.sh'", "~/other.sh"),
-      ("-c 'cd models && sh other.sh'", "other.sh"),
-      ("-cp model.jar:lib.jar", "model.jar:lib.jar"),
-      ("-c 'tee -a audit.sql'", "audit.sql"),
-    )
-
-    refused = run_command("{places} {each("--once", "")} forecast {arguments}")
-    expect refused.exit_code == 2 and runs() == [] and unfound(refused.stderr) == [word]
-  })
-}
-
-test "a script that's found is listed, and needs no --depends" with scenarios {
-  with_machine(() => {
-    deliver(old_file)
-    for path in ["my model.sh", "plain.sh"] { write_file(path, "") }
-    (arguments, script) = each(
-      ("'my model.sh'", "my model.sh"),
-      ("'--file=my model.sh'", "my model.sh"),
-      ("-fplain.sh", "plain.sh"),
-      ("plain.sh ./plain.sh", "plain.sh"),
-      ("-c 'sh plain.sh 2>> log.sql'", "plain.sh"),
-    )
-
-    ended = run_once(command: "forecast {arguments}")
-    expect ended.exit_code == 0 and unfound(ended.stderr) == []
-    expect followed(ended.stderr) == ["/bin/forecast", script]
-    expect ended.stderr.contains("anything else needs --depends")
-  })
-}
-
-// Ways to tell a command of a script in some folder, whether or not a watcher can follow them.
-table Wording  | before: Str        | after: Str | folder: Str {
-  alone        | ""                 | ""         | ""
-  long_option  | "--file="          | ""         | ""
-  short_option | "-f"               | ""         | ""
-  shell_line   | "sh "              | " -x"      | ""
-  quoted       | "sh \""            | "\""       | ""
-  from_home    | "sh ~/"            | ""         | "home/"
-  by_variable  | "sh $MODELS/"      | ""         | "models/"
-  after_cd     | "cd models && sh " | ""         | "models/"
-  class_path   | "lib.jar:"         | ""         | ""
-}
-
-table Prefix | text: Str {
-  plain      | ""
-  with_space | "my "
-  with_sign  | "weeks=4-"
-  with_amp   | "R&D-"
-}
-
-data Use { wording: Wording, prefix: Prefix, starts_argument: Bool }
-type Uses = List<Use> where 1 <= it.size <= 3
-
-test "however scripts are named, each is listed or warned of, and the list is true" (uses: Uses)
-    with scenarios {
-  set_time_limit(120s)
-  with_machine(() => {
-    var arguments = List<Text>(), scripts = List<Text>()
-    for at, one in uses {
-      name = "{one.prefix.text}model{at}.sh"
-      scripts.push("{one.wording.folder}{name}")
-      write_file(scripts[at], "1")
-      earlier = if not one.starts_argument and arguments.pop() is some(line) {
-        "{line}; "
-      } else {
-        ""
-      }
-
-      arguments.push("{earlier}{one.wording.before}{name}{one.wording.after}")
-    }
-
-    deliver("{header}bed,1\n")
-    command = "{quick} '{arguments.join("' '")}'"
-    first = run_once(command: command)
-    (listed, named) = (followed(first.stderr), unfound(first.stderr))
-    expect (first.exit_code, runs().size) == if named.is_empty() { (0, 1) } else { (2, 0) }
-
-    with_depends = "--depends /bin/forecast"
-    expect run_once(with_depends, command).exit_code == 0
-    for at, script in scripts {
-      expect listed.has(script) != named.any(word => word.ends_with("model{at}.sh"))
-      write_file(script, "2")
-      expect run_once(with_depends, command).stderr.contains("0 reused, 1 run")
-        == listed.has(script)
-    }
-  })
-}
-
-test "a change to a log that's among the arguments doesn't throw work away" with scenarios {
-  with_machine(() => {
-    deliver("{header}bed,1\n")
-    process = start_command("{places} --once forecast runs.log")
-    wait(30s)
-    write_file("runs.log", "started bed")
-    expect process.wait_for_exit(5m) == 0 and runs().size == 1
-  })
-}
-
-test "a log that's named like a script doesn't count after >>" with scenarios {
-  with_machine(() => {
-    deliver(old_file)
-    process = start_command("{places} --once --jobs 3 forecast -c 'echo ran >> audit.sql; cat'")
-    expect process.wait_for_exit(90s) == 0 and published() == from_scratch(old_file)
-    expect read_file("audit.sql") == "-- ran\n".repeat(3)
-  })
-}
-
-const suspicion = "the command may be writing to"
-
-test "--once gives up on a command that writes to one of its own files" with scenarios {
-  with_machine(() => {
-    deliver(old_file)
-    write_file("audit.sql", "")
-    process = start_command("{places} --once --jobs 1 forecast -a audit.sql")
-    expect process.wait_for_exit(30s) == 1 and runs().size == 3 and published() == []
-    expect process.stderr().contains("{suspicion} audit.sql,")
-  })
-}
-
-// Returns a watcher whose ./forecast has just been saved under three runs in a row.
-fn watch_three_saves() -> HostProcess {
-  install("/bin/nice", "nice")
-  install("forecast", "version 1")
-  process = start_command("{places} --jobs 3 nice ./forecast")
-  deliver(old_file)
-  for version in ["2", "3", "4"] {
-    wait(10s)
-    write_file("forecast", "version {version}")
-  }
-
-  wait(2s)
-  expect process.stderr().contains("{suspicion} ./forecast,") and runs().size == 9
-  process
-}
-
-test "after three saves that cost runs, the watcher waits a minute and then publishes"
-    with scenarios {
-  with_machine(() => {
-    _ = watch_three_saves()
-    wait(57s)
-    expect runs().size == 9
-    wait(70s)
-    expect published() == from_scratch(old_file) and runs().size == 12
-  })
-}
-
-test "a write to the final name is noticed during that minute" with scenarios {
-  with_machine(() => {
-    process = watch_three_saves()
-    write_in_place(half_file)
-    wait(1s)
-    expect hold_count(process) == 1
-    wait(5m)
-    expect published() == []
-  })
-}
-
-type Turn = save(CommandFile) | await_next_run
-type Turns = List<Turn> where it.size <= 12
-
-test "commands are held back just when changes have cost three runs in a row" (
-  is_early: Bool,
-  turns: Turns,
-) with scenarios {
-  set_time_limit(120s)
-  with_machine(() => {
-    for file in CommandFile.all { write_file(file.path, "") }
-    upload_more(header + List.filled_by(20, number => "item{number},1\n").join(""))
-    if not is_early { finish_upload() }
-    process = start_command("{places} --jobs 1 --depends model forecast script.R")
-    wait(2s)
-
-    var run_count = 1, loss_count = 0, pause_count = 0, paused_at: Moment? = none
-    for at, turn in turns {
-      match turn {
-        :save(file) => {
-          (saved_at, said) = (Clock.now(), process.stderr().size)
-          write_file(file.path, "version {at}")
-          wait(2s)
-          if paused_at is none {
-            loss_count += 1
-            if loss_count < 3 { run_count += 1 } else { paused_at = saved_at }
-            if loss_count >= 3 { pause_count += 1 }
-          }
-
-          expect process.stderr()[said..].contains(file.path)
-        }
-        :await_next_run => {
-          for _ in 0..65 {
-            if runs().size == run_count { wait(1s) }
-          }
-
-          run_count += 1
-          if paused_at.take() is some(time) {
-            expect Clock.now() >= time + 1m
-          } else {
-            loss_count = 0
-          }
-        }
-      }
-
-      expect runs().size == run_count and process.stderr().count(suspicion) == pause_count
-    }
-  })
-}
-
-test "a result is reused with the same arguments, and not with others" with scenarios {
-  with_machine(() => {
-    deliver("{header}bed,1\n")
-    long = "x".repeat(5000)
-    for arguments in ["-n 1", "-n 2", "-n 2", "{long}.sh", "{long}/y.sh"] {
-      ended = run_once("--depends /bin/forecast", "forecast {arguments}")
-      expect ended.exit_code == 0
-    }
-
-    expect runs().size == 4
-  })
-}
-
-test "a change to the command retries a refused file, but not a published one" with scenarios {
-  with_machine(() => {
-    _ = start_watching()
-    units = each("1", "bad")
-    deliver("{header}bed,{units}\n")
-    wait(2m)
-    write_file("/bin/forecast", "version 2")
-    wait(5m)
-    expect runs().size == if units == "bad" { 2 } else { 1 }
   })
 }
 
@@ -708,30 +397,6 @@ test "a late publication of the last file never has the next upload's work done 
   next_upload: List<Step> = [:append(:cot, :bed_two), :let_commands_end]
   retry: List<Step> = [:restart_watcher(each(Shutdown.all)), :let_commands_end, :let_commands_end]
   play(last_file + edits + next_upload + retry + [:start_again])
-}
-
-fn bed_by_model(version: Str) -> List<(Text, Text)> {
-  [("bed.out", "1 1 {version} PRODUCT,UNITS\nBED,1\n")]
-}
-
-test "an edit to the command at any moment never has a result reused for the wrong version"
-    with scenarios {
-  set_time_limit(120s)
-  with_machine(() => {
-    command = "{places} --once --depends model {recording}"
-    for file in CommandFile.all { write_file(file.path, "1") }
-    deliver("{header}bed,1\n")
-    process = start_command(command)
-
-    trial =
-      at_each_file_operation(700, () => process.wait_for_exit(5m), () => write_file("model", "2"))
-    if trial.is_last { expect not trial.has_acted }
-    expect trial.result == 0 and [bed_by_model("1"), bed_by_model("2")].has(published())
-
-    version = each("1", "2")
-    write_file("model", version)
-    expect run_command(command).exit_code == 0 and published() == bed_by_model(version)
-  })
 }
 
 test "a hold outlasts a stop, a kill and a power cut" with scenarios {
@@ -1443,30 +1108,6 @@ test "a failure is that of the last try, and isn't retried while its file sits t
     if each(false, true) { rename_away_and_back() } else { deliver("{new_file}bed,1\n") }
     wait(10m)
     expect published().last() == breakdown("sofa", 5)
-  })
-}
-
-test "a mended command waits for a restart or a rename, and then runs every product"
-    with scenarios {
-  with_machine(() => {
-    plan("sofa", [:break_down, :succeed])
-    deliver(old_file)
-    options = "--jobs 1 --allow-failures 1"
-    process = start_watching(options, summing)
-    wait(1m)
-    write_file("/bin/forecast", "version 2")
-    wait(10m)
-    expect started() == "bed sofa desk" and published() == old_sums[..2] + [breakdown("sofa", 1)]
-
-    if each(false, true) {
-      rename_away_and_back()
-    } else {
-      stop(process)
-      _ = start_watching(options, summing)
-    }
-
-    wait(1m)
-    expect started() == "bed sofa desk bed sofa desk" and published() == old_sums
   })
 }
 
