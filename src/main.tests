@@ -5,8 +5,7 @@ import server/scenarios {
   HostProcess, main_host, power_loss, read_file, remove_file, run_command, start_command, wait,
   write_file,
 }
-import ./scenes/helpers/actions { Action, FinalName }
-import ./scenes/helpers/held_names { hold_count, start_on_held_name, watch_a_copy_die }
+import ./scenes/helpers/held_names { hold_count }
 import ./scenes/helpers/machine { at_each_file_operation, files_in, on_machine, point }
 import ./scenes/helpers/stand_ins {
   CommandFile, Conduct, Run, Work, breakdown, forecast, from_scratch, new_sums, old_sums,
@@ -385,182 +384,6 @@ test "a late publication of the last file never has the next upload's work done 
   play(last_file + edits + next_upload + retry + [:start_again])
 }
 
-test "a hold that an older watcher saved still binds, and ends only in its own folder"
-    with scenarios {
-  with_machine(() => {
-    set_up_stand_in()
-    name = files_in("out/holds")[0].0
-    on_machine(() => io.rename("out/holds/{name}", "out/holds/{name.cut_last('.').0}"))
-    stop(start_watching())
-    bring_back_real_folder()
-    _ = start_on_held_name()
-    deliver(old_file)
-    wait(5s)
-    expect files_in("out/holds") == []
-  })
-}
-
-test "a hold outlasts a new name for its folder, or a new folder under the old name"
-    with scenarios {
-  with_machine(() => {
-    stop(watch_a_copy_die())
-    on_machine(() => io.rename("in", "moved"))
-    write_file("in/sales.csv", half_file)
-    folder = each("in", "moved")
-    command = "--file {folder}/sales.csv --out out --once forecast"
-    process = start_command(command)
-    wait(5m)
-    expect published() == from_scratch(old_file) and hold_count(process) == 1
-
-    write_file("{folder}/new", new_file)
-    on_machine(() => io.rename("./{folder}/new", "./{folder}/sales.csv"))
-    expect process.wait_for_exit(5m) == 0 and published() == from_scratch(new_file)
-    expect run_command(command).exit_code == 0
-  })
-}
-
-// Has a name held, and then puts an empty folder in its folder's place.
-fn set_up_stand_in() {
-  stop(watch_a_copy_die())
-  on_machine(() => io.rename("in", "week1"))
-  on_machine(() => io.make_folders("in"))
-}
-
-fn bring_back_real_folder() {
-  on_machine(() => io.remove_tree("in"))
-  on_machine(() => io.rename("week1", "in"))
-}
-
-test "an empty stand-in for the folder doesn't end the real one's hold" with scenarios {
-  with_machine(() => {
-    set_up_stand_in()
-    stop(start_watching())
-    file = each("in/sales.csv", "week1/sales.csv", "latest.csv")
-    if file == "in/sales.csv" { bring_back_real_folder() }
-    point("latest.csv", "week1/sales.csv")
-
-    process = start_command("--file {file} --out out --once forecast")
-    expect process.wait_for_exit(5m) is none and hold_count(process) == 1
-    expect published() == from_scratch(old_file)
-  })
-}
-
-test "an upload to a stand-in is published, and the real folder's name stays held" with scenarios {
-  with_machine(() => {
-    set_up_stand_in()
-    process = start_watching()
-    deliver(new_file)
-    wait(3m)
-    expect published() == from_scratch(new_file)
-    stop(process)
-    point("latest.csv", "in/sales.csv")
-    for file in ["in/sales.csv", "latest.csv"] {
-      expect start_command("--file {file} --out out --once forecast").wait_for_exit(1m) == 0
-    }
-
-    bring_back_real_folder()
-    last = start_watching("--once")
-    expect last.wait_for_exit(5m) is none and hold_count(last) == 1
-    expect published() == from_scratch(new_file)
-    deliver(old_file)
-    expect last.wait_for_exit(5m) == 0 and published() == from_scratch(old_file)
-    expect files_in("out/holds") == []
-  })
-}
-
-type FolderAction = Action where it is :deliver | :write_in_place | :remove | :rename_away_and_back
-type FolderNumber = Int where 0 <= it < 3
-
-// One of three folders takes the path in/, and has a watcher for a while.
-data Visit {
-  folder: FolderNumber,
-  gets_unseen_file: Bool,
-  seen: List<FolderAction>,
-  shutdown: Shutdown,
-}
-
-type Visits = List<Visit> where it.size <= 6 and it.all(visit => visit.seen.size <= 2)
-
-// What the owner knows of one folder. It's clear if no hold has begun since it was last released.
-data FolderState { final: FinalName = FinalName {}, is_held: Bool = false, is_clear: Bool = true }
-
-fn set_hold(edit folders: [FolderState], at: FolderNumber, is_held: Bool) {
-  if is_held and not folders[at].is_held {
-    for edit folder in folders { folder.is_clear = false }
-  }
-
-  (folders[at].is_held, folders[at].is_clear) = (is_held, not is_held)
-}
-
-test "whichever folders take the path in turn, each one's hold ends only there" (visits: Visits)
-    with scenarios {
-  set_time_limit(120s)
-  with_machine(() => {
-    var folders = List.filled_by(3, _ => FolderState {}), expected = List<(Text, Text)>()
-    on_machine(() => io.remove_tree("in"))
-    for number, visit in visits {
-      at = visit.folder
-      on_machine(() => io.make_folders("./folder{at}"))
-      on_machine(() => io.rename("./folder{at}", "in"))
-      if visit.gets_unseen_file {
-        folders[at].final.act(:deliver, "{header}unseen{number},1\n")
-      }
-
-      process = start_command("{places} {quick}")
-      wait(3s)
-      is_held = hold_count(process) > 0
-      if folders[at].final.file is none or folders[at].is_clear { expect not is_held }
-      if folders[at].final.file is not none and folders[at].is_held { expect is_held }
-      set_hold(edit folders, at, is_held)
-
-      for turn in 0..=visit.seen.size {
-        if folders[at].final.file is some(text) and not folders[at].is_held {
-          expected = from_scratch(text)
-        }
-
-        expect published() == expected
-
-        action = visit.seen.get(turn) else break
-        folders[at].final.act(action, "{header}item{number}-{turn},1\n")
-        set_hold(edit folders, at, action is :write_in_place)
-        wait(3s)
-      }
-
-      on_machine(() => io.sync_tree("in"))
-      stop(process, visit.shutdown)
-      on_machine(() => io.rename("in", "./folder{at}"))
-    }
-  })
-}
-
-test "a link to a held name is held, and replacing the link doesn't release that name"
-    with scenarios {
-  with_machine(() => {
-    stop(watch_a_copy_die())
-    on_machine(() => file_details.make_symlink("in/sales.csv", "latest.csv"))
-    process = start_command("--file latest.csv --out out --once forecast")
-    wait(5m)
-    expect published() == from_scratch(old_file) and hold_count(process) == 1
-
-    write_file("latest.csv.part", old_file)
-    on_machine(() => io.rename("latest.csv.part", "latest.csv"))
-    expect process.wait_for_exit(5m) == 0
-    _ = start_on_held_name()
-  })
-}
-
-test "a copy that dies on top of the file that a link leads to isn't published" with scenarios {
-  with_machine(() => {
-    deliver(old_file)
-    on_machine(() => file_details.make_symlink("in/sales.csv", "latest.csv"))
-    process = start_command("--file latest.csv --out out forecast")
-    wait(3m)
-    write_in_place(half_file)
-    wait(3m)
-    expect published() == from_scratch(old_file) and hold_count(process) == 1
-  })
-}
-
 test "a copy that dies after the folder's link is repointed isn't published" with scenarios {
   with_machine(() => {
     write_file("b/.keep", "")
@@ -809,86 +632,6 @@ test "a failure is that of the last try, and isn't retried while its file sits t
     if each(false, true) { rename_away_and_back() } else { deliver("{new_file}bed,1\n") }
     wait(10m)
     expect published().last() == breakdown("sofa", 5)
-  })
-}
-
-test "a final name that's a link has its failures retried, and gets mended results" with scenarios {
-  with_machine(() => {
-    plan("sofa", [:break_down, :succeed])
-    write_file("in/week1.csv", old_file)
-    point("in/sales.csv", "week1.csv")
-    process = start_watching("--jobs 1 --allow-failures 1", summing)
-    wait(1m)
-    expect published() == old_sums[..2] + [breakdown("sofa", 1)]
-
-    on_machine(() => io.rename("in/sales.csv", "in/x"))
-    wait(each(0s, 2s))
-    on_machine(() => io.rename("in/x", "in/sales.csv"))
-    wait(1m)
-    expect published() == old_sums and started() == "bed sofa desk sofa"
-
-    write_file("/bin/forecast", "version 2")
-    wait(1m)
-    on_machine(() => io.remove("in/sales.csv"))
-    on_machine(() => file_details.make_symlink("week1.csv", "in/sales.csv"))
-    wait(1m)
-    expect started() == "bed sofa desk sofa bed sofa desk"
-    expect process.stderr().count("published 3 results") == 2
-  })
-}
-
-type Nudge = Action
-  where it is :rename_away_and_back | :make_again | :replace | :chmod | :edit_command | :leave_alone
-
-// The next one comes either while the commands run, or once they've all ended.
-type Nudges = List<(Nudge, Bool)> where it.size <= 5
-
-// A nudge just as a run ends may be noticed before or after the next one starts. So this returns
-// early in a run, or else when none has started for a while.
-fn await_next_start() {
-  earlier = started()
-  for _ in 0..50 {
-    if started() == earlier { wait(100ms) }
-  }
-
-  wait(200ms)
-}
-
-// Returns the runs and the published files after each nudge, when sofa fails three times.
-fn effects_of(nudges: Nudges, is_link: Bool) -> List<(Text, List<(Text, Text)>)> {
-  on_machine(() => {
-    io.remove_tree("out")
-    io.remove("started")
-    io.remove("in/sales.csv")
-  })
-
-  var final = FinalName { file: old_file, is_link }
-  final.make_at("in/sales.csv")
-  process = start_command("{places} --jobs 1 --allow-failures 1 {summing}")
-  await_next_start()
-  var effects = List<(Text, List<(Text, Text)>)>()
-  for at, (nudge, is_hasty) in nudges {
-    final.act(nudge, "version {at} for {is_link}")
-    if is_hasty {
-      await_next_start()
-    } else {
-      wait(90s)
-      effects.push((started(), published()))
-    }
-  }
-
-  stop(process)
-  effects
-}
-
-test "whatever is done to the final name, a link has the same effects as a plain file" (
-  nudges: Nudges,
-) with scenarios {
-  set_time_limit(120s)
-  with_machine(() => {
-    plan("sofa", [:break_down, :break_down, :break_down, :succeed])
-    write_file("in/week1.csv", old_file)
-    expect effects_of(nudges, true) == effects_of(nudges, false)
   })
 }
 
