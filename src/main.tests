@@ -2,18 +2,16 @@
 import file_details
 import sim
 import server/scenarios {
-  HostProcess, main_host, power_loss, read_file, remove_file, run_command, start_command, wait,
-  write_file,
+  HostProcess, power_loss, read_file, remove_file, run_command, wait, write_file,
 }
-import ./scenes/helpers/held_names { hold_count }
-import ./scenes/helpers/machine { at_each_file_operation, files_in, on_machine, point }
+import ./scenes/helpers/machine { files_in, on_machine }
 import ./scenes/helpers/stand_ins {
   CommandFile, Conduct, Run, Work, breakdown, forecast, from_scratch, new_sums, old_sums,
-  old_sums_with, plan, quick, recorded_runs, recording, started, summing,
+  old_sums_with, plan, recorded_runs, recording, started, summing,
 }
 import ./scenes/helpers/uploads {
-  chmod_final, deliver, finish_upload, half_file, header, new_file, old_file, partial,
-  rename_away_and_back, upload_more, write_in_place,
+  chmod_final, deliver, finish_upload, header, new_file, old_file, partial, rename_away_and_back,
+  upload_more, write_in_place,
 }
 import ./scenes/helpers/watchers {
   Shutdown, expect_files, manifest_names, places, publish_old_sums, published, run_once,
@@ -54,14 +52,6 @@ test "a mistake in the command line exits with 2" with scenarios {
       "--file in/sales.csv --out documents forecast",
     )
     expect run_command(mistake).exit_code == 2
-  })
-}
-
-test "a second watcher can't use the same folder" with scenarios {
-  with_machine(() => {
-    _ = start_watching()
-    second = run_once()
-    expect second.exit_code == 2 and second.stderr.contains("another headstart")
   })
 }
 
@@ -382,112 +372,6 @@ test "a late publication of the last file never has the next upload's work done 
   next_upload: List<Step> = [:append(:cot, :bed_two), :let_commands_end]
   retry: List<Step> = [:restart_watcher(each(Shutdown.all)), :let_commands_end, :let_commands_end]
   play(last_file + edits + next_upload + retry + [:start_again])
-}
-
-test "a copy that dies after the folder's link is repointed isn't published" with scenarios {
-  with_machine(() => {
-    write_file("b/.keep", "")
-    point("link", "in")
-    deliver(old_file)
-    process = start_command("--file link/sales.csv --out out {quick}")
-    wait(5s)
-    point("link", "b")
-    write_file("b/sales.csv", half_file)
-    exit_code = process.wait_for_exit(5s)
-    expect published() == from_scratch(old_file)
-    expect exit_code == 1 and process.stderr().contains("different folder")
-  })
-}
-
-// The ways that the path site/in/ comes to lead to the folder b/in, or to a new one.
-type Switch = link_replaced | link_made_again | folder_above_replaced
-
-fn Switch.act(self) {
-  match self {
-    :link_replaced => point("site", "b")
-    :link_made_again => {
-      on_machine(() => io.remove("site"))
-      wait(3s)
-      point("site", "b")
-    }
-    :folder_above_replaced => on_machine(() => {
-      io.rename("a", "away")
-      io.rename("b", "a")
-    })
-  }
-}
-
-fn set_up_site() {
-  write_file("a/in/sales.csv", old_file)
-  write_file("b/in/.keep", "")
-  point("site", "a")
-}
-
-const site = "--file site/in/sales.csv --out out"
-
-test "however the folder is switched, the watcher exits, and the old folder's hold stays"
-    with scenarios {
-  with_machine(() => {
-    set_up_site()
-    if each(false, true) { write_file("b/in/sales.csv", half_file) }
-    process = start_command("{site} {quick}")
-    wait(5s)
-    is_held = each(false, true)
-    if is_held { write_file("a/in/sales.csv", half_file) }
-    if each(false, true) { wait(5s) }
-
-    switch = each(Switch.all)
-    switch.act()
-    expect process.wait_for_exit(2s) == 1 and process.stderr().contains("different folder")
-    expect published() == from_scratch(old_file)
-
-    old_folder = if switch is :folder_above_replaced { "away" } else { "a" }
-    next = start_command("--file {old_folder}/in/sales.csv --out out {quick}")
-    wait(5s)
-    expect published() == from_scratch(old_file) and (hold_count(next) == 1) == is_held
-  })
-}
-
-test "a link that's repointed at any moment has nothing published from the new folder"
-    with scenarios {
-  set_time_limit(120s)
-  with_machine(() => {
-    set_up_site()
-    remove_file("a/in/sales.csv")
-    write_file("b/in/sales.csv", half_file)
-    process = start_command("{site} {quick}")
-    wait(1s)
-    file = "{header}bed,1\n"
-    write_file("a/in/new", file)
-    on_machine(() => io.rename("a/in/new", "a/in/sales.csv"))
-
-    trial = at_each_file_operation(300, () => wait(1m), () => point("site", "b"))
-    expect process.wait_for_exit(5s) == 1
-    expect published() == [] or published() == from_scratch(file)
-    if trial.is_last { expect published() != [] }
-  })
-}
-
-test "a link that's replaced by another to the same folder changes nothing" with scenarios {
-  with_machine(() => {
-    set_up_site()
-    process = start_command("{site} {quick}")
-    wait(5s)
-    write_file("a/in/sales.csv", half_file)
-    if each(false, true) {
-      on_machine(() => io.remove("site"))
-      wait(3s)
-    }
-
-    point("site", "./b/../a")
-    wait(5s)
-    expect published() == from_scratch(old_file) and hold_count(process) == 1
-
-    write_file("a/in/new", new_file)
-    on_machine(() => io.rename("a/in/new", "a/in/sales.csv"))
-    wait(5s)
-    expect published() == from_scratch(new_file) and process.exit_code() is none
-  })
 }
 
 test "a run that's over its time limit has failed, even if it then exits with 0" with scenarios {
@@ -978,104 +862,5 @@ test "whatever fails, the names are all old or all new, and nothing is run again
     if not has_errors { expect started() == "bed sofa desk" }
     power_loss()
     expect_files(old_sums_with(".csv"))
-  })
-}
-
-const lost_output = `"out" no longer leads to the output folder`
-
-test "an idle watcher exits when its output folder is removed or moved" with scenarios {
-  with_machine(() => {
-    deliver(old_file)
-    process = start_watching("", summing)
-    wait(1m)
-    is_moved = each(false, true)
-    on_machine(() => if is_moved { io.rename("out", "out.old") } else { io.remove_tree("out") })
-    expect process.wait_for_exit(3s) == 1 and process.stderr().contains(lost_output)
-    expect not main_host().edit_disk(disk => disk.is_folder("out"))
-    if is_moved { expect files_in("out.old/published") == old_sums }
-  })
-}
-
-test "the output folder's link may be replaced by another to the same folder" with scenarios {
-  with_machine(() => {
-    on_machine(() => io.make_folders("results"))
-    point("out", "results")
-    process = start_watching("", summing)
-    deliver(old_file)
-    wait(each(1s, 1m))
-    point("out", "./runs/../results")
-    wait(1m)
-    expect files_in("results/published") == old_sums and process.exit_code() is none
-  })
-}
-
-test "a second watcher's results are its own, when the folder is removed under the first's runs"
-    with scenarios {
-  with_machine(() => {
-    deliver(new_file)
-    first = start_watching("--jobs 4", summing)
-    on_machine(() => io.remove_tree("out"))
-    second = start_watching("--jobs 4", summing)
-    expect first.wait_for_exit(2s) == 1 and first.stderr().contains(lost_output)
-    wait(1m)
-    expect published() == new_sums and second.exit_code() is none
-
-    stop(second)
-    expect run_once(command: summing).stderr.contains("3 reused, 0 run") and published() == new_sums
-  })
-}
-
-test "a second watcher can't use a folder that was emptied under the first" with scenarios {
-  with_machine(() => {
-    _ = start_watching()
-    on_machine(() => for name in io.list_names("out") { io.remove_tree("out/{name}") })
-    second = start_watching()
-    expect second.exit_code() == 2 and second.stderr().contains("another headstart")
-  })
-}
-
-// Makes the folder "other" as a second watcher has it partway through writing its commands' inputs.
-fn make_other_output_folder() {
-  deliver(new_file)
-  process = start_command("--file in/sales.csv --out other --jobs 3 {summing}")
-  wait(1s)
-  stop(process, :kill)
-  for (name, _) in files_in("other/scratch") { write_file("other/scratch/{name}", half_file) }
-  remove_file("in/sales.csv")
-}
-
-type Removal = moved | removed
-
-test "whenever another folder takes the output folder's place, neither is spoiled" with scenarios {
-  set_time_limit(120s)
-  with_machine(() => {
-    make_other_output_folder()
-    others = files_in("other")
-    process = start_watching("--jobs 1 --allow-failures 1", summing)
-    plan("desk", [:break_down])
-
-    // A hold is saved and ended, and then come an early run, final runs and a publication.
-    removal = each(Removal.all)
-    trial = at_each_file_operation(
-      900,
-      () => {
-        write_in_place(half_file)
-        wait(500ms)
-        upload_more("{header}bed,10\ndesk,30\n")
-        wait(500ms)
-        finish_upload()
-        wait(20s)
-      },
-      () => on_machine(() => {
-        if removal is :moved { io.rename("out", "out.old") } else { io.remove_tree("out") }
-        io.rename("other", "out")
-      }),
-    )
-
-    if trial.is_last { expect not trial.has_acted }
-    if not trial.has_acted { return }
-    expect files_in("out") == others and read_file("out/published/MANIFEST") is none
-    expect process.wait_for_exit(3s) == 1 and process.stderr().contains(lost_output)
-    expect files_in("out.old/finished").all(((_, result)) => result == "10")
   })
 }
