@@ -1,88 +1,82 @@
 #!/bin/sh
-# Tests which files count as the command's, on the built program, $PROGRAM, with real shells and a
-# real PATH. It runs in an empty folder.
-set -eu
-
-results() { grep -Hs '' out/published/*.out | sed 's,.*/,,' | tr '\n' ' '; }
-run_count() { wc -l < started; }
+# Tests which files count as the command's, with real shells and a real PATH.
+. "$(dirname "$0")/helpers.sh"
 
 # write_model FACTOR
 write_model() {
-  cat > forecast <<END
-#!/bin/sh
+  write_forecast <<END
 echo >> started
 awk -F, 'NR > 1 { n += \$2 } END { print n * $1 }'
 END
-  chmod +x forecast
 }
 
-start_afresh() {
-  rm -rf out audit.sql
+set_up() {
+  deliver "$old"
   : > started
   write_model 1
 }
 
-once() { timeout 30 "$PROGRAM" --file in/sales.csv --out out --once "$@" 2> log; }
-
 # notices_edit COMMAND...
 notices_edit() {
-  start_afresh
+  set_up
+  mkdir models
+  ln -s ../forecast models/by-path
+  PATH=$PWD/models:$PATH
+
   once "$@"
   once "$@"
-  test "$(results)" = 'bed.out:1 desk.out:3 sofa.out:2 '
-  test "$(run_count)" = 3
+  has_results "$old_results"
+  has_lines started 3
 
   write_model 2
   once "$@"
-  test "$(results)" = 'bed.out:2 desk.out:6 sofa.out:4 '
-  test "$(run_count)" = 6
+  has_results 'bed.out:2 desk.out:6 sofa.out:4 '
+  has_lines started 6
 }
 
-trap 'test $? = 0 || cat log' EXIT
-mkdir in models
-printf 'product,units\nbed,1\nsofa,2\ndesk,3\n' > in/sales.csv
-ln -s ../forecast models/by-path
-PATH=$PWD/models:$PATH
+only_scripts_and_programs_count() {
+  set_up
+  : > runs.log
+  once sh -c 'echo ran >> runs.log; ./forecast'
+  once sh -c 'echo ran >> runs.log; ./forecast'
+  has_lines started 3
+}
 
-notices_edit timeout 1h ./forecast
-notices_edit sh -c './forecast 2>>errors.log'
-notices_edit nice by-path
-notices_edit sh forecast
+a_log_that_the_shell_writes_to_never_counts() {
+  set_up
+  once sh -c 'echo "-- ran" >> audit.sql; ./forecast'
+  has_results "$old_results"
+  has_lines audit.sql 3
+}
 
-# A file that isn't a script or a program doesn't count.
-start_afresh
-: > runs.log
-once sh -c 'echo ran >> runs.log; ./forecast'
-once sh -c 'echo ran >> runs.log; ./forecast'
-test "$(run_count)" = 3
+a_command_that_writes_to_its_own_file_is_given_up_on() {
+  set_up
+  : > audit.sql
+  exits_with 1 once --jobs 1 sh -c 'echo >> started; tee -a audit.sql'
+  has_lines started 3
+  test ! -e out/published
+  grep -q 'may be writing to .*audit.sql' log
+}
 
-# Nor does a log that the shell writes to, whatever its name.
-start_afresh
-once sh -c 'echo "-- ran" >> audit.sql; ./forecast'
-test "$(results)" = 'bed.out:1 desk.out:3 sofa.out:2 '
-test "$(wc -l < audit.sql)" = 3
+a_script_that_is_not_found_needs_depends() {
+  set_up
+  echo 'exec ./forecast' > 'my model.sh'
+  exits_with 2 once sh -c 'sh "my model.sh"'
+  has_lines started 0
+  grep -q '^"model.sh" looks like a script' log
 
-# A command that writes to a file that does count is given up on, and the file is named.
-start_afresh
-: > audit.sql
-status=0
-once --jobs 1 sh -c 'echo >> started; tee -a audit.sql' || status=$?
-test $status = 1
-test "$(run_count)" = 3
-test ! -e out/published
-grep -q 'may be writing to .*audit.sql' log
+  once --depends 'my model.sh' sh -c 'sh "my model.sh"'
+  grep -qx 'following edits to "my model.sh"' log
+  echo 'echo v2' > 'my model.sh'
+  once --depends 'my model.sh' sh -c 'sh "my model.sh"'
+  has_results 'bed.out:v2 desk.out:v2 sofa.out:v2 '
+}
 
-# A script that can't be found stops the watcher, until it's given with --depends.
-start_afresh
-echo 'exec ./forecast' > 'my model.sh'
-status=0
-once sh -c 'sh "my model.sh"' || status=$?
-test $status = 2
-test "$(run_count)" = 0
-grep -q '^"model.sh" looks like a script' log
-
-once --depends 'my model.sh' sh -c 'sh "my model.sh"'
-grep -qx 'following edits to "my model.sh"' log
-echo 'echo v2' > 'my model.sh'
-once --depends 'my model.sh' sh -c 'sh "my model.sh"'
-test "$(results)" = 'bed.out:v2 desk.out:v2 sofa.out:v2 '
+scene notices_edit timeout 1h ./forecast
+scene notices_edit sh -c './forecast 2>>errors.log'
+scene notices_edit nice by-path
+scene notices_edit sh forecast
+scene only_scripts_and_programs_count
+scene a_log_that_the_shell_writes_to_never_counts
+scene a_command_that_writes_to_its_own_file_is_given_up_on
+scene a_script_that_is_not_found_needs_depends
