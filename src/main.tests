@@ -32,6 +32,7 @@ test "a mistake in the command line exits with 2" with scenarios {
       "{places} --time-limit 0 forecast",
       "{places} --time-limit 1h forecast",
       "{places} --time-limit 1.5 forecast",
+      "{places} --max-row-bytes 0 forecast",
       "{places} --separator ab forecast",
       "{places} no-such-program",
       "{places} --depends no-such-file forecast",

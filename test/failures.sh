@@ -22,6 +22,12 @@ a_failure_is_published_with_its_errors() {
   has_results 'bed.out:1 desk.out:3 sofa.err:the command exited with 3 sofa.err:too few weeks '
 }
 
+a_killed_run_is_published_as_a_failure() {
+  set_up 'sofa*) echo 99; kill -KILL $$ ;;'
+  exits_with 3 once --allow-failures 1 ./forecast
+  has_results 'bed.out:1 desk.out:3 sofa.err:the command was killed by signal 9 '
+}
+
 # Together they take longer.
 each_run_has_the_whole_time_limit() {
   set_up '
@@ -72,6 +78,7 @@ a_flood_of_errors() {
 }
 
 scene a_failure_is_published_with_its_errors
+scene a_killed_run_is_published_as_a_failure
 scene each_run_has_the_whole_time_limit
 scene a_result_that_cannot_be_saved_is_never_allowed
 scene a_command_that_cannot_be_started_is_never_allowed

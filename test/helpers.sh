@@ -53,10 +53,11 @@ deliver() {
 # once [OPTIONS] COMMAND...
 once() { timeout $patience "$PROGRAM" --file "$final" --out out --once "$@" 2> log; }
 
-# start [OPTIONS] COMMAND...: sets $watcher. It mustn't inherit a scene's writer, which is file 3.
+# start [OPTIONS] COMMAND...: sets $watcher. That mustn't inherit a scene's writer, which is file 3,
+# or ignore SIGINT, as a shell's background jobs do.
 start() {
   : > log
-  "$PROGRAM" --file "$final" --out out "$@" 2>> log 3>&- &
+  env --default-signal=INT,HUP "$PROGRAM" --file "$final" --out out "$@" 2>> log 3>&- &
   watcher=$!
   wait_for logged watching
 }

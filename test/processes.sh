@@ -41,6 +41,42 @@ what_a_command_started_ends_with_the_watcher() {
   test "$(ls out/finished | wc -l)" = 3
 }
 
+# It takes a signal and its code too.
+commands_that_ignore_sigterm_are_killed_after_3_s() {
+  write_forecast <<'END'
+trap '' TERM
+echo 99
+echo $$ >> pids
+exec sleep 60
+END
+  deliver "$old"
+  : > pids
+  start --jobs 3 ./forecast
+  wait_for has_lines pids 3
+
+  signaled_ms=$(date +%s%3N)
+  kill "-$1" $watcher
+  watcher_exits_with "$2"
+  waited_ms=$(($(date +%s%3N) - signaled_ms))
+  test $waited_ms -ge 2900
+  test $waited_ms -lt 8000
+  for pid in $(cat pids); do is_gone "$pid"; done
+  test ! -e out/published
+  test -z "$(ls -A out/finished)"
+}
+
+a_command_may_read_and_print_nothing() {
+  deliver "$old"
+  for counts in '0 reused, 3 run' '3 reused, 0 run'; do
+    once true
+    logged "published 3 results: $counts"
+    for product in bed sofa desk; do cmp /dev/null out/published/$product.out; done
+  done
+}
+
 scene a_command_that_leaves_a_process_fails
 scene what_a_command_started_ends_with_the_watcher TERM 143
 scene what_a_command_started_ends_with_the_watcher KILL 137
+scene commands_that_ignore_sigterm_are_killed_after_3_s HUP 129
+scene commands_that_ignore_sigterm_are_killed_after_3_s INT 130
+scene a_command_may_read_and_print_nothing

@@ -1,8 +1,10 @@
 // What a running watcher does when one of the command's files changes.
+import file_details
+import system
 import server/scenarios { HostProcess, run_command, start_command, wait, write_file }
 import ../main { with_machine }
 import ./helpers/held_names { hold_count }
-import ./helpers/machine { at_each_file_operation, install }
+import ./helpers/machine { at_each_file_operation, install, on_machine }
 import ./helpers/stand_ins {
   CommandFile, breakdown, from_scratch, old_sums, plan, recording, runs, started, summing,
 }
@@ -21,6 +23,23 @@ test "a change to the command retries a refused file, but not a published one" w
     write_file("/bin/forecast", "version 2")
     wait(5m)
     expect runs().size == if units == "bad" { 2 } else { 1 }
+  })
+}
+
+test "a touch of the command stops the run under way, and keeps the finished one" with scenarios {
+  with_machine(() => {
+    install("forecast", "version 1")
+    deliver(old_file)
+    process = start_watching("--once --jobs 1", "./{summing}")
+    wait(1.5s)
+    expect started() == "bed sofa"
+    now = system.FileTime.of(Clock.now())
+    on_machine(() => file_details.set_times("forecast", now, now))
+
+    expect process.wait_for_exit(1m) == 0
+    expect started() == "bed sofa sofa desk" and published() == old_sums
+    expect process.stderr().contains("the command's files have changed")
+    expect process.stderr().contains("published 3 results: 1 reused, 2 run\n")
   })
 }
 

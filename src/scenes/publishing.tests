@@ -1,10 +1,12 @@
 // A final file's results replace the last one's, all together or not at all.
+import file_details
+import io
 import server/scenarios { power_loss, remove_file, wait, write_file }
 import ../main { with_machine }
-import ./helpers/machine { at_each_file_operation, files_in }
-import ./helpers/stand_ins { from_scratch, quick, runs }
+import ./helpers/machine { at_each_file_operation, files_in, on_machine }
+import ./helpers/stand_ins { from_scratch, old_sums_with, quick, runs, summing }
 import ./helpers/uploads { deliver, header }
-import ./helpers/watchers { published, run_once, start_watching }
+import ./helpers/watchers { expect_files, publish_old_sums, published, run_once, start_watching }
 
 test "the next file reruns only what differs, and replaces all the results" with scenarios {
   with_machine(() => {
@@ -15,6 +17,25 @@ test "the next file reruns only what differs, and replaces all the results" with
     write_file("in/sales.csv", second)
     expect run_once().stderr.contains("published 2 results: 1 reused, 1 run")
     expect published() == from_scratch(second) and files_in("out/finished").size == 2
+  })
+}
+
+test "a publication undoes any edit to the results, and leaves the output folder's mode"
+    with scenarios {
+  with_machine(() => {
+    publish_old_sums()
+    on_machine(() => {
+      io.open_to_write("out/published/bed.out").write_at(0, "999")
+      io.remove("out/published/sofa.out")
+      io.save("out/published/notes.txt", "")
+      file_details.chmod("out", 0o750)
+    })
+
+    expect run_once(command: summing).stderr.contains("published 3 results: 3 reused, 0 run\n")
+    expect_files(old_sums_with(".out"))
+    on_machine(() => {
+      expect file_details.metadata("out", follow: true)?.mode == 0o750
+    })
   })
 }
 

@@ -2,9 +2,9 @@
 import system
 import server/scenarios { wait, write_file }
 import ../main { with_machine }
-import ./helpers/stand_ins { from_scratch, runs }
+import ./helpers/stand_ins { from_scratch, old_sums, runs, started, summing }
 import ./helpers/uploads { deliver, header, old_file }
-import ./helpers/watchers { published, run_once, start_watching, stop }
+import ./helpers/watchers { expect_files, published, run_once, start_watching, stop }
 
 test "a finished file is processed product by product" with scenarios {
   with_machine(() => {
@@ -21,6 +21,22 @@ test "a file with a bad row is refused" with scenarios {
     refused = run_once()
     expect refused.exit_code == 1 and refused.stderr.contains("row 3: it names no product")
     expect runs() == [] and published() == []
+  })
+}
+
+test "--max-row-bytes counts a row's line ending, and doesn't change a result's key"
+    with scenarios {
+  with_machine(() => {
+    deliver("{old_file}wardrobe,10000\n")
+    for (limit, row) in [(13, 1), (14, 5)] {
+      refused = run_once("--max-row-bytes {limit}", summing)
+      expect refused.exit_code == 1 and started() == ""
+      expect refused.stderr.contains("not published: row {row}: it's longer than --max-row-bytes")
+    }
+
+    expect run_once("--max-row-bytes 15", summing).exit_code == 0
+    expect published() == old_sums + [("wardrobe.out", "10000")]
+    expect run_once(command: summing).stderr.contains("published 4 results: 4 reused, 0 run\n")
   })
 }
 
@@ -80,6 +96,14 @@ test "a file with only a header is refused, and all the earlier results stay" wi
 
     deliver(old_file)
     expect run_once().stderr.contains("published 3 results") and runs().size == 3
+  })
+}
+
+test "a product is the first such column's bytes, without their quotes" with scenarios {
+  with_machine(() => {
+    deliver("product,units,product\nbed,1,x\n\"bed\",2,y\nBed,4,x\nbed ,8,x\n")
+    expect run_once(command: summing).exit_code == 0
+    expect_files([("bed.out", "3"), ("Bed.out", "4"), ("bed .out", "8")])
   })
 }
 

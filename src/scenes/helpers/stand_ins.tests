@@ -74,7 +74,7 @@ fn forecast_by_plan() -> u8 {
 
   name = planned.words().list().first_items(number).last() else panic("a plan isn't empty")
   conduct = Conduct.from_name(name) else panic("a plan has only conducts")
-  total = rows.sum(row => row.cut(',').1?.to_int() else panic("a row has units"))
+  total = rows.sum(row => row.split(',').get(1)?.to_int() else panic("a row has units"))
   io.write_stdout(if conduct is :succeed { "{total}" } else { "99" })
   _ = sockets.until_signal(
     [:term],
