@@ -1,9 +1,10 @@
 // Turns the final file into published results. Nothing that was seen of the upload is trusted here:
 // the file is read from its start, and a result is used only if its key is one of this file's.
 import io
+import ./chunks { FileChanged, chunk_bytes }
 import ./inbox as inboxes { Final, Inbox }
 import ./names { Ending }
-import ./pool as pools { Pool, FileChanged, chunk_bytes }
+import ./pool as pools { Pool }
 import ./recipe { Recipe }
 import ./sales_file
 import ./sections { Format, Index, Section }

@@ -28,6 +28,7 @@ claim never uses hold.Hold.announce except [hold.Hold.save]
 claim never uses store.Holds.add except [hold.Hold.save]
 claim never uses exec.start except [pool.Pool.start_if_needed]
 claim never uses Pool.stop_except except [final.run_missing]
+claim never uses Pool.stop_all except [Pool.reload_recipe, Watcher.shut_down]
 
 // A path may come to lead to another watcher's folder, so once the output folder has been taken,
 // files are changed only through what's open.

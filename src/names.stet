@@ -2,9 +2,6 @@
 import codec
 import sha256
 
-// What a product's file holds.
-pub type Kind = forecast | failure
-
 const max_ending_bytes = 20
 
 // What the operator has each result's name end with.

@@ -5,6 +5,7 @@ import exec
 import io
 import system
 import tasks
+import ./chunks { FileChanged, chunk_bytes }
 import ./digests
 import ./error_stream { ErrorStream }
 import ./hashed_file { HashedFile }
@@ -19,12 +20,6 @@ pub const grace = 3s
 // those have cost runs this many times in a row, each such change is followed by a pause.
 const losses_before_pause = 3
 pub const pause = 1m
-
-// How much of the sales file is handled between two looks at anything else.
-pub const chunk_bytes = 1 << 20
-
-// The sales file no longer has the bytes that were read from it.
-pub data FileChanged {}
 
 // The output passes through this program, because a command that wrote straight to a full disk
 // might not notice, and would exit with 0.
@@ -194,8 +189,8 @@ fn Pool.wait(edit self) {
   }
 }
 
-// Call this during long work, so that no command stalls on a full pipe, and a signal or the loss of
-// the output folder is noticed.
+// Call this during long work, so that no command stalls on a full pipe. It fails if the task has
+// been canceled, or if the output folder has been lost.
 pub fn Pool.poll(edit self) {
   tasks.limit_waits(0s, () => @commands.wait())
   @handle_events()
@@ -256,8 +251,9 @@ fn Pool.save_output(edit self, key: Key, bytes: [u8]) {
   }
 }
 
-// Keeps the results of the commands that have succeeded, and returns the runs that failed.
-// If the recipe has changed, nobody knows which one they ran, so it fails and keeps nothing.
+// Keeps the results of the commands that have succeeded, and returns the runs that failed. It fails
+// and keeps nothing if the output folder has been lost, or if the recipe has changed, since nobody
+// then knows which one they ran. Every wait is followed by this, so it's also where a pause ends.
 pub fn Pool.collect(edit self) -> List<Failure> {
   claim before Store.keep_result(_, _) {
     Recipe.check returned _ and last why_unusable returned none
@@ -283,7 +279,7 @@ pub fn Pool.collect(edit self) -> List<Failure> {
 
   @store.check_path()
   @recipe.check()
-  if @paused_until is some(time) and Clock.monotonic() >= time { @paused_until = none }
+  @end_pause_if_due()
 
   var failed = List<Failure>()
   for exit in replace(edit @exits, []) {
@@ -350,9 +346,13 @@ pub fn Pool.reload_recipe(edit self) -> Bool {
   true
 }
 
+fn Pool.end_pause_if_due(edit self) {
+  if @paused_until is some(time) and Clock.monotonic() >= time { @paused_until = none }
+}
+
 // Gives the commands their time to clean up, even in a canceled task. `Children.stop_all` would
 // drop what they write on standard error meanwhile.
-fn Pool.stop_all(edit self) {
+pub fn Pool.stop_all(edit self) {
   tasks.uncanceled(forever, () => {
     for key, _ in @jobs { @commands.stop(key) }
     while not @commands.is_empty() {
@@ -360,10 +360,4 @@ fn Pool.stop_all(edit self) {
       @handle_events()
     }
   })
-}
-
-// Fails if the output folder has been lost, since any other error may be just a sign of that.
-pub fn Pool.shut_down(take self) {
-  @stop_all()
-  @store.check_path()
 }

@@ -65,7 +65,7 @@ test "a command's errors are logged after its product's name, however it ends" {
   match each(0..3) {
     0 => pool.wait()
     1 => _ = pool.reload_recipe()
-    else => pool.shut_down()
+    else => pool.stop_all()
   }
 
   expect Log.lines == [`"bed": one`, `"bed": two`]

@@ -9,11 +9,14 @@ import file_changes
 import file_details
 import io
 import system
-import ./names { Kind, manifest_name }
+import ./names { manifest_name }
 
 // Names everything that a result depends on, so a finished result is right for any file that has a
 // section with its key.
 pub type Key = Text
+
+// What a product's file holds.
+pub type Kind = forecast | failure
 
 // One file of a publication.
 pub data Entry { name: Text, key: Key, kind: Kind = :forecast }

@@ -4,7 +4,7 @@
 pub type TryLimit = Int where it >= 1
 
 pub type Tries {
-  pub readonly limit: TryLimit,
+  limit: TryLimit,
   first: Deque<Size> = Deque(),
   further: Deque<Size> = Deque(),
   failure_counts: Map<Size, Int> = Map(),

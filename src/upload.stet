@@ -3,7 +3,8 @@
 import file_details
 import io
 import ./audit { Audit }
-import ./pool as pools { FileChanged, Pool, chunk_bytes }
+import ./chunks { FileChanged, chunk_bytes }
+import ./pool as pools { Pool }
 import ./sections { Format, Index }
 import ./versions { Version }
 
@@ -19,7 +20,7 @@ const audit_interval = 1s
 const chunks_per_audit = 32
 
 pub type Upload {
-  pub readonly file: io.File,
+  file: io.File,
   version: Version,
   index: Index,
   audit: Audit,

@@ -2,10 +2,11 @@
 import io
 import system
 import tasks
+import ./chunks { FileChanged }
 import ./final
 import ./inbox as inboxes { Final, Inbox, Occupant }
 import ./names { Ending }
-import ./pool as pools { FileChanged, Pool }
+import ./pool as pools { Pool }
 import ./recipe { RecipeChanged }
 import ./sections { BadRow, Format }
 import ./store
@@ -165,7 +166,9 @@ fn Watcher.process(edit self, arrival: Final) -> Outcome? {
   outcome
 }
 
+// Fails if the output folder has been lost, since any other error may be just a sign of that.
 pub fn Watcher.shut_down(take self) {
   @inbox.shut_down()
-  @pool.shut_down()
+  @pool.stop_all()
+  @pool.store.check_path()
 }
