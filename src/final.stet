@@ -2,7 +2,7 @@
 // the file is read from its start, and a result is used only if its key is one of this file's.
 import io
 import ./chunks { FileChanged, chunk_bytes }
-import ./inbox as inboxes { Final, Inbox }
+import ./inbox as inboxes { Arrival, Inbox }
 import ./names { Ending }
 import ./pool as pools { Pool }
 import ./recipe { Recipe }
@@ -21,8 +21,8 @@ pub CommandsFailed is Shown {
 }
 
 // Whether this is the whole of the final file, going by every read of it so far.
-spec fn is_contents_of(final: Final, contents: [u8]) -> Bool {
-  io.holds(final.file.name, contents) and contents.size == final.version.size
+spec fn is_contents_of(arrival: Arrival, contents: [u8]) -> Bool {
+  io.holds(arrival.file.name, contents) and contents.size == arrival.version().size
 }
 
 // There's an entry for each of the file's products, with its name and the key of its section.
@@ -63,7 +63,7 @@ fn Runs.are_hopeless(self, tolerance: Tolerance) -> Bool {
 
 // Fails with `FileChanged` if the file stops being the final one meanwhile.
 pub fn publish(
-  final: Final,
+  arrival: Arrival,
   format: Format,
   tolerance: Tolerance,
   ending: Ending,
@@ -72,7 +72,7 @@ pub fn publish(
 ) -> Publication {
   // The file is confirmed after all the slow work has succeeded, and only then published.
   claim before Inbox.confirm(_, checked) {
-    checked.version == final.version
+    checked.version() == arrival.version()
       and read_sections returned _
       and run_missing returned _
       and Store.write_draft returned _
@@ -82,7 +82,7 @@ pub fn publish(
   claim Store.write_draft.calls.size <= 1
   claim before Store.write_draft(_, entries) {
     every contents: List<u8> {
-      if is_contents_of(final, contents) {
+      if is_contents_of(arrival, contents) {
         sales_file.is_acceptable(contents, format)
           and are_entries_for(entries, contents, format, old pool.recipe, ending)
       }
@@ -114,7 +114,7 @@ pub fn publish(
   claim before Store.remove_results_except(_, spared, since) {
     Store.publish_draft returned _
       and Store.write_draft(entries: spared) returned _
-      and since == final.version.changed
+      and since == arrival.version().changed
   }
 
   // Publishing the same results again stops no command, and throws no result away.
@@ -130,9 +130,9 @@ pub fn publish(
 
   claim if succeeds { Store.publish_draft returned _ }
 
-  confirmed = read_sections(final, format, inbox, edit pool)
+  confirmed = read_sections(arrival, format, inbox, edit pool)
   is_repeat = pool.store.is_published(confirmed.map(section => pool.key(section)))
-  runs = run_missing(final, confirmed, is_repeat, tolerance, edit inbox, edit pool)
+  runs = run_missing(arrival, confirmed, is_repeat, tolerance, edit inbox, edit pool)
   entries = entries_for(confirmed, pool, runs.given_up, ending)
   failure_count = entries.count(entry => entry.kind is :failure)
   if runs.has_unpublishable or failure_count > tolerance.failures or failure_count == entries.size {
@@ -140,7 +140,7 @@ pub fn publish(
   }
 
   pool.store.write_draft(entries)
-  if not inbox.confirm(final) { fail FileChanged {} }
+  if not inbox.confirm(arrival) { fail FileChanged {} }
   pool.recipe.check()
   pool.store.check_path()
   pool.store.publish_draft()
@@ -153,7 +153,7 @@ pub fn publish(
   // The last final file stays in place during the next upload, and may be published again or late.
   // That upload's results are newer than the file, unless something such as a chmod has touched it.
   if not is_repeat {
-    pool.store.remove_results_except(entries, final.version.changed)
+    pool.store.remove_results_except(entries, arrival.version().changed)
   }
 
   Publication { is_repeat, has_failures: failure_count > 0 }
@@ -200,9 +200,9 @@ fn log_publication(result_count: Int, run_count: Int, failure_count: Int) {
   Log.line(line)
 }
 
-fn read_sections(final: Final, format: Format, inbox: Inbox, edit pool: Pool) -> List<Section> {
+fn read_sections(arrival: Arrival, format: Format, inbox: Inbox, edit pool: Pool) -> List<Section> {
   claim every contents: List<u8> {
-    if is_contents_of(final, contents) {
+    if is_contents_of(arrival, contents) {
       if succeeds {
         sales_file.is_acceptable(contents, format)
           and sections.are_sections_in(
@@ -217,16 +217,16 @@ fn read_sections(final: Final, format: Format, inbox: Inbox, edit pool: Pool) ->
   }
 
   var index = Index.new(format)
-  size = final.version.size
+  size = arrival.version().size
   for at in 0..size by chunk_bytes {
     invariant index.format == format and index.is_up_to_date()
     invariant every contents: List<u8> {
-      if is_contents_of(final, contents) { index.file == contents[..at] }
+      if is_contents_of(arrival, contents) { index.file == contents[..at] }
     }
 
-    index.add(final.file.read_exact(at, min(size - at, chunk_bytes)) else fail FileChanged {})
+    index.add(arrival.file.read_exact(at, min(size - at, chunk_bytes)) else fail FileChanged {})
     pool.poll()
-    if not inbox.seems_unchanged(final) { fail FileChanged {} }
+    if not inbox.seems_unchanged(arrival) { fail FileChanged {} }
   }
 
   index.finish()
@@ -236,7 +236,7 @@ fn read_sections(final: Final, format: Format, inbox: Inbox, edit pool: Pool) ->
 // since a corrected file will reuse their results. A repeat neither stops the commands that it
 // doesn't need nor waits for them.
 fn run_missing(
-  final: Final,
+  arrival: Arrival,
   confirmed: [Section],
   is_repeat: Bool,
   tolerance: Tolerance,
@@ -272,7 +272,7 @@ fn run_missing(
   var runs = Runs {}
   loop {
     while pool.has_room() and waiting.next() is some(at) {
-      if pool.start_if_needed(final.file, confirmed[at]) {
+      if pool.start_if_needed(arrival.file, confirmed[at]) {
         runs.started.add(pool.key(confirmed[at]))
       }
     }
@@ -298,7 +298,7 @@ fn run_missing(
       }
     }
 
-    if not inbox.seems_unchanged(final) { fail FileChanged {} }
+    if not inbox.seems_unchanged(arrival) { fail FileChanged {} }
   }
 
   runs

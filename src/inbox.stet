@@ -19,10 +19,10 @@ const settle_time = 100ms
 // What has the final name. Renaming a link or making it again doesn't change its target's version.
 pub data Occupant { version: Version, link: Version? }
 
-// An open file that had the final name, and its version and any link's at that time.
-pub type Final { pub readonly file: io.File, pub readonly version: Version, link: Version? }
+// A file that was opened under the final name, and what had that name just then.
+pub type Arrival { pub readonly file: io.File, pub readonly occupant: Occupant }
 
-pub fn Final.occupant(self) -> Occupant { Occupant { version: @version, link: @link } }
+pub fn Arrival.version(self) -> Version { @occupant.version }
 
 // Reports still come from the old folder, so nothing in the new one can be trusted.
 pub data FolderChanged { folder: Path }
@@ -250,12 +250,12 @@ fn Inbox.occupant(self) -> Occupant? {
 }
 
 // Opens the final file, if there's one that isn't the `known` one and that nobody is writing.
-pub fn Inbox.open_final(edit self, known: Occupant?) -> Final? {
+pub fn Inbox.open_final(edit self, known: Occupant?) -> Arrival? {
   // The version that's confirmed later is that of the file which is read.
-  claim if succeeds and result is some(final) {
+  claim if succeeds and result is some(arrival) {
     last versions.of_file(file) returned opened
-      and file.name == final.file.name
-      and opened == final.version
+      and file.name == arrival.file.name
+      and opened == arrival.version()
   }
 
   found = try @occupant()
@@ -265,21 +265,23 @@ pub fn Inbox.open_final(edit self, known: Occupant?) -> Final? {
   }
 
   if versions.of_file(file) != found.version { return none }
-  final = Final { file, version: found.version, link: found.link }
-  if @confirm(final) { final } else { none }
+  arrival = Arrival { file, occupant: found }
+  if @confirm(arrival) { arrival } else { none }
 }
 
 // A quick test, by what has been reported so far.
-pub fn Inbox.seems_unchanged(self, final: Final) -> Bool { @occupant() == final.occupant() }
+pub fn Inbox.seems_unchanged(self, arrival: Arrival) -> Bool { @occupant() == arrival.occupant }
 
 // A slower test, which first reads the reports that are still queued.
-pub fn Inbox.confirm(edit self, final: Final) -> Bool {
+pub fn Inbox.confirm(edit self, arrival: Arrival) -> Bool {
   claim if succeeds and result {
-    not @hold.is_held and last versions.at(@final_path) returned some(now) and now == final.version
+    not @hold.is_held
+      and last versions.at(@final_path) returned some(now)
+      and now == arrival.version()
   }
 
   claim if succeeds and result {
-    last versions.of_link(@final_path) returned link and link == final.link
+    last versions.of_link(@final_path) returned link and link == arrival.occupant.link
   }
 
   // The reports are read first, and a file that's unchanged and not held does pass.
@@ -287,13 +289,13 @@ pub fn Inbox.confirm(edit self, final: Final) -> Bool {
   claim before Inbox.seems_unchanged(_, _) { Inbox.check_folder returned _ }
   claim if succeeds and not result {
     @hold.is_held
-      or (last versions.at(@final_path) returned now and now != final.version)
-      or (last versions.of_link(@final_path) returned link and link != final.link)
+      or (last versions.at(@final_path) returned now and now != arrival.version())
+      or (last versions.of_link(@final_path) returned link and link != arrival.occupant.link)
   }
 
   @catch_up(settle_time)
   if tasks.is_canceled() { fail NoAnswer {} }
-  @seems_unchanged(final)
+  @seems_unchanged(arrival)
 }
 
 pub data Candidate { path: Path, version: Version }

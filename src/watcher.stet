@@ -4,7 +4,7 @@ import system
 import tasks
 import ./chunks { FileChanged }
 import ./final
-import ./inbox as inboxes { Final, Inbox, Occupant }
+import ./inbox as inboxes { Arrival, Inbox, Occupant }
 import ./names { Ending }
 import ./pool as pools { Pool }
 import ./recipe { RecipeChanged }
@@ -71,7 +71,7 @@ fn Watcher.watch_with_recipe(edit self) -> Outcome {
       processed = @process(arrival)
       @pool.store.remove_failures()
       if processed is some(outcome) {
-        @handled = arrival.occupant()
+        @handled = arrival.occupant
         @was_refused = outcome is :refused
         return outcome
       }
@@ -123,9 +123,9 @@ fn Watcher.follow_upload(edit self) -> Bool {
 }
 
 // Returns none if the file turned out not to be final.
-fn Watcher.process(edit self, arrival: Final) -> Outcome? {
+fn Watcher.process(edit self, arrival: Arrival) -> Outcome? {
   Log.line("{@inbox.final_path} has arrived")
-  version = arrival.version
+  version = arrival.version()
 
   // Another file's upload is put aside, and goes on from where it was if this one is a repeat.
   if @upload?.is_same_file(version) == true { @upload = none }
