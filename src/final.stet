@@ -7,18 +7,22 @@ import ./names { Ending }
 import ./pool as pools { Pool }
 import ./recipe { Recipe }
 import ./sales_file
-import ./sections { Format, Index, Section }
+import ./sections { BadRow, Format, Index, Section }
 import ./store { Entry, Key, Store }
 import ./tries { Tries, TryLimit }
 
 // How much failure the operator puts up with.
 pub data Tolerance { tries: TryLimit, failures: Int }
 
-pub data CommandsFailed { count: Int, is_repeat: Bool }
-
-pub CommandsFailed is Shown {
-  fn text(self) -> LogLine { "the command failed for {@count} of the products" }
+// Whether these failures rule a file out, whatever comes of its other products.
+fn Tolerance.rules_out(self, failure_count: Int, has_unpublishable: Bool) -> Bool {
+  has_unpublishable or failure_count > @failures
 }
+
+pub type Outcome = published | published_with_failures | refused
+
+// A repeat has just the sections that were published already, whichever of them fail.
+pub data Verdict { outcome: Outcome, is_repeat: Bool }
 
 // Whether this is the whole of the final file, going by every read of it so far.
 spec fn is_contents_of(arrival: Arrival, contents: [u8]) -> Bool {
@@ -45,9 +49,6 @@ spec fn are_entries_for(
   }
 }
 
-// A repeat has just the sections that were published already, whichever of them fail.
-pub data Publication { is_repeat: Bool, has_failures: Bool }
-
 // What came of running a file's sections.
 data Runs {
   // The products that were run for this file, whatever came of them.
@@ -56,12 +57,8 @@ data Runs {
   has_unpublishable: Bool = false,
 }
 
-// Whether the failures so far rule the file out, whatever comes of its other products.
-fn Runs.are_hopeless(self, tolerance: Tolerance) -> Bool {
-  @has_unpublishable or @given_up.size > tolerance.failures
-}
-
-// Fails with `FileChanged` if the file stops being the final one meanwhile.
+// Publishes the file or refuses it, and says why in the log. Fails with `FileChanged` if the file
+// stops being the final one meanwhile.
 pub fn publish(
   arrival: Arrival,
   format: Format,
@@ -69,7 +66,7 @@ pub fn publish(
   ending: Ending,
   edit inbox: Inbox,
   edit pool: Pool,
-) -> Publication {
+) -> Verdict {
   // The file is confirmed after all the slow work has succeeded, and only then published.
   claim before Inbox.confirm(_, checked) {
     checked.version() == arrival.version()
@@ -128,15 +125,27 @@ pub fn publish(
 
   claim Store.is_published.calls.size <= 1
 
-  claim if succeeds { Store.publish_draft returned _ }
+  claim if succeeds {
+    if result.outcome is :refused {
+      Store.write_draft never called
+    } else {
+      Store.publish_draft returned _
+    }
+  }
 
-  confirmed = read_sections(arrival, format, inbox, edit pool)
+  confirmed = read_sections(arrival, format, inbox, edit pool) catch BadRow(reason) {
+    Log.line("not published: {reason}")
+    return Verdict { outcome: :refused, is_repeat: false }
+  }
+
   is_repeat = pool.store.is_published(confirmed.map(section => pool.key(section)))
   runs = run_missing(arrival, confirmed, is_repeat, tolerance, edit inbox, edit pool)
   entries = entries_for(confirmed, pool, runs.given_up, ending)
   failure_count = entries.count(entry => entry.kind is :failure)
-  if runs.has_unpublishable or failure_count > tolerance.failures or failure_count == entries.size {
-    fail CommandsFailed { count: failure_count, is_repeat }
+  result_count = entries.size - failure_count
+  if result_count == 0 or tolerance.rules_out(failure_count, runs.has_unpublishable) {
+    Log.line("not published: the command failed for {failure_count} of the products")
+    return Verdict { outcome: :refused, is_repeat }
   }
 
   pool.store.write_draft(entries)
@@ -144,11 +153,7 @@ pub fn publish(
   pool.recipe.check()
   pool.store.check_path()
   pool.store.publish_draft()
-  log_publication(
-    entries.size - failure_count,
-    runs.started.difference(runs.given_up).size,
-    failure_count,
-  )
+  log_publication(result_count, runs.started.difference(runs.given_up).size, failure_count)
 
   // The last final file stays in place during the next upload, and may be published again or late.
   // That upload's results are newer than the file, unless something such as a chmod has touched it.
@@ -156,7 +161,10 @@ pub fn publish(
     pool.store.remove_results_except(entries, arrival.version().changed)
   }
 
-  Publication { is_repeat, has_failures: failure_count > 0 }
+  Verdict {
+    outcome: if failure_count > 0 { :published_with_failures } else { :published },
+    is_repeat,
+  }
 }
 
 fn entries_for(
@@ -211,7 +219,7 @@ fn read_sections(arrival: Arrival, format: Format, inbox: Inbox, edit pool: Pool
             format,
           )
       } else {
-        not (fails sections.BadRow and sales_file.is_acceptable(contents, format))
+        not (fails BadRow and sales_file.is_acceptable(contents, format))
       }
     }
   }
@@ -294,7 +302,9 @@ fn run_missing(
       } else if not waiting.retry(at) {
         runs.given_up.add(failure.key)
         if not failure.is_publishable { runs.has_unpublishable = true }
-        if not runs.are_hopeless(tolerance) { pool.store.save_failure(failure.key, failure.report) }
+        if not tolerance.rules_out(runs.given_up.size, runs.has_unpublishable) {
+          pool.store.save_failure(failure.key, failure.report)
+        }
       }
     }
 

@@ -161,16 +161,16 @@ fn run(options: Options) -> u8 {
 
 fn watch(edit watching: Watcher, is_once: Bool) -> u8 {
   loop {
-    outcome = watching.next_outcome()
+    event = watching.next_event()
     if is_once {
-      return match outcome {
-        :published => 0
-        :published_with_failures => 3
-        :refused | :paused => 1
+      return match event {
+        :settled(:published) => 0
+        :settled(:published_with_failures) => 3
+        :settled(:refused) | :commands_paused => 1
       }
     }
 
-    if outcome is :paused { Log.line("no command will be started for {pool.pause}") }
+    if event is :commands_paused { Log.line("no command will be started for {pool.pause}") }
   }
 }
 

@@ -3,22 +3,24 @@ import io
 import system
 import tasks
 import ./chunks { FileChanged }
-import ./final
+import ./final { Outcome }
 import ./inbox as inboxes { Arrival, Inbox, Occupant }
 import ./names { Ending }
 import ./pool as pools { Pool }
 import ./recipe { RecipeChanged }
-import ./sections { BadRow, Format }
+import ./sections { Format }
 import ./store
 import ./upload { Upload }
+import ./versions { Version }
 
-const pause_after_error = 1m
+// How long early work is left off after an error.
+const upload_retry_delay = 1m
 
 // Reports are read even while there's an upload to catch up on, or a kill would lose them all.
 const busy_wait = 1ms
 
-// `paused` means that changes to the command's files keep costing runs, so none starts for a while.
-pub type Outcome = published | published_with_failures | refused | paused
+// Commands are paused when changes to the command's files keep costing runs.
+pub type Event = settled(Outcome) | commands_paused
 
 pub type Watcher {
   inbox: Inbox,
@@ -33,7 +35,8 @@ pub type Watcher {
   // left over from an earlier try.
   arrived: system.FileTime? = none,
   upload: Upload? = none,
-  paused_until: MonotonicTime? = none,
+  // No upload is followed before this time. A final file doesn't wait for it.
+  upload_retry_time: MonotonicTime? = none,
 }
 
 pub fn Watcher.new(
@@ -46,9 +49,9 @@ pub fn Watcher.new(
   Watcher { inbox, pool, format, tolerance, ending }
 }
 
-// Watches until a new final file has been published or refused, or a pause begins. Fails if the
-// task is canceled.
-pub fn Watcher.next_outcome(edit self) -> Outcome {
+// Watches until a new final file has been published or refused, or commands are paused. Fails if
+// the task is canceled.
+pub fn Watcher.next_event(edit self) -> Event {
   loop {
     return @watch_with_recipe() catch RecipeChanged(change) {
       file = change.file
@@ -60,12 +63,12 @@ pub fn Watcher.next_outcome(edit self) -> Outcome {
       if @was_refused { @handled = none }
       if not is_paused { continue }
       Log.line("the command may be writing to {file}, which counts as one of its own files")
-      :paused
+      :commands_paused
     }
   }
 }
 
-fn Watcher.watch_with_recipe(edit self) -> Outcome {
+fn Watcher.watch_with_recipe(edit self) -> Event {
   loop {
     if @inbox.open_final(@handled) is some(arrival) {
       processed = @process(arrival)
@@ -73,7 +76,7 @@ fn Watcher.watch_with_recipe(edit self) -> Outcome {
       if processed is some(outcome) {
         @handled = arrival.occupant
         @was_refused = outcome is :refused
-        return outcome
+        return :settled(outcome)
       }
     }
 
@@ -88,7 +91,7 @@ fn Watcher.watch_with_recipe(edit self) -> Outcome {
 // Returns whether there's more to do right away. Trouble here only costs the head start, so it
 // doesn't end the program: the upload may be unreadable until it's complete, for example.
 fn Watcher.work_ahead(edit self) -> Bool {
-  if @paused_until is some(time) and Clock.monotonic() < time { return false }
+  if @upload_retry_time is some(time) and Clock.monotonic() < time { return false }
   @follow_upload() catch e {
     if tasks.is_canceled() { fail NoAnswer {} }
     @upload = none
@@ -97,7 +100,7 @@ fn Watcher.work_ahead(edit self) -> Bool {
       io.Error(reason) => {
         @pool.store.check_path()
         Log.line("can't work ahead for now: {reason}")
-        @paused_until = Clock.monotonic() + pause_after_error
+        @upload_retry_time = Clock.monotonic() + upload_retry_delay
       }
       NoAnswer(_) | store.FolderLost(_) => fail e
     }
@@ -125,45 +128,38 @@ fn Watcher.follow_upload(edit self) -> Bool {
 // Returns none if the file turned out not to be final.
 fn Watcher.process(edit self, arrival: Arrival) -> Outcome? {
   Log.line("{@inbox.final_path} has arrived")
-  version = arrival.version()
-
-  // Another file's upload is put aside, and goes on from where it was if this one is a repeat.
-  if @upload?.is_same_file(version) == true { @upload = none }
-  next_upload = @upload.take()
-  (outcome, is_repeat) = {
-    publication = final.publish(arrival, @format, @tolerance, @ending, edit @inbox, edit @pool)
-    success: Outcome = if publication.has_failures { :published_with_failures } else { :published }
-    (success, publication.is_repeat)
-  } catch e {
-    match e {
-      BadRow(reason) => {
-        Log.line("not published: {reason}")
-        (:refused, false)
-      }
-      final.CommandsFailed(reason) => {
-        Log.line("not published: {reason}")
-        (:refused, reason.is_repeat)
-      }
-      FileChanged(_) => {
-        Log.line("not published: {@inbox.final_path} has changed or gone")
-        return none
-      }
-      else => fail e
-    }
+  next_upload = @put_upload_aside(arrival.version())
+  verdict = final.publish(
+    arrival,
+    @format,
+    @tolerance,
+    @ending,
+    edit @inbox,
+    edit @pool,
+  ) catch FileChanged(_) {
+    Log.line("not published: {@inbox.final_path} has changed or gone")
+    return none
   }
 
-  if is_repeat {
-    // After a restart, only its last write tells when it first came, as a chmod leaves that time.
-    if @arrived is none and next_upload is none {
-      @arrived = min(version.modified, version.changed)
-    }
+  if verdict.is_repeat { @upload = next_upload }
+  @date_arrival(arrival.version(), verdict.is_repeat)
+  verdict.outcome
+}
 
-    @upload = next_upload
-  } else {
+// Stops following the upload. Returns it unless it has become this final file, so that it can go on
+// from where it was after a repeat.
+fn Watcher.put_upload_aside(edit self, final_version: Version) -> Upload? {
+  followed = try @upload.take()
+  if followed.is_same_file(final_version) { none } else { followed }
+}
+
+fn Watcher.date_arrival(edit self, version: Version, is_repeat: Bool) {
+  if not is_repeat {
     @arrived = version.changed
+  } else if @arrived is none and @upload is none {
+    // After a restart, only its last write tells when it first came, as a chmod leaves that time.
+    @arrived = min(version.modified, version.changed)
   }
-
-  outcome
 }
 
 // Fails if the output folder has been lost, since any other error may be just a sign of that.
