@@ -6,8 +6,9 @@ import io
 import system
 import tasks
 import unix
-import ./hold as holds { Hold }
-import ./store { Holds, Store }
+import ./hold { Hold }
+import ./saved_holds { SavedHolds }
+import ./store { Store }
 import ./versions { Version }
 
 // The system doesn't report what another machine writes to a shared disk, so no wait is longer.
@@ -52,15 +53,15 @@ pub fn Inbox.watch(file: Setting, upload_pattern: Text?, results: Store) -> Inbo
   claim if succeeds {
     result.hold.is_held
       or result.was_found_empty()
-      or (Holds.has returned false
-        and not (Holds.has returned true)
+      or (SavedHolds.has returned false
+        and not (SavedHolds.has returned true)
         and last io.is_open_for_writing(result.final_path) returned is_open
         and is_open != true)
   }
 
   // It's held for no other reason, and a hold that's found here is saved at once.
   claim if succeeds and result.hold.is_held {
-    Holds.has returned true or io.is_open_for_writing returned some(true)
+    SavedHolds.has returned true or io.is_open_for_writing returned some(true)
   }
 
   claim if succeeds { not result.hold.is_due() }

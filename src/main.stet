@@ -11,6 +11,7 @@ import ./inbox { Inbox }
 import ./names
 import ./pool { Pool }
 import ./recipe { Recipe }
+import ./saved_holds { SavedHolds }
 import ./sections
 import ./store
 import ./tries { TryLimit }
@@ -23,9 +24,9 @@ claim never uses store.Store.publish_draft except [final.publish]
 claim never uses store.Store.remove_results_except except [final.publish]
 claim never uses store.Store.keep_result except [pool.Pool.collect]
 claim never uses store.Store.save_failure except [final.run_missing]
-claim never uses store.Holds.release except [hold.Hold.save]
+claim never uses SavedHolds.release except [hold.Hold.save]
 claim never uses hold.Hold.announce except [hold.Hold.save]
-claim never uses store.Holds.add except [hold.Hold.save]
+claim never uses SavedHolds.add except [hold.Hold.save]
 claim never uses exec.start except [pool.Pool.start_if_needed]
 claim never uses Pool.stop_except except [final.run_missing]
 claim never uses Pool.stop_all except [Pool.reload_recipe, Watcher.shut_down]

@@ -2,8 +2,7 @@
 //
 //   published/  the latest final file's results and failures. It's only ever replaced whole
 //   finished/   each finished result, under its key. A file gets here only once it's complete
-//   holds/      a file for each hold, named by its ids with dots between them. It lists the other
-//               folders that were mistaken for the hold's own, and have been released from it
+//   holds/      a file for each hold, which saved_holds.stet keeps
 //   scratch/    work in progress, which the next run throws away
 import file_changes
 import file_details
@@ -20,17 +19,6 @@ pub type Kind = forecast | failure
 
 // One file of a publication.
 pub data Entry { name: Text, key: Key, kind: Kind = :forecast }
-
-// Three ways to recognize a final name. A hold is saved under them all, and any of them finds it.
-pub data HoldIds {
-  // The folder's real path still fits if it's made again, or its disk gets a new number at a
-  // reboot.
-  path: Text,
-  // Its inode still fits if it's renamed, or mounted in a second place.
-  inode: Text,
-  // With its time of creation as well, this fits no other folder. Older watchers didn't save it.
-  exact: Text,
-}
 
 // All work goes through the open folder, since its path may come to lead to another watcher's.
 pub type Store { pub readonly folder: io.Folder, path: Path, watcher_id: Int }
@@ -139,39 +127,7 @@ pub fn Store.save_failure(self, key: Key, report: [u8]) {
 
 pub fn Store.remove_failures(self) { @folder.remove_tree(failures, durable: false) }
 
-pub type Holds { folder: io.Folder }
-
-pub fn Store.open_holds(self) -> Holds { Holds { folder: @folder.subfolder(holds) } }
-
-fn Holds.find(self, ids: HoldIds) -> List<Text> {
-  @folder.list_names().filter(name => {
-    name.split('.').any(id => id == ids.path or id == ids.inode)
-      and not @folder.read(name).contains(ids.exact)
-  })
-}
-
-pub fn Holds.has(self, ids: HoldIds) -> Bool { not @find(ids).is_empty() }
-
-// The file starts empty, so it's made in one step and seldom needs space. Opening it syncs its
-// name.
-pub fn Holds.add(self, ids: HoldIds) {
-  @folder.open_to_write("{ids.path}.{ids.inode}.{ids.exact}").close()
-}
-
-// Another folder's hold has to stay, since its file may come back. It even keeps its path, which
-// may be all that finds it then.
-pub fn Holds.release(self, ids: HoldIds) {
-  for name in @find(ids) {
-    if name.ends_with(ids.exact) or name.ends_with(ids.inode) {
-      @folder.remove(name, durable: false)
-    } else {
-      @folder.open_to_write(name, create: false).add("{ids.exact}\n")
-      @folder.sync(name)
-    }
-  }
-
-  @folder.sync()
-}
+pub fn Store.open_holds_folder(self) -> io.Folder { @folder.subfolder(holds) }
 
 fn manifest(entries: [Entry]) -> Text {
   entries.map(entry => "{entry.key}  {entry.name}\n").join("")
