@@ -92,8 +92,8 @@ pub fn Pool.start_if_needed(edit self, file: io.File, section: Section) -> Bool 
   claim before exec.start(command, options) {
     command == old @recipe.command()
       and last HashedFile.close(input) returned _
-      and input.name() == (old @store).folder.name_of((old @store).input_path(old @key(section)))
-      and options.input == :file((old @store).full_input_path(old @key(section)), :read)
+      and input.name() == (old @store).name_of_input(old @key(section))
+      and options.input == :file((old @store).locate_input(old @key(section)), :read)
       and old @recipe.key_for(input.written()) == old @key(section)
   }
 
@@ -125,7 +125,7 @@ pub fn Pool.start_if_needed(edit self, file: io.File, section: Section) -> Bool 
   }
 
   options = exec.Start {
-    input: :file(@store.full_input_path(key), :read),
+    input: :file(@store.locate_input(key), :read),
     output: :pipe,
     error: :pipe,
     // Whatever the command starts ends with it, after a little time to exit by itself.
@@ -147,17 +147,16 @@ pub fn Pool.start_if_needed(edit self, file: io.File, section: Section) -> Bool 
 // That's what makes it safe to reuse any result by its key.
 fn Pool.prepare_files(edit self, file: io.File, section: Section, key: Key) -> io.File {
   claim if succeeds {
-    io.Folder.create_new(_, store.output_path(key)) returned _
-      and result.name == @store.folder.name_of(store.output_path(key))
+    Store.create_output(_, key) returned _ and result.name == @store.name_of_output(key)
   }
 
   claim if succeeds {
     last HashedFile.close(input) returned _
-      and input.name() == @store.folder.name_of(@store.input_path(key))
+      and input.name() == @store.name_of_input(key)
       and digests.digest_of(input.written()) == section.digest()
   }
 
-  var input = HashedFile.create(@store.folder, @store.input_path(key)), buffer = List<u8>()
+  var input = @store.create_input(key), buffer = List<u8>()
   for span in section.spans {
     for at in span.start..span.end by chunk_bytes {
       bytes = file.read_exact(at, min(span.end - at, chunk_bytes)) else fail FileChanged {}
@@ -172,7 +171,7 @@ fn Pool.prepare_files(edit self, file: io.File, section: Section, key: Key) -> i
 
   input.add(buffer)
   if input.close() != section.digest() { fail FileChanged {} }
-  @store.folder.create_new(store.output_path(key), replacing: none)
+  @store.create_output(key)
 }
 
 // Saves what the commands print, until one ends or `other` returns. Call `collect` next.

@@ -30,7 +30,7 @@ fn set_up(script: Script) -> (Pool, Section) {
 test "a section is run once, and what the command prints is kept" {
   var (pool, bed) = set_up(Script { steps: [:stdout("4"), :sleep(1h), :stdout("2")] })
   expect pool.start_if_needed(io.open("sales"), bed)
-  expect io.read_text(pool.store.full_input_path(pool.key(bed))) == "product\nbed\nbed\n"
+  expect io.read_text(pool.store.locate_input(pool.key(bed))) == "product\nbed\nbed\n"
   expect not pool.start_if_needed(io.open("sales"), bed)
 
   pool.wait()

@@ -8,6 +8,7 @@ import file_changes
 import file_details
 import io
 import system
+import ./hashed_file { HashedFile }
 import ./names { manifest_name }
 
 // Names everything that a result depends on, so a finished result is right for any file that has a
@@ -21,7 +22,7 @@ pub type Kind = forecast | failure
 pub data Entry { name: Text, key: Key, kind: Kind = :forecast }
 
 // All work goes through the open folder, since its path may come to lead to another watcher's.
-pub type Store { pub readonly folder: io.Folder, path: Path, watcher_id: Int }
+pub type Store { folder: io.Folder, path: Path, watcher_id: Int }
 
 pub data FolderLost { path: Path }
 
@@ -70,17 +71,15 @@ pub fn Store.check_path(self) {
   if not now.is_same_file(file_details.metadata_of(@folder)) { fail FolderLost { path: @path } }
 }
 
-// A command's input is opened by its full path, so it has a name that's in no other watcher's
-// folder.
-fn Store.input_name(self, key: Key) -> Text { "{key}.{@watcher_id}.in" }
-
-pub fn Store.full_input_path(self, key: Key) -> Path { "{@path}/{scratch}/{@input_name(key)}" }
-
-// The other paths are all relative to the folder.
-pub fn Store.input_path(self, key: Key) -> Text { "{scratch}/{@input_name(key)}" }
-pub fn output_path(key: Key) -> Text { "{scratch}/{key}.out" }
+// These paths are relative to the folder, and no other module knows them.
+fn input_path(key: Key, watcher_id: Int) -> Text { "{scratch}/{input_name(key, watcher_id)}" }
+fn output_path(key: Key) -> Text { "{scratch}/{key}.out" }
 fn result_path(key: Key) -> Text { "{finished}/{key}" }
 fn failure_path(key: Key) -> Text { "{failures}/{key}" }
+
+// A command's input is opened by its full path, so it has a name that's in no other watcher's
+// folder.
+fn input_name(key: Key, watcher_id: Int) -> Text { "{key}.{watcher_id}.in" }
 
 fn source_path(entry: Entry) -> Text {
   claim result
@@ -95,8 +94,38 @@ fn source_path(entry: Entry) -> Text {
 // A path reads some characters as escapes, and the name has to reach the disk byte for byte.
 fn draft_path(entry: Entry) -> Text { "{draft}/{system.decode_file_name(entry.name)}" }
 
+// For claims: the names that a run's two files have once they're open.
+pub spec fn Store.name_of_input(self, key: Key) -> Str {
+  @folder.name_of(input_path(key, @watcher_id))
+}
+
+pub spec fn Store.name_of_output(self, key: Key) -> Str { @folder.name_of(output_path(key)) }
+
+// Makes the file that a command will read.
+pub fn Store.create_input(self, key: Key) -> HashedFile {
+  claim if succeeds {
+    result.name() == @name_of_input(key) and result.written() == []
+  }
+
+  HashedFile.create(@folder, input_path(key, @watcher_id))
+}
+
+// Returns where a command is to find that file.
+pub fn Store.locate_input(self, key: Key) -> Path {
+  "{@path}/{scratch}/{input_name(key, @watcher_id)}"
+}
+
+// Makes the file for what a command prints.
+pub fn Store.create_output(self, key: Key) -> io.File {
+  claim if succeeds {
+    io.Folder.create_new(_, output_path(key)) returned _ and result.name == @name_of_output(key)
+  }
+
+  @folder.create_new(output_path(key), replacing: none)
+}
+
 pub fn Store.remove_scratch_files(self, key: Key) {
-  @folder.remove(@input_path(key), durable: false)
+  @folder.remove(input_path(key, @watcher_id), durable: false)
   @folder.remove(output_path(key), durable: false)
 }
 

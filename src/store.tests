@@ -125,9 +125,9 @@ test "the manifest never replaces a result, even on a disk that ignores case" {
 test "an input's path never finds another watcher's, even if the folders are swapped" {
   (first, _first_locks) = open("out")
   (second, _second_locks) = open("other")
-  first.folder.save(first.input_path("a"), "")
-  second.folder.save(second.input_path("a"), "")
-  expect io.exists(first.full_input_path("a"))
-  expect io.swap("out", "other") and not io.exists(first.full_input_path("a"))
+  _ = first.create_input("a").close()
+  _ = second.create_input("a").close()
+  expect io.exists(first.locate_input("a"))
+  expect io.swap("out", "other") and not io.exists(first.locate_input("a"))
   expect first.check_path() fails FolderLost { .. }
 }
