@@ -99,6 +99,15 @@ test "a command that gains no file keeps its keys" {
     == "f46a66057d291b048441b941b2c6c29374e3ebc2d8f73c4eb9b53c948d93bf94"
 }
 
+// The results in an existing output folder are found by keys that were made in this way.
+test "each kind of file has the same part in a key as it has had" {
+  for path in ["run.sh", "model", "/opt/tool"] { install(path, "version 1") }
+  install("weights", "version 1", 0o644)
+  command = read_recipe("run.sh gone.py model tool", ["weights", "gone"])
+  expect command.key("section")
+    == "81a657cb7a7250032acffda5d5dce3a25fe4b08ecba507838899a0bdeb2be8a2"
+}
+
 test "a word that a shell writes to doesn't count, unless it's also named elsewhere" {
   name = each("audit.sql", "./model")
   quote = each("", "'", "\"")
@@ -137,4 +146,11 @@ test "a file accounts only for the words that are part of its name" {
 test "a folder isn't a script" {
   Fs.write_file("chart.js/index", "")
   expect unfound_in("--lib=chart.js") == ["--lib=chart.js"]
+}
+
+test "a script that can't be looked at is an error, but any other text just finds no file" {
+  for path in ["locked/model.sh", "plain.sh"] { Fs.write_file(path, "") }
+  file_details.chmod("locked", 0)
+  expect read_recipe("locked/model.sh") fails io.Error { reason: :denied, .. }
+  expect unfound_in("locked/run plain.sh gone.sh -x") == ["gone.sh"]
 }
