@@ -6,5 +6,5 @@ limits src/main.stet
   may edit $--out
   may run anything   // The operator chooses the command and all of its arguments.
   only src/recipe may use exec.any_program
-  only src/recipe may use system.any_path
-  only src/recipe may use system.any_setting
+  only src/command_files may use system.any_path
+  only src/command_files may use system.any_setting

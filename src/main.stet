@@ -5,6 +5,7 @@ import exec
 import io
 import sockets
 import tasks
+import ./command_files { Definition }
 import ./final
 import ./hold
 import ./inbox { Inbox }
@@ -125,7 +126,7 @@ fn run(options: Options) -> u8 {
     if versions.at(path) is none { return io.report(2, "headstart: {path} isn't a file") }
   }
 
-  definition = recipe.Definition { program, arguments: options.arguments.settings(), dependencies }
+  definition = Definition { program, arguments: options.arguments.settings(), dependencies }
   for name in definition.found_files() { Log.line("following edits to {name}") }
   Log.line("anything else needs --depends, or an edit to it leaves the old results in use")
   unfound = definition.unfound_scripts()

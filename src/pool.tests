@@ -1,6 +1,7 @@
 import exec { FakeExec, FakeStreams, Script, Scripts }
 import system { FakeDisk, FakeLog }
 import unix
+import ./command_files { Definition }
 
 with Fs, Disk, FileInfo, FileControl = FakeDisk.new(),
   Exec, Scripts = FakeExec.new(),
@@ -23,7 +24,7 @@ fn set_up(script: Script) -> (Pool, Section) {
 
   index.add(sales)
   (results, _) = store.open("out")
-  command = Recipe.read(recipe.Definition { program: "forecast", arguments: [], dependencies: [] })
+  command = Recipe.read(Definition { program: "forecast", arguments: [], dependencies: [] })
   (Pool.new(results, command, 2, forever), copy index.sections[0])
 }
 
