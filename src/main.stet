@@ -14,17 +14,17 @@ import ./pool { Pool }
 import ./recipe { Recipe }
 import ./saved_holds { SavedHolds }
 import ./sections
-import ./store
+import ./store { Store }
 import ./tries { TryLimit }
 import ./versions
 import ./watcher { Watcher }
 
 // Each of these has one caller, whose own claims say when it may be called.
-claim never uses store.Store.write_draft except [final.publish]
-claim never uses store.Store.publish_draft except [final.publish]
-claim never uses store.Store.remove_results_except except [final.publish]
-claim never uses store.Store.keep_result except [pool.Pool.collect]
-claim never uses store.Store.save_failure except [final.run_missing]
+claim never uses Store.write_draft except [final.publish]
+claim never uses Store.publish_draft except [final.publish]
+claim never uses Store.remove_results_except except [final.publish]
+claim never uses Store.keep_result except [pool.Pool.collect]
+claim never uses Store.save_failure except [final.run_missing]
 claim never uses SavedHolds.release except [hold.Hold.save]
 claim never uses hold.Hold.announce except [hold.Hold.save]
 claim never uses SavedHolds.add except [hold.Hold.save]
@@ -105,44 +105,61 @@ fn Options.format(self) -> sections.Format {
   sections.Format { column: @column.bytes, separator: @separator[0], max_row_bytes: @max_row_bytes }
 }
 
-fn run(options: Options) -> u8 {
-  file = options.file.path()
-  out = options.out.path()
-  program = options.program.setting()
-  ending = names.Ending.of(options.ending.text()) else return io.report(
-    2,
-    "headstart: --ending takes up to 20 ASCII letters, digits, dots, dashes and underscores",
-  )
+// Something that the operator has to put right before a watcher can start.
+data Mistake { message: LogLine }
 
-  if io.is_within(file, out) {
-    return io.report(2, "headstart: --file can't be inside --out")
+fn Options.checked_ending(self) -> names.Ending {
+  names.Ending.of(@ending.text()) else fail Mistake {
+    message: "--ending takes up to 20 ASCII letters, digits, dots, dashes and underscores",
   }
+}
 
-  if io.stat(file)?.kind == :folder { return io.report(2, "headstart: {file} is a folder") }
-  if exec.which(program) is none { return io.report(2, "headstart: can't run {program}") }
+fn Options.check_paths(self) {
+  file = @file.path()
+  if io.is_within(file, @out.path()) { fail Mistake { message: "--file can't be inside --out" } }
+  if io.stat(file)?.kind == :folder { fail Mistake { message: "{file} is a folder" } }
+}
 
-  dependencies = options.depends.map(dependency => dependency.path())
+fn Options.checked_command(self) -> Definition {
+  program = @program.setting()
+  if exec.which(program) is none { fail Mistake { message: "can't run {program}" } }
+
+  dependencies = @depends.map(dependency => dependency.path())
   for path in dependencies {
-    if versions.at(path) is none { return io.report(2, "headstart: {path} isn't a file") }
+    if versions.at(path) is none { fail Mistake { message: "{path} isn't a file" } }
   }
 
-  definition = Definition { program, arguments: options.arguments.settings(), dependencies }
+  Definition { program, arguments: @arguments.settings(), dependencies }
+}
+
+// Says which files' edits will be noticed. A script that isn't found is a mistake, unless some
+// --depends may stand for it.
+fn list_files(definition: Definition) {
   for name in definition.found_files() { Log.line("following edits to {name}") }
   Log.line("anything else needs --depends, or an edit to it leaves the old results in use")
   unfound = definition.unfound_scripts()
   for word in unfound { Log.line("{word} looks like a script, but finds no file") }
-  if not unfound.is_empty() and dependencies.is_empty() {
-    return io.report(2, "headstart: give each script that the command uses with --depends FILE")
+  if not unfound.is_empty() and definition.dependencies.is_empty() {
+    fail Mistake { message: "give each script that the command uses with --depends FILE" }
   }
+}
 
-  (results, _locks) = store.open(out) catch io.Error(e) {
+fn take_output_folder(out: cli.File) -> (Store, store.Locks) {
+  store.open(out.path()) catch io.Error(e) {
     match e.reason {
-      :busy => return io.report(2, "headstart: another headstart is using {options.out}")
-      :not_empty => return io.report(2, "headstart: {options.out} has other files in it")
+      :busy => fail Mistake { message: "another headstart is using {out}" }
+      :not_empty => fail Mistake { message: "{out} has other files in it" }
       else => fail e
     }
   }
+}
 
+fn start_watcher(
+  options: Options,
+  ending: names.Ending,
+  take definition: Definition,
+  take results: Store,
+) -> Watcher {
   // This comes before the slow work, so that a writer is found while it still has the file open.
   arrivals = Inbox.watch(options.file.setting(), options.partial, results)
   command = Recipe.read(definition)
@@ -150,7 +167,17 @@ fn run(options: Options) -> u8 {
   time_limit = options.time_limit.map(seconds => Duration.from_seconds(seconds)) else forever
   commands = Pool.new(results, command, options.jobs else cores.count(), time_limit)
   tolerance = final.Tolerance { tries: options.tries, failures: options.allow_failures }
-  var watching = Watcher.new(arrivals, commands, options.format(), tolerance, ending)
+  Watcher.new(arrivals, commands, options.format(), tolerance, ending)
+}
+
+fn run(options: Options) -> u8 {
+  ending = options.checked_ending()
+  options.check_paths()
+  definition = options.checked_command()
+  list_files(definition)
+
+  (results, _locks) = take_output_folder(options.out)
+  var watching = start_watcher(options, ending, definition, results)
   Log.line("watching for {options.file}")
   exit_code = watch(edit watching, options.once) catch e {
     watching.shut_down()
@@ -182,7 +209,10 @@ fn main() -> u8 {
   // A signal cancels the work, which then needs long enough to stop its commands.
   (exit_code, received) = sockets.until_signal([:int, :term, :hup], pool.grace * 3, () => {
     run(options) catch e {
-      if tasks.is_canceled() { 1 } else { io.report(1, "headstart: {e}") }
+      match e {
+        Mistake(mistake) => io.report(2, "headstart: {mistake.message}")
+        else => if tasks.is_canceled() { 1 } else { io.report(1, "headstart: {e}") }
+      }
     }
   })
 
