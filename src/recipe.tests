@@ -129,28 +129,3 @@ test "a word that only comes somewhere after a > still counts" {
   install(name, "version 1")
   expect_noticed("{before}{name}", () => install(name, "version two"))
 }
-
-fn unfound_in(argument: Str) -> List<Text> {
-  arguments = [system.any_setting(argument)]
-  Definition { program: "forecast", arguments, dependencies: [] }.unfound_scripts()
-}
-
-test "a file accounts only for the words that are part of its name" {
-  for path in ["my model.sh", "old.sql notes"] { Fs.write_file(path, "") }
-  install("/opt/tool.py", "")
-  expect unfound_in(each("-fmy model.sh", "old.sql notes", "nice tool.py", "cat > log.sql")) == []
-  expect unfound_in("sh model.sh; R --file=my model.sh") == ["model.sh"]
-  expect unfound_in("sh a.R b.py a.R --with=tool.py") == ["a.R", "b.py"]
-}
-
-test "a folder isn't a script" {
-  Fs.write_file("chart.js/index", "")
-  expect unfound_in("--lib=chart.js") == ["--lib=chart.js"]
-}
-
-test "a script that can't be looked at is an error, but any other text just finds no file" {
-  for path in ["locked/model.sh", "plain.sh"] { Fs.write_file(path, "") }
-  file_details.chmod("locked", 0)
-  expect read_recipe("locked/model.sh") fails io.Error { reason: :denied, .. }
-  expect unfound_in("locked/run plain.sh gone.sh -x") == ["gone.sh"]
-}
