@@ -144,11 +144,11 @@ fn list_files(definition: Definition) {
   }
 }
 
-fn take_output_folder(out: cli.File) -> (Store, store.Locks) {
-  store.open(out.path()) catch io.Error(e) {
+fn take_output_folder(options: Options) -> (Store, store.Locks) {
+  store.open(options.out.path()) catch io.Error(e) {
     match e.reason {
-      :busy => fail Mistake { message: "another headstart is using {out}" }
-      :not_empty => fail Mistake { message: "{out} has other files in it" }
+      :busy => fail Mistake { message: "another headstart is using {options.out}" }
+      :not_empty => fail Mistake { message: "{options.out} has other files in it" }
       else => fail e
     }
   }
@@ -176,7 +176,7 @@ fn run(options: Options) -> u8 {
   definition = options.checked_command()
   list_files(definition)
 
-  (results, _locks) = take_output_folder(options.out)
+  (results, _locks) = take_output_folder(options)
   var watching = start_watcher(options, ending, definition, results)
   Log.line("watching for {options.file}")
   exit_code = watch(edit watching, options.once) catch e {
