@@ -105,28 +105,32 @@ fn Options.format(self) -> sections.Format {
   sections.Format { column: @column.bytes, separator: @separator[0], max_row_bytes: @max_row_bytes }
 }
 
-// Something that the operator has to put right before a watcher can start.
-data Mistake { message: LogLine }
+// Something that the operator has to put right before a watcher can start. It has the whole
+// line, since a path would be quoted if it began one.
+data Mistake { line: LogLine }
 
 fn Options.checked_ending(self) -> names.Ending {
   names.Ending.of(@ending.text()) else fail Mistake {
-    message: "--ending takes up to 20 ASCII letters, digits, dots, dashes and underscores",
+    line: "headstart: --ending takes up to 20 ASCII letters, digits, dots, dashes and underscores",
   }
 }
 
 fn Options.check_paths(self) {
   file = @file.path()
-  if io.is_within(file, @out.path()) { fail Mistake { message: "--file can't be inside --out" } }
-  if io.stat(file)?.kind == :folder { fail Mistake { message: "{file} is a folder" } }
+  if io.is_within(file, @out.path()) {
+    fail Mistake { line: "headstart: --file can't be inside --out" }
+  }
+
+  if io.stat(file)?.kind == :folder { fail Mistake { line: "headstart: {file} is a folder" } }
 }
 
 fn Options.checked_command(self) -> Definition {
   program = @program.setting()
-  if exec.which(program) is none { fail Mistake { message: "can't run {program}" } }
+  if exec.which(program) is none { fail Mistake { line: "headstart: can't run {program}" } }
 
   dependencies = @depends.map(dependency => dependency.path())
   for path in dependencies {
-    if versions.at(path) is none { fail Mistake { message: "{path} isn't a file" } }
+    if versions.at(path) is none { fail Mistake { line: "headstart: {path} isn't a file" } }
   }
 
   Definition { program, arguments: @arguments.settings(), dependencies }
@@ -140,15 +144,15 @@ fn list_files(definition: Definition) {
   unfound = definition.unfound_scripts()
   for word in unfound { Log.line("{word} looks like a script, but finds no file") }
   if not unfound.is_empty() and definition.dependencies.is_empty() {
-    fail Mistake { message: "give each script that the command uses with --depends FILE" }
+    fail Mistake { line: "headstart: give each script that the command uses with --depends FILE" }
   }
 }
 
 fn take_output_folder(options: Options) -> (Store, store.Locks) {
   store.open(options.out.path()) catch io.Error(e) {
     match e.reason {
-      :busy => fail Mistake { message: "another headstart is using {options.out}" }
-      :not_empty => fail Mistake { message: "{options.out} has other files in it" }
+      :busy => fail Mistake { line: "headstart: another headstart is using {options.out}" }
+      :not_empty => fail Mistake { line: "headstart: {options.out} has other files in it" }
       else => fail e
     }
   }
@@ -210,7 +214,7 @@ fn main() -> u8 {
   (exit_code, received) = sockets.until_signal([:int, :term, :hup], pool.grace * 3, () => {
     run(options) catch e {
       match e {
-        Mistake(mistake) => io.report(2, "headstart: {mistake.message}")
+        Mistake(mistake) => io.report(2, mistake.line)
         else => if tasks.is_canceled() { 1 } else { io.report(1, "headstart: {e}") }
       }
     }

@@ -45,6 +45,21 @@ test "a mistake in the command line exits with 2" with scenarios {
   })
 }
 
+test "a mistake about a file is named in the last line" with scenarios {
+  with_machine(() => {
+    write_file("documents/letter", "")
+    (mistake, line) = each(
+      ("--file in --out out forecast", "in is a folder"),
+      ("--file out/sales.csv --out out forecast", "--file can't be inside --out"),
+      ("{places} ./missing", "can't run ./missing"),
+      ("{places} --depends missing forecast", "missing isn't a file"),
+      ("--file in/sales.csv --out documents forecast", "documents has other files in it"),
+    )
+
+    expect run_command(mistake).stderr.ends_with("headstart: {line}\n")
+  })
+}
+
 test "SIGTERM ends the watcher, and an interrupted command's output isn't kept" with scenarios {
   with_machine(() => {
     process = start_watching()
