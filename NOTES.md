@@ -61,10 +61,11 @@ These are the ones that neither SPEC.md nor README.md gives.
 ### The final file
 - Once the watcher is running, a final file that's open for writing waits until it's closed. It's
   held only if it's written to.
-- A change to the final file, even a `touch`, has it taken up again, whether it was published or
-  refused. One to the command's files does that for a refused file, and so does a restart. Each
-  product that has no result yet then has all its tries again.
-- If the final name is a symbolic link, the file is dated by the link's target.
+- A change to the final file, even a `touch`, has it taken up again, whatever had come of it. So
+  does a change to the command's files, unless the file has been published. Each product that has no
+  result yet then has all its tries again.
+- If the final name is a symbolic link, renaming it or making it again counts as such a change. The
+  file is dated by the link's target.
 - A final file is a **repeat** if it has just the sections that are published, in any order, and the
   command hasn't changed, whichever products fail and whatever their files are called. It's
   published again or refused, and counts for `--once`. Either way it stops no command and removes no

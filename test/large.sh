@@ -1,6 +1,7 @@
 #!/bin/sh
-# Uploads about 200 MB for 100 products, rewrites a byte far back in it, adds late rows, and compares
-# what's published with awk's own split of the final file. The command is cat, so results are large.
+# Uploads about 200 MB for 100 products, rewrites a byte far back in it, adds late rows, and
+# compares what's published with awk's own split of the final file. The command is cat, so the
+# results are large.
 . "$(dirname "$0")/helpers.sh"
 patience=90
 
