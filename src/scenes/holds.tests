@@ -293,8 +293,7 @@ test "however watchers end, a file is published just when its name isn't held" (
           model.see(action)
         }
         :restart(shutdown, meanwhile, spelling) => {
-          stop(process, shutdown)
-          if shutdown is :power_cut { model.final.writer.close() }
+          stop(process, shutdown, before_power_cut: () => model.final.writer.close())
           for action in meanwhile { model.act(action) }
           process = start_command("--file {spelling.path} --out out {quick}")
           model.start()

@@ -22,10 +22,16 @@ pub fn start_watching(options: Str = "--jobs 2", command: Str = "forecast") -> H
 // The ways that a watcher is made to end.
 pub type Shutdown = stop | kill | power_cut
 
-pub fn stop(process: HostProcess, shutdown: Shutdown = :stop) {
+pub fn do_nothing() {}
+
+// A file that the test has open has to be closed `before_power_cut`, since it can't be afterward.
+pub fn stop(process: HostProcess, shutdown: Shutdown = :stop, before_power_cut: fn() = do_nothing) {
   process.signal(if shutdown is :stop { :term } else { :kill })
   expect process.wait_for_exit(10s) is not none
-  if shutdown is :power_cut { power_loss() }
+  if shutdown is :power_cut {
+    before_power_cut()
+    power_loss()
+  }
 }
 
 pub fn published() -> List<(Text, Text)> { files_in("out/published") }
